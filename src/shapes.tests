@@ -1,0 +1,37 @@
+// Shapes that the tests build machines from.
+import vectors { vec3 }
+import ./mesh { Mesh, Part, Point, Triangle }
+
+pub fn point(x: F64, y: F64, z: F64) -> Point { vec3(x, y, z) }
+
+// Bits 0, 1 and 2 of a corner's position choose the high end of x, y and z.
+pub fn box_corners(low: Point, high: Point) -> List<Point> {
+  List.filled_by(
+    8,
+    corner => point(
+      if (corner & 1) == 0 { low.x } else { high.x },
+      if (corner & 2) == 0 { low.y } else { high.y },
+      if (corner & 4) == 0 { low.z } else { high.z },
+    ),
+  )
+}
+
+pub const box_triangles: List<Triangle> = [
+  [0, 2, 3],
+  [0, 3, 1],
+  [4, 5, 7],
+  [4, 7, 6],
+  [0, 1, 5],
+  [0, 5, 4],
+  [2, 6, 7],
+  [2, 7, 3],
+  [0, 4, 6],
+  [0, 6, 2],
+  [1, 3, 7],
+  [1, 7, 5],
+]
+
+pub fn box(name: Str, low: Point, high: Point) -> Part {
+  mesh = Mesh.new(box_corners(low, high), box_triangles) catch _ { panic("a box is closed") }
+  Part { name, mesh }
+}
