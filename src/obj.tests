@@ -1,0 +1,51 @@
+import ./shapes { point }
+
+const corners = "v 0 0 0\nv 1 0 0\nv 0 1 0\nv 0 0 1\n"
+const half = "f 1 3 2\nf 1 2 4\n"
+const other_half = "f 2 3 4\nf 1 4 3\n"
+const solid = half + other_half
+
+fn summary(text: Str) -> Text {
+  parts = read_parts(text, "file") catch problem { return problem.message() }
+  parts.map(part => "{part.name}={part.mesh.triangles.size}").join(", ")
+}
+
+test "parts are named by objects, or else by groups, or else by the file" {
+  expect summary("{corners}{solid}") == "file=4"
+  expect summary("{corners}g a\n{solid}g left wheel \n{solid}") == "a=4, left wheel=4"
+  expect summary("{corners}o a\ng top\n{half}g bottom\n{other_half}") == "a=4"
+  expect summary("{corners}{solid}o empty\no a\n{solid}") == "file=4, a=4"
+}
+
+test "a name that comes again continues its part" {
+  expect summary("{corners}o a\n{half}o b\n{solid}o a\n{other_half}") == "a=4, b=4"
+}
+
+test "the forms that exporters write are read" {
+  text = "\u{feff}v 0 0 0 1\r\n# note\r\n\tv 2e0 0 0\r\nv 0 +2 0\nv 0 0 2.\nvn 0 0 1\nusemtl x\n"
+    + "f 1/1 3/1 2/1\r\nf 1//1 2//1 4//1 # note\nf -3/1/1 -2/1/1 -1/1/1\nf  1  4  3"
+  expect read_parts(text, "file")[0].mesh.center() == point(1.0, 1.0, 1.0)
+}
+
+test "a bad point is refused with its line" {
+  line = each("v 1 2", "v 1 2 x", "v nan 0 0", "v inf 0 0", "v 1e39 0 0")
+  expect read_parts("{corners}{line}", "file") fails BadFile.at_line(5, :bad_point)
+}
+
+test "a bad face is refused with its line" {
+  line = each("f 1 2", "f 0 1 2", "f 1 2 5", "f -5 1 2", "f 1 2 x", "f 1 2 -9223372036854775808")
+  expect read_parts("{corners}{line}", "file") fails BadFile.at_line(5, :bad_face)
+}
+
+test "an open part and an empty file are refused" {
+  expect summary("{corners}o lid\n{half}")
+    == "lid isn't closed: there's a hole or a flipped face at the edge from 0,0,0 to 0,1,0"
+  expect summary(corners) == "there are no faces in it"
+}
+
+test "damaged text is read or refused, without a panic" (changes: List<(u8, u8)>, size: u8) {
+  var text = copy "{corners}o a\ng b\n{solid}f 1/1 2 3 4\nf -1 3 2 1\n".bytes
+  for (at, byte) in changes { text[Int(at) % text.size] = byte }
+  text.truncate(text.size - Int(size) % text.size)
+  _ = read_parts(text, "file") catch _ { [] }
+}

@@ -1,0 +1,63 @@
+// What the readers of mesh files share.
+import vectors { vec3 }
+import ./mesh { Mesh, Part, Point, Triangle, is_coordinate }
+
+pub table Fault | message: Str {
+  bad_point     | "a point needs three numbers between -1e38 and 1e38"
+  bad_face      | "a face needs three or more of the points above it"
+  tangled_face  | "the face crosses itself"
+  bad_name      | "a name has to be UTF-8"
+}
+
+pub type BadFile = at_line(Int, Fault) | open_part(name: Text, from: Point, to: Point) | no_faces
+
+pub fn BadFile.message(self) -> Text {
+  match self {
+    :at_line(number, fault) => "line {number}: {fault.message}"
+    :open_part(name, from, to) => {
+      edge = "from {from.x},{from.y},{from.z} to {to.x},{to.y},{to.z}"
+      "{name} isn't closed: there's a hole or a flipped face at the edge {edge}"
+    }
+    :no_faces => "there are no faces in it"
+  }
+}
+
+pub fn closed_part(name: Str, points: [Point], triangles: [Triangle]) -> Part {
+  mesh = Mesh.new(points, triangles) catch edge { fail BadFile.open_part(name, edge.from, edge.to) }
+  Part { name, mesh }
+}
+
+const blank = ascii_set(" \t\r")
+
+// The part of a line that hasn't been read yet.
+pub data Words { rest: [u8] }
+
+// Returns an empty word at the end of the line.
+pub fn Words.next(edit self) -> [u8] {
+  rest = @rest[@rest.skip(0, blank)..]
+  size = rest.find_in(blank) else rest.size
+  @rest = rest[size..]
+  rest[..size]
+}
+
+pub fn Words.next_point(edit self) -> Point? {
+  x = try coordinate(@next())
+  y = try coordinate(@next())
+  z = try coordinate(@next())
+  vec3(x, y, z)
+}
+
+pub fn coordinate(word: [u8]) -> F64? {
+  number = try word.to_float()
+  if is_coordinate(number) { number } else { none }
+}
+
+// Calls `read_line` for each line, and adds the line's number to a Fault that it fails with.
+pub fn each_line(text: [u8], read_line: fn(edit Words) fails Fault) {
+  var number = 0
+  for line in (text.strip_prefix("\u{feff}") else text).split('\n') {
+    number += 1
+    var words = Words { rest: line }
+    read_line(edit words) catch fault { fail BadFile.at_line(number, fault) }
+  }
+}
