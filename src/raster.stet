@@ -28,6 +28,13 @@ pub fn Interval.overlap(self, other: Interval) -> Interval {
   Interval { start: max(@start, other.start), end: min(@end, other.end) }
 }
 
+// The least interval that holds the numbers of both.
+pub fn Interval.hull(self, other: Interval) -> Interval {
+  if @is_empty() { return other }
+  if other.is_empty() { return self }
+  Interval { start: min(@start, other.start), end: max(@end, other.end) }
+}
+
 // The pixels that a facet covers in one row. `nearness` is the first one's, and grows by `step`.
 pub data Span { row: Int, columns: Interval, nearness: Int, step: Int }
 

@@ -1,5 +1,6 @@
 // Shapes that the tests build machines from.
 import vectors { vec3 }
+import ./camera { View }
 import ./mesh { Mesh, Part, Point, Triangle }
 
 pub fn point(x: F64, y: F64, z: F64) -> Point { vec3(x, y, z) }
@@ -34,4 +35,17 @@ pub const box_triangles: List<Triangle> = [
 pub fn box(name: Str, low: Point, high: Point) -> Part {
   mesh = Mesh.new(box_corners(low, high), box_triangles) catch _ { panic("a box is closed") }
   Part { name, mesh }
+}
+
+// From the origin along z, with y down, so that the point (x, y, z) is at 10x/z, 10y/z pixels from
+// the middle of the picture.
+pub fn straight_view() -> View {
+  View {
+    eye: point(0.0, 0.0, 0.0),
+    look_at: point(0.0, 0.0, 1.0),
+    up: point(0.0, -1.0, 0.0),
+    field_of_view: 90.0,
+    width: 30,
+    height: 20,
+  }
 }
