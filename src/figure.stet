@@ -1,10 +1,9 @@
 // A part's mesh as it falls on the screen, sorted into bands of rows so that each core can draw its
 // own band.
 import ./camera { Camera, borders_crossed, clip }
+import ./grid { band_rows }
 import ./mesh { Mesh, Point }
 import ./raster { Facet, Interval, Span, Vertex, max_nearness }
-
-pub const band_rows = 8
 
 // A unit vector in the camera's axes, times `normal_length`, that points to the viewer's side.
 pub data Normal { x: i8, y: i8, z: i8 }

@@ -38,6 +38,9 @@ pub fn Interval.hull(self, other: Interval) -> Interval {
 // The pixels that a facet covers in one row. `nearness` is the first one's, and grows by `step`.
 pub data Span { row: Int, columns: Interval, nearness: Int, step: Int }
 
+// The nearness of the pixel that's `offset` from the span's start.
+pub inline fn Span.nearness_at(self, offset: Int) -> Nearness { @nearness + @step * offset }
+
 // `winding` is 1 or -1, by which side of the triangle faces the viewer.
 pub type Facet { top: Vertex, middle: Vertex, bottom: Vertex, pub readonly winding: i8 }
 

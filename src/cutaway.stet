@@ -1,0 +1,174 @@
+// Renders the chosen part's depth, spreads it into a funnel, and draws the machine behind that.
+import parallel
+import vectors { vec3 }
+import ./camera { Camera }
+import ./figure { Figure, Normal }
+import ./funnel { Taper }
+import ./grid { Grid, band_rows }
+import ./mesh { Part }
+import ./pixel { Hit, PartId, Pixel, Role }
+import ./raster { Interval, Nearness, no_surface }
+
+pub type Sight = background | chosen | surface | cap
+
+// What one pixel shows, before it's given a color.
+pub data Spot {
+  sight: Sight = :background,
+  part: PartId = 0,
+  nearness: F32 = 0.0,
+  normal: Normal = Normal { x: 0, y: 0, z: 0 },
+  is_opened: Bool = false,
+  lost_by: PartId? = none,
+}
+
+// `roles` has an item for each part.
+pub data Cutaway { spots: Grid<Spot>, roles: List<Role> }
+
+pub type Unseen = out_of_view | eye_touches(part: Text)
+
+pub fn render(parts: [Part], chosen: PartId, camera: Camera, taper: Taper) -> Cutaway {
+  require chosen < parts.size
+
+  figures = project(parts, chosen, camera)
+  depth = render_depth(figures[chosen], camera)
+  roles =
+    List.filled_by(parts.size, part => if part == chosen { Role.chosen } else { Role.cuttable })
+  surface = funnel.from_depth(depth, taper, camera.focal_length) else fail Unseen.out_of_view
+  scene = Scene { figures, roles, chosen, funnel: surface, camera }
+
+  var spots = Grid.filled(camera.width, camera.height, Spot {})
+  spots.each_band((rows, edit band) => scene.draw_band(rows, edit band))
+  Cutaway { spots, roles }
+}
+
+// The nearness of the chosen part's farthest point. That leaves room for surfaces that are 65,536
+// times nearer, and tells depths apart far more finely than a pixel.
+const chosen_nearness = F64(1 << 36)
+
+// Where another part touches the chosen one, rounding would put it in front at stray pixels. So the
+// chosen part is brought forward by this much of a pixel's width.
+const contact_margin = 1.0 / 64.0
+
+fn project(parts: [Part], chosen: PartId, camera: Camera) -> List<Figure> {
+  var farthest = 0.0
+  for point in parts[chosen].mesh.points { farthest = max(farthest, camera.locate(point).z) }
+  if farthest == 0.0 { fail Unseen.out_of_view }
+
+  parallel.filled_by(parts.size, part => {
+    margin = if part == chosen { contact_margin / camera.focal_length } else { 0.0 }
+    Figure.new(parts[part].mesh, camera, chosen_nearness * farthest * (1.0 + margin)) catch _ {
+      fail Unseen.eye_touches(parts[part].name)
+    }
+  })
+}
+
+fn render_depth(figure: Figure, camera: Camera) -> Grid<Nearness> {
+  var depth = Grid.filled<Nearness>(camera.width, camera.height, no_surface)
+  depth.each_band((rows, edit band) => figure.each_span(rows, (span, _) => {
+    for at, edit cell in band[(span.row - rows.start)
+        * camera.width..][span.columns.start..span.columns.end] {
+      cell = max(cell, span.nearness_at(at))
+    }
+  }))
+
+  depth
+}
+
+type Scene {
+  figures: List<Figure>,
+  roles: List<Role>,
+  chosen: PartId,
+  funnel: Grid<Nearness>,
+  camera: Camera,
+}
+
+fn Scene.draw_band(self, rows: Interval, edit spots: [Spot]) {
+  width = @camera.width
+  var band = Band.new(rows, @funnel)
+
+  // The chosen part goes first, so that it wins any tie.
+  band.add_part(@figures[@chosen], @chosen, :chosen)
+  for part, figure in @figures {
+    if part == @chosen or figure.rows.overlap(rows).is_empty() { continue }
+    band.add_part(figure, u32(part), @roles[part])
+  }
+
+  for row in rows.start..rows.end {
+    for column in 0..width {
+      at = (row - rows.start) * width + column
+      spots[at] = @to_spot(band.pixels[at], column, row)
+    }
+  }
+}
+
+// `windings` counts how often each ray has entered the current part, less how often it has left, on
+// its way to the funnel. It's zero between parts.
+type Band { rows: Interval, width: Int, pixels: List<Pixel>, windings: List<i32> }
+
+fn Band.new(rows: Interval, surface: Grid<Nearness>) -> Band {
+  pixels = surface.band(rows).map(nearness => Pixel.new(nearness))
+  Band { rows, width: surface.width, windings: List.filled(pixels.size, i32(0)), pixels }
+}
+
+fn Band.add_part(edit self, figure: Figure, part: PartId, role: Role) {
+  // For each row, the pixels at which the part may have been cut.
+  var touched = [Interval { start: 0, end: 0 }; band_rows]
+  rows = @rows
+  figure.each_span(rows, (span, face) => {
+    line = span.row - rows.start
+    start = line * @width + span.columns.start
+    end = line * @width + span.columns.end
+    edit windings = @windings[start..end]
+    var is_cut = false
+    for at, edit pixel in @pixels[start..end] {
+      if pixel.add_surface(
+        Hit { nearness: span.nearness_at(at), part, normal: face.normal },
+        role,
+      ) {
+        windings[at] += face.facet.winding
+        is_cut = true
+      }
+    }
+
+    if is_cut { touched[line] = touched[line].hull(Interval { start, end }) }
+  })
+
+  for run in touched {
+    for at in run.start..run.end {
+      if replace(edit @windings[at], 0) != 0 { @pixels[at].add_cap(part) }
+    }
+  }
+}
+
+fn Scene.to_spot(self, pixel: Pixel, column: Int, row: Int) -> Spot {
+  Spot {
+    sight: sight_of(pixel.shown.nearness != no_surface, pixel.is_cap, pixel.shown.part == @chosen),
+    part: pixel.shown.part,
+    nearness: F32(pixel.shown.nearness),
+    normal: if pixel.is_cap { @wall_normal(column, row) } else { pixel.shown.normal },
+    is_opened: pixel.is_opened(),
+    lost_by: pixel.lost_by(),
+  }
+}
+
+table sight_of(is_covered: Bool, is_cap: Bool, is_chosen: Bool) -> Sight {
+  false | _    | _    => :background
+  _     | true | _    => :cap
+  _     | _    | true => :chosen
+  _     | _    | _    => :surface
+}
+
+// The wall's slope is measured over this many pixels each way, to smooth the steps that the
+// silhouette's pixels leave in it.
+const wall_reach = 4
+
+fn Scene.wall_normal(self, column: Int, row: Int) -> Normal {
+  (left, right) = (max(column - wall_reach, 0), min(column + wall_reach, @camera.width - 1))
+  (above, below) = (max(row - wall_reach, 0), min(row + wall_reach, @camera.height - 1))
+  across = F64(@funnel.at(right, row) - @funnel.at(left, row)) / F64(max(right - left, 1))
+  down = F64(@funnel.at(column, below) - @funnel.at(column, above)) / F64(max(below - above, 1))
+  at_middle = F64(@funnel.at(column, row))
+    - across * F64(column - @camera.width / 2)
+    - down * F64(row - @camera.height / 2)
+  Normal.of(-vec3(across * @camera.focal_length, down * @camera.focal_length, at_middle))
+}

@@ -1,0 +1,65 @@
+import ./mesh { Mesh }
+import ./shapes { box, box_corners, box_triangles, point, straight_view }
+
+// It covers the middle 4 by 4 pixels.
+fn valve() -> Part { box("valve", point(-2.0, -2.0, 10.0), point(2.0, 2.0, 11.0)) }
+
+fn panel(near: F64, far: F64) -> Part {
+  box("panel", point(-50.0, -50.0, near), point(50.0, 50.0, far))
+}
+
+fn cut(parts: [Part]) -> Cutaway { render(parts, 0, Camera.new(straight_view()), 45.0) }
+
+// The middle row: # is the chosen part, a digit another part, / a cap and . the background.
+fn middle_row(cutaway: Cutaway) -> Text {
+  cutaway.spots.band(Interval { start: 10, end: 11 })
+    .map(spot => match spot.sight {
+      :background => "."
+      :chosen => "#"
+      :cap => "/"
+      :surface => "{spot.part}"
+    })
+    .join("")
+}
+
+test "a panel gets a tapered window with capped walls" {
+  // At 45 degrees, the funnel is 2.5 pixels from the valve at depth 8, and 6.7 at depth 6.
+  expect middle_row(cut([valve(), panel(6.0, 8.0)])) == "1111111////..####..////1111111"
+}
+
+test "what's behind the funnel is seen through the window, and isn't cut" {
+  cutaway = cut([valve(), panel(6.0, 8.0), panel(12.0, 13.0)])
+  expect middle_row(cutaway) == "1111111////22####22////1111111"
+  expect cutaway.spots.cells.all(spot => spot.lost_by != 2)
+}
+
+test "a part that's buried in a solid is dug out" {
+  expect middle_row(cut([valve(), panel(6.0, 20.0)])) == "1111111//////####//////1111111"
+}
+
+test "a part made of overlapping shells, or turned inside out, is capped as one solid" {
+  points = box_corners(point(-50.0, -50.0, 6.0), point(50.0, 50.0, 7.5))
+    + box_corners(point(-50.0, -50.0, 6.5), point(50.0, 50.0, 8.0))
+  var triangles = box_triangles + box_triangles.map(t => [t[0] + 8, t[1] + 8, t[2] + 8])
+  if each(false, true) {
+    for edit triangle in triangles { triangle.swap(0, 1) }
+  }
+
+  shells = Part { name: "shells", mesh: Mesh.new(points, triangles) }
+  expect middle_row(cut([valve(), shells])) == "1111111////..####..////1111111"
+}
+
+test "a panel that's flush with the chosen part hides none of it, and loses nothing" {
+  cutaway = render([panel(10.0, 12.0), valve()], 1, Camera.new(straight_view()), 45.0)
+  expect middle_row(cutaway) == "0000000000000####0000000000000"
+  expect cutaway.spots.cells.all(spot => spot.lost_by is none)
+}
+
+test "a chosen part that's behind the eye, out of the picture or under a pixel is refused" {
+  corner = each(point(0.0, 0.0, -5.0), point(90.0, 0.0, 5.0), point(0.0, 0.0, 900.0))
+  expect cut([box("valve", corner, corner + 1.0)]) fails :out_of_view
+}
+
+test "an eye inside a part is refused" {
+  expect cut([valve(), panel(-1.0, 1.0)]) fails Unseen.eye_touches("panel")
+}
