@@ -1,0 +1,35 @@
+import ./camera { Camera }
+import ./cutaway
+import ./shapes { box, point, straight_view }
+
+fn list_for(others: [Part]) -> Text {
+  parts = [box("valve", point(-2.0, -2.0, 10.0), point(2.0, 2.0, 11.0))] + others
+  report(cutaway.render(parts, 0, Camera.new(straight_view()), 45.0), parts)
+}
+
+// It covers the middle 8 by 8 pixels.
+fn lid(name: Str) -> Part { box(name, point(-2.0, -2.0, 5.0), point(2.0, 2.0, 5.5)) }
+
+test "a part in the way is listed with the pixels it lost" {
+  expect list_for([lid("lid")]) == "cut\t64\tlid\n"
+}
+
+test "nothing is listed if nothing is in the way" {
+  behind = box("behind", point(-9.0, -9.0, 12.0), point(9.0, 9.0, 13.0))
+  beside = box("beside", point(9.0, -1.0, 8.0), point(10.0, 1.0, 9.0))
+  expect list_for([behind, beside]) == ""
+}
+
+test "a part that's cut, but couldn't be seen before, isn't listed" {
+  hidden = box("hidden", point(-1.0, -1.0, 7.0), point(1.0, 1.0, 8.0))
+  expect list_for([hidden, lid("lid")]) == "cut\t64\tlid\n"
+}
+
+test "a part that shows only its own cap where it was cut is listed" {
+  block = box("block", point(2.1, 0.0, 7.0), point(2.8, 0.7, 20.0))
+  expect list_for([block]) == "cut\t2\tblock\n"
+}
+
+test "a name can't add a line or a column" {
+  expect list_for([lid("a\tb\rc")]) == "cut\t64\ta\u{fffd}b\u{fffd}c\n"
+}
