@@ -16,6 +16,11 @@ pub fn Grid.at<T>(self, column: Int, row: Int) -> read T {
   @cells[row * @width + column]
 }
 
+// Beyond the picture's edge, this repeats the cell at the edge.
+pub inline fn Grid.nearest<T>(self, column: Int, row: Int) -> read T {
+  @at(column.clamp(0, @width - 1), row.clamp(0, @height - 1))
+}
+
 // The cells of these rows.
 pub fn Grid.band<T>(self, rows: Interval) -> [T] { @cells[rows.start * @width..rows.end * @width] }
 

@@ -1,0 +1,126 @@
+// Colors a cutaway in the manner of a service manual. Amber is kept for the chosen part, and red
+// for what the cut made: its hatched walls, and the outline of the opening.
+import ./cutaway { Spot }
+import ./figure { Normal, normal_length }
+import ./grid { Grid }
+import ./lines { Sample }
+import ./png { Color }
+
+const paper = Color { red: 250, green: 250, blue: 250 }
+const ink = Color { red: 24, green: 28, blue: 36 }
+const amber = Color { red: 255, green: 190, blue: 0 }
+const wall_red = Color { red: 240, green: 130, blue: 130 }
+const opening_red = Color { red: 190, green: 16, blue: 32 }
+
+// The other parts take these in turn.
+const part_colors: [Color; 6] = [
+  Color { red: 150, green: 196, blue: 160 },
+  Color { red: 196, green: 202, blue: 210 },
+  Color { red: 140, green: 172, blue: 208 },
+  Color { red: 150, green: 154, blue: 162 },
+  Color { red: 150, green: 198, blue: 204 },
+  Color { red: 180, green: 172, blue: 208 },
+]
+
+// Over the viewer's left shoulder.
+const light = Normal { x: -45, y: -85, z: -82 }
+
+const hatch_spacing = 7
+const opening_thickness = 2
+
+pub fn paint(spots: Grid<Spot>, focal_length: F64) -> Grid<Color> {
+  var picture = Grid.filled(spots.width, spots.height, paper)
+  picture.each_band((rows, edit band) => {
+    for row in rows.start..rows.end {
+      for column, edit color in band[(row - rows.start) * spots.width..][..spots.width] {
+        color = color_of(spots.at(column, row), marks_at(spots, column, row, F32(focal_length)))
+      }
+    }
+  })
+
+  picture
+}
+
+// What's drawn over a pixel, which depends on its place and on its neighbors.
+data Marks { is_line: Bool, is_hatch: Bool, is_opening: Bool }
+
+fn color_of(spot: Spot, marks: Marks) -> Color {
+  match spot.sight {
+    // Its lines are only a darker amber, and the opening's outline stops short of it.
+    :chosen => mix(shade(amber, spot.normal), ink, if marks.is_line { 40 } else { 0 })
+    _ if marks.is_opening => opening_red
+    :background => paper
+    _ if marks.is_line => ink
+    :cap => mix(shade(wall_red, spot.normal), opening_red, if marks.is_hatch { 55 } else { 0 })
+    :surface => shade(part_colors[spot.part % 6], spot.normal)
+  }
+}
+
+type Percent = Int where 0 <= it <= 100
+
+fn shade(color: Color, normal: Normal) -> Color {
+  lit = (100 * lines.dot(normal, light) / (normal_length * normal_length)).clamp(0, 100)
+  mix(color, ink, (100 - lit) * 45 / 100)
+}
+
+fn mix(base: Color, other: Color, share: Percent) -> Color {
+  Color {
+    red: mix_channel(base.red, other.red, share),
+    green: mix_channel(base.green, other.green, share),
+    blue: mix_channel(base.blue, other.blue, share),
+  }
+}
+
+fn mix_channel(base: u8, other: u8, share: Percent) -> u8 {
+  u8((Int(base) * (100 - share) + Int(other) * share) / 100)
+}
+
+fn marks_at(spots: Grid<Spot>, column: Int, row: Int, focal_length: F32) -> Marks {
+  here = spots.at(column, row)
+  is_line = here.sight != :background
+    and (is_line_between(
+      spots.nearest(column - 1, row),
+      here,
+      spots.nearest(column + 1, row),
+      focal_length,
+    )
+      or is_line_between(
+        spots.nearest(column, row - 1),
+        here,
+        spots.nearest(column, row + 1),
+        focal_length,
+      ))
+
+  // Neighboring parts are usually hatched opposite ways.
+  diagonal = if here.part % 2 == 0 { column + row } else { column + spots.height - row }
+  Marks {
+    is_line,
+    is_hatch: diagonal % hatch_spacing == 0,
+    is_opening: here.is_opened and is_near_rim(spots, column, row),
+  }
+}
+
+// The line between two parts goes on the nearer one.
+fn is_line_between(before: Spot, here: Spot, after: Spot, focal_length: F32) -> Bool {
+  if is_same_piece(before, here) and is_same_piece(here, after) {
+    return here.sight != :cap
+      and lines.is_line(sample(before), sample(here), sample(after), focal_length)
+  }
+
+  (not is_same_piece(before, here) and before.nearness < here.nearness)
+    or (not is_same_piece(here, after) and after.nearness <= here.nearness)
+}
+
+fn is_same_piece(a: Spot, b: Spot) -> Bool { a.sight == b.sight and a.part == b.part }
+
+fn sample(spot: Spot) -> Sample { Sample { nearness: spot.nearness, normal: spot.normal } }
+
+fn is_near_rim(spots: Grid<Spot>, column: Int, row: Int) -> Bool {
+  for distance in 1..=opening_thickness {
+    for (across, down) in [(distance, 0), (-distance, 0), (0, distance), (0, -distance)] {
+      if not spots.nearest(column + across, row + down).is_opened { return true }
+    }
+  }
+
+  false
+}
