@@ -8,7 +8,8 @@ import ./png { Color }
 
 const paper = Color { red: 250, green: 250, blue: 250 }
 const ink = Color { red: 24, green: 28, blue: 36 }
-const amber = Color { red: 255, green: 190, blue: 0 }
+const amber = Color { red: 255, green: 196, blue: 0 }
+const bronze = Color { red: 150, green: 70, blue: 0 }
 const wall_red = Color { red: 240, green: 130, blue: 130 }
 const opening_red = Color { red: 190, green: 16, blue: 32 }
 
@@ -47,7 +48,7 @@ data Marks { is_line: Bool, is_hatch: Bool, is_opening: Bool }
 fn color_of(spot: Spot, marks: Marks) -> Color {
   match spot.sight {
     // Its lines are only a darker amber, and the opening's outline stops short of it.
-    :chosen => mix(shade(amber, spot.normal), ink, if marks.is_line { 40 } else { 0 })
+    :chosen => mix(amber, bronze, if marks.is_line { 100 } else { shadow(spot.normal) })
     _ if marks.is_opening => opening_red
     :background => paper
     _ if marks.is_line => ink
@@ -58,9 +59,11 @@ fn color_of(spot: Spot, marks: Marks) -> Color {
 
 type Percent = Int where 0 <= it <= 100
 
-fn shade(color: Color, normal: Normal) -> Color {
+fn shade(color: Color, normal: Normal) -> Color { mix(color, ink, shadow(normal)) }
+
+fn shadow(normal: Normal) -> Percent {
   lit = (100 * lines.dot(normal, light) / (normal_length * normal_length)).clamp(0, 100)
-  mix(color, ink, (100 - lit) * 45 / 100)
+  (100 - lit) * 45 / 100
 }
 
 fn mix(base: Color, other: Color, share: Percent) -> Color {

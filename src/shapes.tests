@@ -49,3 +49,15 @@ pub fn straight_view() -> View {
     height: 20,
   }
 }
+
+pub fn as_obj(parts: [Part]) -> Text {
+  var text = "", first = 1
+  for part in parts {
+    text.add("o {part.name}\n")
+    for at in part.mesh.points { text.add("v {at.x} {at.y} {at.z}\n") }
+    for t in part.mesh.triangles { text.add("f {first + t[0]} {first + t[1]} {first + t[2]}\n") }
+    first += part.mesh.points.size
+  }
+
+  text
+}

@@ -1,0 +1,37 @@
+// The parts from all of the files, which the user picks by name.
+import ./mesh { Part }
+import ./obj
+import ./pixel { PartId }
+
+pub type Machine { pub readonly parts: List<Part> = [], ids: Map<Text, PartId> = Map() }
+
+pub data RepeatedName { name: Text }
+
+pub fn Machine.new() -> Machine { Machine {} }
+
+pub fn Machine.add_file(edit self, path: Str, contents: [u8]) {
+  (stem, _) = (path.cut_last('/').1 else path).cut_last('.')
+  for part in obj.read_parts(contents, stem) {
+    if @ids.has(part.name) { fail RepeatedName { name: part.name } }
+    @ids[part.name] = u32(@parts.size)
+    @parts.push(part)
+  }
+}
+
+pub fn Machine.find(self, name: Str) -> PartId? { @ids.get(name) }
+
+const most_suggestions = 20
+
+// Names to offer for one that wasn't found: those that contain it, or else any.
+pub fn Machine.suggest(self, name: Str) -> Text {
+  names = @ids.keys()
+  similar = names.filter(other => other.lower_ascii().contains(name.lower_ascii()))
+  offered = if similar.is_empty() { names } else { similar }
+  rest = if offered.size > most_suggestions {
+    " or {offered.size - most_suggestions} more"
+  } else {
+    ""
+  }
+
+  offered.first_items(most_suggestions).join(", ") + rest
+}

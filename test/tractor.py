@@ -1,0 +1,67 @@
+#!/usr/bin/env python3
+"""Runs the built program, $PROGRAM, on the sample tractor, and reads its PNGs with Python's zlib."""
+import os
+import struct
+import subprocess
+import sys
+import zlib
+
+GENERATOR = os.path.join(os.path.dirname(os.path.abspath(__file__)), "..", "examples", "tractor.py")
+VIEW = ["--find", "valve", "--eye", "2.6,-4.2,2.5", "--look-at", "0.3,0,1.05"]
+
+
+def make_tractor(path, segments):
+    with open(path, "w") as file:
+        subprocess.run([sys.executable, GENERATOR, str(segments)], stdout=file, check=True)
+
+
+def cutaway(*arguments):
+    """Returns the list as (fate, name) pairs, and the picture's scanlines."""
+    command = [os.environ["PROGRAM"], *arguments, "-o", "out.png"]
+    printed = subprocess.run(command, stdout=subprocess.PIPE, text=True, check=True).stdout
+    return [tuple(line.split("\t")[::2]) for line in printed.splitlines()], read_png("out.png")
+
+
+def read_png(path):
+    data = open(path, "rb").read()
+    assert data[:8] == b"\x89PNG\r\n\x1a\n"
+    chunks, at = {}, 8
+    while at < len(data):
+        end = at + 8 + int.from_bytes(data[at:at + 4], "big")
+        assert zlib.crc32(data[at + 4:end]) == int.from_bytes(data[end:end + 4], "big")
+        chunks[data[at + 4:at + 8]] = data[at + 8:end]
+        at = end + 4
+    assert list(chunks) == [b"IHDR", b"IDAT", b"IEND"]
+    width, height = struct.unpack(">II", chunks[b"IHDR"][:8])
+    pixels, stride = zlib.decompress(chunks[b"IDAT"]), 1 + 3 * width
+    assert len(pixels) == height * stride
+    return [pixels[row * stride + 1:(row + 1) * stride] for row in range(height)]
+
+
+def amber_pixels(lines):
+    return {
+        (column, row)
+        for row, line in enumerate(lines)
+        for column, (red, green, blue) in enumerate(zip(line[0::3], line[1::3], line[2::3]))
+        if red > green > blue + 30
+    }
+
+
+def keep_faces_of(name, source, target):
+    with open(source) as lines, open(target, "w") as file:
+        for line in lines:
+            if line.startswith("o "):
+                is_kept = line == f"o {name}\n"
+            if is_kept or line.startswith("v "):
+                file.write(line)
+
+
+make_tractor("tractor.obj", 48)
+keep_faces_of("valve", "tractor.obj", "valve.obj")
+listed, alone = cutaway("valve.obj", *VIEW)
+silhouette = amber_pixels(alone)
+assert listed == [] and len(silhouette) > 4000, (listed, len(silhouette))
+
+listed, picture = cutaway("tractor.obj", *VIEW)
+assert listed == [("cut", "hood")], listed
+assert amber_pixels(picture) == silhouette
