@@ -6,6 +6,7 @@ import ./figure { Figure, Normal }
 import ./funnel { Taper }
 import ./grid { Grid, band_rows }
 import ./mesh { Part }
+import ./outline
 import ./pixel { Hit, PartId, Pixel, Role }
 import ./raster { Interval, Nearness, no_surface }
 
@@ -18,6 +19,7 @@ pub data Spot {
   nearness: F32 = 0.0,
   normal: Normal = Normal { x: 0, y: 0, z: 0 },
   is_opened: Bool = false,
+  is_traced: Bool = false,  // An outlined part has a line in front of what the pixel shows.
   lost_by: PartId? = none,
 }
 
@@ -26,13 +28,22 @@ pub data Cutaway { spots: Grid<Spot>, roles: List<Role> }
 
 pub type Unseen = out_of_view | eye_touches(part: Text)
 
-pub fn render(parts: [Part], chosen: PartId, camera: Camera, taper: Taper) -> Cutaway {
+pub fn render(
+  parts: [Part],
+  chosen: PartId,
+  uncuttable: [PartId],
+  camera: Camera,
+  taper: Taper,
+) -> Cutaway {
   require chosen < parts.size
 
   figures = project(parts, chosen, camera)
   depth = render_depth(figures[chosen], camera)
-  roles =
-    List.filled_by(parts.size, part => if part == chosen { Role.chosen } else { Role.cuttable })
+  roles = parallel.filled_by(parts.size, part => {
+    is_uncuttable = uncuttable.has(u32(part))
+    role_of(part == chosen, is_uncuttable, is_uncuttable and blocks_view(figures[part], depth))
+  })
+
   surface = funnel.from_depth(depth, taper, camera.focal_length) else fail Unseen.out_of_view
   scene = Scene { figures, roles, chosen, funnel: surface, camera }
 
@@ -74,6 +85,25 @@ fn render_depth(figure: Figure, camera: Camera) -> Grid<Nearness> {
   depth
 }
 
+table role_of(is_chosen: Bool, is_uncuttable: Bool, is_blocking: Bool) -> Role {
+  true | _     | _    => :chosen
+  _    | false | _    => :cuttable
+  _    | _     | true => :outlined
+  _    | _     | _    => :solid
+}
+
+// Whether the figure is in front of the depth image's surface at any pixel.
+fn blocks_view(figure: Figure, depth: Grid<Nearness>) -> Bool {
+  var is_in_front = false
+  figure.each_span(figure.rows, (span, _) => {
+    for at, cell in depth.cells[span.row * depth.width..][span.columns.start..span.columns.end] {
+      if cell != no_surface and span.nearness_at(at) > cell { is_in_front = true }
+    }
+  })
+
+  is_in_front
+}
+
 type Scene {
   figures: List<Figure>,
   roles: List<Role>,
@@ -98,6 +128,14 @@ fn Scene.draw_band(self, rows: Interval, edit spots: [Spot]) {
       at = (row - rows.start) * width + column
       spots[at] = @to_spot(band.pixels[at], column, row)
     }
+  }
+
+  for part, figure in @figures {
+    if @roles[part] != :outlined or figure.rows.overlap(rows).is_empty() { continue }
+    outline.trace(figure, @camera, rows, (column, row, nearness) => {
+      edit spot = spots[(row - rows.start) * width + column]
+      if nearness > spot.nearness { spot.is_traced = true }
+    })
   }
 }
 

@@ -1,3 +1,4 @@
+import ./camera { View }
 import ./mesh { Mesh }
 import ./shapes { box, box_corners, box_triangles, point, straight_view }
 
@@ -8,7 +9,9 @@ fn panel(near: F64, far: F64) -> Part {
   box("panel", point(-50.0, -50.0, near), point(50.0, 50.0, far))
 }
 
-fn cut(parts: [Part]) -> Cutaway { render(parts, 0, Camera.new(straight_view()), 45.0) }
+fn cut(parts: [Part], uncuttable: [PartId] = []) -> Cutaway {
+  render(parts, 0, uncuttable, Camera.new(straight_view()), 45.0)
+}
 
 // The middle row: # is the chosen part, a digit another part, / a cap and . the background.
 fn middle_row(cutaway: Cutaway) -> Text {
@@ -50,7 +53,7 @@ test "a part made of overlapping shells, or turned inside out, is capped as one 
 }
 
 test "a panel that's flush with the chosen part hides none of it, and loses nothing" {
-  cutaway = render([panel(10.0, 12.0), valve()], 1, Camera.new(straight_view()), 45.0)
+  cutaway = render([panel(10.0, 12.0), valve()], 1, [], Camera.new(straight_view()), 45.0)
   expect middle_row(cutaway) == "0000000000000####0000000000000"
   expect cutaway.spots.cells.all(spot => spot.lost_by is none)
 }
@@ -62,4 +65,36 @@ test "a chosen part that's behind the eye, out of the picture or under a pixel i
 
 test "an eye inside a part is refused" {
   expect cut([valve(), panel(-1.0, 1.0)]) fails Unseen.eye_touches("panel")
+}
+
+fn traced_columns(cutaway: Cutaway) -> List<Int> {
+  List.filled_by(30, column => column).filter(column => cutaway.spots.at(column, 10).is_traced)
+}
+
+test "an uncuttable part in the way is an outline, even behind another one" {
+  outer = box("outer", point(-2.0, -2.0, 5.0), point(2.0, 2.0, 5.1))
+  inner = box("inner", point(-2.1, -2.1, 7.0), point(0.7, 2.1, 7.1))
+  cutaway = cut([valve(), outer, inner], [1, 2])
+  expect middle_row(cutaway) == ".............####............."
+  expect traced_columns(cutaway) == [11, 12, 15, 18]
+}
+
+test "an outline is hidden where a solid part is in front of it" {
+  rod = box("rod", point(-10.8, -1.8, 9.0), point(0.9, 1.8, 9.1))
+  expect traced_columns(cut([valve(), rod], [1])) == [3, 15]
+  expect traced_columns(cut([valve(), rod, panel(6.0, 8.0)], [1])) == [15]
+}
+
+test "an uncuttable part that's in the funnel, but not in the way, stays solid" {
+  post = box("post", point(1.5, -1.0, 5.0), point(2.5, 1.0, 5.1))
+  cutaway = cut([valve(), panel(6.0, 8.0), post], [2])
+  expect middle_row(cutaway) == "1111111////..####.22///1111111"
+  expect traced_columns(cutaway).is_empty()
+}
+
+test "the block that the chosen part stands on isn't in its way" (x: i8, y: i8) {
+  eye = point(F64(x) / 7.0, F64(y) / 7.0, 0.0)
+  view = View { ..straight_view(), eye, look_at: point(0.0, 0.0, 10.0), field_of_view: 20.0 }
+  cutaway = render([valve(), panel(11.0, 12.0)], 0, [1], Camera.new(view), 45.0)
+  expect cutaway.roles == [:chosen, :solid]
 }

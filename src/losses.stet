@@ -28,7 +28,8 @@ fn tally(spots: [Spot], part_count: Size) -> List<Int> {
 pub fn report(cutaway: Cutaway, parts: [Part]) -> Text {
   var text = ""
   for loss in find(cutaway.spots.cells, parts.size) {
-    text.add("cut\t{loss.pixels}\t{printf.replace_control_chars(parts[loss.part].name)}\n")
+    fate = if cutaway.roles[loss.part] is :outlined { "outlined" } else { "cut" }
+    text.add("{fate}\t{loss.pixels}\t{printf.replace_control_chars(parts[loss.part].name)}\n")
   }
 
   text

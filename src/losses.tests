@@ -2,9 +2,9 @@ import ./camera { Camera }
 import ./cutaway
 import ./shapes { box, point, straight_view }
 
-fn list_for(others: [Part]) -> Text {
+fn list_for(others: [Part], uncuttable: [u32] = []) -> Text {
   parts = [box("valve", point(-2.0, -2.0, 10.0), point(2.0, 2.0, 11.0))] + others
-  report(cutaway.render(parts, 0, Camera.new(straight_view()), 45.0), parts)
+  report(cutaway.render(parts, 0, uncuttable, Camera.new(straight_view()), 45.0), parts)
 }
 
 // It covers the middle 8 by 8 pixels.
@@ -32,4 +32,9 @@ test "a part that shows only its own cap where it was cut is listed" {
 
 test "a name can't add a line or a column" {
   expect list_for([lid("a\tb\rc")]) == "cut\t64\ta\u{fffd}b\u{fffd}c\n"
+}
+
+test "an outlined part is listed as that, and so is what was visible beside it" {
+  strap = box("strap", point(-0.8, -1.6, 4.0), point(0.8, 1.6, 4.1))
+  expect list_for([lid("lid"), strap], [2]) == "cut\t32\tlid\noutlined\t32\tstrap\n"
 }

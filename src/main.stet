@@ -21,6 +21,7 @@ data Options {
   find: Text,  // the part to show
   eye: Triple,  // where the viewer is
   out: cli.File,  // where to write the picture, as a PNG
+  uncuttable: List<Text>,  // never cut this part (may be repeated)
   look_at: Triple?,  // the point in the middle of the picture, if not the part's center
   up: Triple = Triple { point: vec3(0.0, 0.0, 1.0) },  // the direction that's up
   fov: FieldOfView = 40.0,  // the angle from the top of the picture to the bottom
@@ -34,6 +35,7 @@ Options is cli.Cli {
   find as "--find PART",
   eye as "--eye X,Y,Z",
   out as "-o --out FILE",
+  uncuttable as "--uncuttable PART",
   look_at as "--look-at X,Y,Z",
   up as "--up X,Y,Z",
   fov as "--fov DEGREES",
@@ -88,6 +90,7 @@ data Drawing { picture: List<u8>, list: Text }
 
 fn draw(machine: Machine, options: Options) -> Drawing {
   chosen = find_part(machine, options.find)
+  uncuttable = options.uncuttable.map(name => find_part(machine, name))
   center = machine.parts[chosen].mesh.center() else panic("a part that was read has a face")
   camera = Camera.new(View {
     eye: options.eye.point,
@@ -100,7 +103,7 @@ fn draw(machine: Machine, options: Options) -> Drawing {
     fail Failure.cannot_draw(problem.message)
   }
 
-  cut = cutaway.render(machine.parts, chosen, camera, options.taper) catch problem {
+  cut = cutaway.render(machine.parts, chosen, uncuttable, camera, options.taper) catch problem {
     fail Failure.cannot_draw(match problem {
       :out_of_view => "{options.find} covers no pixel of the picture from this viewpoint"
       :eye_touches(name) => "the eye is inside {name}, or right against it"

@@ -46,6 +46,7 @@ test "what can't be drawn is refused, and no picture is written" with scenarios 
       ("lid.obj {usual}", "lid.obj: an earlier file has a part named lid too"),
       ("valve.obj lid.obj --find pump --eye 0,0,0", "no part is named pump. Try valve, lid"),
       ("valve.obj lid.obj --find VAL --eye 0,0,0", "no part is named VAL. Try valve"),
+      ("{usual} --uncuttable hose", "no part is named hose. Try valve, lid"),
       ("{usual} --look-at 0,0,-1", "valve covers no pixel of the picture from this viewpoint"),
       ("{usual} --look-at 0,0,0", "the eye is at the point that it looks at"),
       ("valve.obj --find valve --eye 1,1,10.2", "the eye is inside valve, or right against it"),

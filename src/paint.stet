@@ -45,7 +45,12 @@ pub fn paint(spots: Grid<Spot>, focal_length: F64) -> Grid<Color> {
 // What's drawn over a pixel, which depends on its place and on its neighbors.
 data Marks { is_line: Bool, is_hatch: Bool, is_opening: Bool }
 
+// An outlined part's line is faint, so that what's behind it still shows.
 fn color_of(spot: Spot, marks: Marks) -> Color {
+  mix(solid_color(spot, marks), ink, if spot.is_traced { 40 } else { 0 })
+}
+
+fn solid_color(spot: Spot, marks: Marks) -> Color {
   match spot.sight {
     // Its lines are only a darker amber, and the opening's outline stops short of it.
     :chosen => mix(amber, bronze, if marks.is_line { 100 } else { shadow(spot.normal) })

@@ -15,7 +15,7 @@ fn letter(color: Color) -> Str {
 fn middle_row(others: [Part]) -> Text {
   camera = Camera.new(straight_view())
   parts = [box("valve", point(-2.0, -2.0, 10.0), point(2.0, 2.0, 11.0))] + others
-  picture = paint(cutaway.render(parts, 0, camera, 45.0).spots, camera.focal_length)
+  picture = paint(cutaway.render(parts, 0, [], camera, 45.0).spots, camera.focal_length)
   picture.cells[10 * 30..][..30].map(color => letter(color)).join("")
 }
 

@@ -65,3 +65,7 @@ assert listed == [] and len(silhouette) > 4000, (listed, len(silhouette))
 listed, picture = cutaway("tractor.obj", *VIEW)
 assert listed == [("cut", "hood")], listed
 assert amber_pixels(picture) == silhouette
+
+listed, picture = cutaway("tractor.obj", *VIEW, "--uncuttable", "hood", "--uncuttable", "fuel-line")
+assert listed == [("outlined", "hood")], listed
+assert amber_pixels(picture) == silhouette
