@@ -17,3 +17,7 @@
 5. The list names exactly the parts that lost visible pixels.
 6. A damaged or open mesh is refused with a reason, and never drawn wrongly.
 7. The picture never overwrites one of my meshes.
+
+## Other rules that a user would notice
+- The chosen part counts as 1/64 of a pixel's width nearer than it is, so a part that only touches
+  it is never in front of it.

@@ -1,5 +1,7 @@
+import random
 import ./camera { View }
-import ./mesh { Mesh }
+import ./mesh { Mesh, Point }
+import ./ray_model { Answer, Block, Seen }
 import ./shapes { box, box_corners, box_triangles, point, straight_view }
 
 // It covers the middle 4 by 4 pixels.
@@ -97,4 +99,47 @@ test "the block that the chosen part stands on isn't in its way" (x: i8, y: i8) 
   view = View { ..straight_view(), eye, look_at: point(0.0, 0.0, 10.0), field_of_view: 20.0 }
   cutaway = render([valve(), panel(11.0, 12.0)], 0, [1], Camera.new(view), 45.0)
   expect cutaway.roles == [:chosen, :solid]
+}
+
+fn random_point(edit rng: random.Rng) -> Point { point(rng.float(), rng.float(), rng.float()) }
+
+fn random_block(edit rng: random.Rng, spread: F64, size: F64) -> Block {
+  center = (random_point(edit rng) - 0.5) * spread
+  half = (random_point(edit rng) + 0.2) * size
+  Block { low: center - half, high: center + half, is_uncuttable: rng.below(4) == 0 }
+}
+
+fn Spot.answer(self) -> Answer {
+  seen: Seen = match @sight {
+    :background => :nothing
+    :chosen | :surface => :surface(@part)
+    :cap => :cap(@part)
+  }
+
+  Answer { seen, lost_by: @lost_by.map(part => Int(part)) }
+}
+
+// The seeds are fixed, because once in a great while a ray passes so close to an edge that rounding
+// decides. Blocks overlap, run out of the picture, and reach behind the eye.
+test "every pixel agrees with a ray caster" {
+  var rng = random.new(each(0..150))
+  eye = (random_point(edit rng) - 0.5).normalize_or_zero() * (3.5 + 5.0 * rng.float())
+  var blocks: List<Block> = [random_block(edit rng, 0.0, 0.8)]
+  while blocks.size < 8 {
+    block = random_block(edit rng, 7.0, 2.0)
+    if eye.max(block.low).min(block.high) != eye { blocks.push(block) }
+  }
+
+  view = View { ..straight_view(), eye, look_at: random_point(edit rng), field_of_view: 50.0 }
+  taper = 5.0 + 60.0 * rng.float()
+  parts = blocks.map(block => box("block", block.low, block.high))
+  uncuttable = List.filled_by(8, part => u32(part)).filter(part => blocks[part].is_uncuttable)
+  spots = render(parts, 0, uncuttable, Camera.new(view), taper).spots
+
+  // The funnel lies between the true one and one that's 0.5% steeper.
+  exact = ray_model.answers(blocks, view, taper, 1.0)
+  steeper = ray_model.answers(blocks, view, taper, 1.005)
+  for at, spot in spots.cells {
+    if spot.answer() != steeper[at] { expect (at, spot.answer()) == (at, exact[at]) }
+  }
 }
