@@ -3,7 +3,8 @@
 ## Open questions about the spec
 - **Which parts "lost visible pixels"?** We take it literally: a part loses a pixel if the uncut
   picture shows it there, and the surface that it shows is gone. So a part that's cut, but was
-  wholly hidden behind a panel, isn't listed.
+  wholly hidden behind a panel, isn't listed. A technician may want those too, so `--list-hidden`
+  adds them. Should that be the default?
 - **Is an outlined part on the list?** It isn't cut away, but it does lose its visible pixels. We
   list it, marked `outlined` in place of `cut`.
 - **When does an uncuttable part "block the view"?** We say when it's in front of the chosen part

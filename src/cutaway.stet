@@ -23,8 +23,9 @@ pub data Spot {
   lost_by: PartId? = none,
 }
 
-// `roles` has an item for each part.
-pub data Cutaway { spots: Grid<Spot>, roles: List<Role> }
+// `roles` has an item for each part. `cut_parts` have a surface cut away at some pixel, even if it
+// was a hidden one.
+pub data Cutaway { spots: Grid<Spot>, roles: List<Role>, cut_parts: Set<PartId> }
 
 pub type Unseen = out_of_view | eye_touches(part: Text)
 
@@ -48,8 +49,8 @@ pub fn render(
   scene = Scene { figures, roles, chosen, funnel: surface, camera }
 
   var spots = Grid.filled(camera.width, camera.height, Spot {})
-  spots.each_band((rows, edit band) => scene.draw_band(rows, edit band))
-  Cutaway { spots, roles }
+  cut_in_bands = spots.map_bands((rows, edit band) => scene.draw_band(rows, edit band))
+  Cutaway { spots, roles, cut_parts: Set.of(cut_in_bands.join([])) }
 }
 
 // The nearness of the chosen part's farthest point. That leaves room for surfaces that are 65,536
@@ -112,7 +113,8 @@ type Scene {
   camera: Camera,
 }
 
-fn Scene.draw_band(self, rows: Interval, edit spots: [Spot]) {
+// Returns the parts that are cut in these rows.
+fn Scene.draw_band(self, rows: Interval, edit spots: [Spot]) -> List<PartId> {
   width = @camera.width
   var band = Band.new(rows, @funnel)
 
@@ -137,11 +139,19 @@ fn Scene.draw_band(self, rows: Interval, edit spots: [Spot]) {
       if nearness > spot.nearness { spot.is_traced = true }
     })
   }
+
+  take band.cut_parts
 }
 
 // `windings` counts how often each ray has entered the current part, less how often it has left, on
 // its way to the funnel. It's zero between parts.
-type Band { rows: Interval, width: Int, pixels: List<Pixel>, windings: List<i32> }
+type Band {
+  rows: Interval,
+  width: Int,
+  pixels: List<Pixel>,
+  windings: List<i32>,
+  cut_parts: List<PartId> = [],
+}
 
 fn Band.new(rows: Interval, surface: Grid<Nearness>) -> Band {
   pixels = surface.band(rows).map(nearness => Pixel.new(nearness))
@@ -171,6 +181,7 @@ fn Band.add_part(edit self, figure: Figure, part: PartId, role: Role) {
     if is_cut { touched[line] = touched[line].hull(Interval { start, end }) }
   })
 
+  if touched.any(run => not run.is_empty()) { @cut_parts.push(part) }
   for run in touched {
     for at in run.start..run.end {
       if replace(edit @windings[at], 0) != 0 { @pixels[at].add_cap(part) }

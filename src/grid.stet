@@ -1,4 +1,5 @@
 // A value for each pixel of a picture.
+import parallel
 import ./raster { Interval, Side }
 
 // Pictures are drawn a band of rows at a time, so that the work stays in the cache.
@@ -24,10 +25,18 @@ pub inline fn Grid.nearest<T>(self, column: Int, row: Int) -> read T {
 // The cells of these rows.
 pub fn Grid.band<T>(self, rows: Interval) -> [T] { @cells[rows.start * @width..rows.end * @width] }
 
-// Calls `draw` with the rows and the cells of each band, on all cores.
-pub fn Grid.each_band<T>(edit self, draw: pure fn(Interval, edit [T])) {
-  width = @width
-  @cells.parallel_chunks(band_rows * width, (first, edit band) => {
-    draw(Interval { start: first / width, end: (first + band.size) / width }, edit band)
+// Calls `draw` with the rows and the cells of each band, on all cores, and returns its results.
+pub fn Grid.map_bands<T: Owned, U: Owned>(
+  edit self,
+  draw: pure fn(Interval, edit [T]) -> U,
+) -> List<U> {
+  (width, height) = (@width, @height)
+  bounds = List.filled_by(height.ceil_div(band_rows) + 1, at => min(at * band_rows, height) * width)
+  parallel.map_parts(edit @cells, bounds, (at, edit band) => {
+    draw(Interval { start: at * band_rows, end: min((at + 1) * band_rows, height) }, edit band)
   })
+}
+
+pub fn Grid.each_band<T: Owned>(edit self, draw: pure fn(Interval, edit [T])) {
+  _ = @map_bands(draw)
 }

@@ -24,10 +24,23 @@ fn tally(spots: [Spot], part_count: Size) -> List<Int> {
   counts
 }
 
+// The other parts that are cut or outlined. The uncut picture doesn't show what they lost.
+fn find_hidden(cutaway: Cutaway, visible: [Loss]) -> List<Loss> {
+  listed = Set.of(visible.map(loss => loss.part))
+  var hidden = List<Loss>()
+  for part, role in cutaway.roles {
+    is_changed = role is :outlined or cutaway.cut_parts.has(u32(part))
+    if is_changed and not listed.has(part) { hidden.push(Loss { part, pixels: 0 }) }
+  }
+
+  hidden
+}
+
 // A line for each part, with tabs between what happened to it, the pixels it lost and its name.
-pub fn report(cutaway: Cutaway, parts: [Part]) -> Text {
-  var text = ""
-  for loss in find(cutaway.spots.cells, parts.size) {
+pub fn report(cutaway: Cutaway, parts: [Part], with_hidden: Bool) -> Text {
+  var text = "", listed = find(cutaway.spots.cells, parts.size)
+  if with_hidden { listed.append(find_hidden(cutaway, listed)) }
+  for loss in listed {
     fate = if cutaway.roles[loss.part] is :outlined { "outlined" } else { "cut" }
     text.add("{fate}\t{loss.pixels}\t{printf.replace_control_chars(parts[loss.part].name)}\n")
   }

@@ -2,9 +2,13 @@ import ./camera { Camera }
 import ./cutaway
 import ./shapes { box, point, straight_view }
 
-fn list_for(others: [Part], uncuttable: [u32] = []) -> Text {
+fn list_for(others: [Part], uncuttable: [u32] = [], with_hidden: Bool = false) -> Text {
   parts = [box("valve", point(-2.0, -2.0, 10.0), point(2.0, 2.0, 11.0))] + others
-  report(cutaway.render(parts, 0, uncuttable, Camera.new(straight_view()), 45.0), parts)
+  report(
+    cutaway.render(parts, 0, uncuttable, Camera.new(straight_view()), 45.0),
+    parts,
+    with_hidden,
+  )
 }
 
 // It covers the middle 8 by 8 pixels.
@@ -17,12 +21,14 @@ test "a part in the way is listed with the pixels it lost" {
 test "nothing is listed if nothing is in the way" {
   behind = box("behind", point(-9.0, -9.0, 12.0), point(9.0, 9.0, 13.0))
   beside = box("beside", point(9.0, -1.0, 8.0), point(10.0, 1.0, 9.0))
-  expect list_for([behind, beside]) == ""
+  expect list_for([behind, beside], with_hidden: each(false, true)) == ""
 }
 
-test "a part that's cut, but couldn't be seen before, isn't listed" {
+test "a part that's cut, but couldn't be seen before, is only listed on request" {
   hidden = box("hidden", point(-1.0, -1.0, 7.0), point(1.0, 1.0, 8.0))
   expect list_for([hidden, lid("lid")]) == "cut\t64\tlid\n"
+  expect list_for([hidden, lid("lid")], [], true) == "cut\t64\tlid\ncut\t0\thidden\n"
+  expect list_for([hidden, lid("lid")], [1], true) == "cut\t64\tlid\noutlined\t0\thidden\n"
 }
 
 test "a part that shows only its own cap where it was cut is listed" {

@@ -22,6 +22,7 @@ data Options {
   eye: Triple,  // where the viewer is
   out: cli.File,  // where to write the picture, as a PNG
   uncuttable: List<Text>,  // never cut this part (may be repeated)
+  list_hidden: Bool,  // also list the parts that are cut or outlined behind others
   look_at: Triple?,  // the point in the middle of the picture, if not the part's center
   up: Triple = Triple { point: vec3(0.0, 0.0, 1.0) },  // the direction that's up
   fov: FieldOfView = 40.0,  // the angle from the top of the picture to the bottom
@@ -112,7 +113,7 @@ fn draw(machine: Machine, options: Options) -> Drawing {
 
   Drawing {
     picture: png.encode(paint.paint(cut.spots, camera.focal_length)),
-    list: losses.report(cut, machine.parts),
+    list: losses.report(cut, machine.parts, options.list_hidden),
   }
 }
 

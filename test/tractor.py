@@ -69,3 +69,7 @@ assert amber_pixels(picture) == silhouette
 listed, picture = cutaway("tractor.obj", *VIEW, "--uncuttable", "hood", "--uncuttable", "fuel-line")
 assert listed == [("outlined", "hood")], listed
 assert amber_pixels(picture) == silhouette
+
+listed, _ = cutaway("tractor.obj", *VIEW, "--uncuttable", "fuel-line", "--list-hidden")
+in_the_way = [("cut", name) for name in ("hood", "heat-shield", "air-filter", "oil-pipes")]
+assert listed == in_the_way + [("outlined", "fuel-line")], listed
