@@ -2,6 +2,7 @@
 import ./mesh { Part }
 import ./obj
 import ./pixel { PartId }
+import ./stl
 
 pub type Machine { pub readonly parts: List<Part> = [], ids: Map<Text, PartId> = Map() }
 
@@ -9,9 +10,17 @@ pub data RepeatedName { name: Text }
 
 pub fn Machine.new() -> Machine { Machine {} }
 
+// A file is read as OBJ unless its name ends in .stl.
 pub fn Machine.add_file(edit self, path: Str, contents: [u8]) {
-  (stem, _) = (path.cut_last('/').1 else path).cut_last('.')
-  for part in obj.read_parts(contents, stem) {
+  (stem, extension) = (path.cut_last('/').1 else path).cut_last('.')
+  is_stl = (extension else "").equals_no_case_ascii("stl")
+  parts: List<Part> = if is_stl {
+    [stl.read_part(contents, stem)]
+  } else {
+    obj.read_parts(contents, stem)
+  }
+
+  for part in take parts {
     if @ids.has(part.name) { fail RepeatedName { name: part.name } }
     @ids[part.name] = u32(@parts.size)
     @parts.push(part)

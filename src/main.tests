@@ -15,7 +15,12 @@ fn with_tool(scene: fn()) {
   scenarios.run(
     main,
     autostart: false,
-    files: [("valve.obj", inside), ("lid.obj", lid), ("bad.obj", "v 0 0 0\nf 1 2 3\n")],
+    files: [
+      ("valve.obj", inside),
+      ("lid.obj", lid),
+      ("bad.STL", lid),
+      ("bad.obj", "v 0 0 0\nf 1 2 3\n"),
+    ],
     scene,
   )
 }
@@ -43,6 +48,7 @@ test "what can't be drawn is refused, and no picture is written" with scenarios 
   with_tool(() => {
     for (arguments, message) in [
       ("bad.obj {usual}", "bad.obj: line 2: a face needs three or more of the points above it"),
+      ("bad.STL {usual}", "bad.STL: it's damaged or cut short, or isn't STL"),
       ("lid.obj {usual}", "lid.obj: an earlier file has a part named lid too"),
       ("valve.obj lid.obj --find pump --eye 0,0,0", "no part is named pump. Try valve, lid"),
       ("valve.obj lid.obj --find VAL --eye 0,0,0", "no part is named VAL. Try valve"),

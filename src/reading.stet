@@ -6,10 +6,15 @@ pub table Fault | message: Str {
   bad_point     | "a point needs three numbers between -1e38 and 1e38"
   bad_face      | "a face needs three or more of the points above it"
   tangled_face  | "the face crosses itself"
+  bad_facet     | "a facet needs three corners"
   bad_name      | "a name has to be UTF-8"
 }
 
-pub type BadFile = at_line(Int, Fault) | open_part(name: Text, from: Point, to: Point) | no_faces
+pub type BadFile =
+  | at_line(Int, Fault)
+  | open_part(name: Text, from: Point, to: Point)
+  | no_faces
+  | not_stl
 
 pub fn BadFile.message(self) -> Text {
   match self {
@@ -18,6 +23,7 @@ pub fn BadFile.message(self) -> Text {
       edge = "from {from.x},{from.y},{from.z} to {to.x},{to.y},{to.z}"
       "{name} isn't closed: there's a hole or a flipped face at the edge {edge}"
     }
+    :not_stl => "it's damaged or cut short, or isn't STL"
     :no_faces => "there are no faces in it"
   }
 }
