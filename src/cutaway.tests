@@ -143,3 +143,51 @@ test "every pixel agrees with a ray caster" {
     if spot.answer() != steeper[at] { expect (at, spot.answer()) == (at, exact[at]) }
   }
 }
+
+table Magnitude | factor: F64 {
+  zero          | 0.0
+  least         | 1.0e-300
+  tiny          | 1.0e-9
+  plain         | 1.0
+  large         | 1.0e9
+  greatest      | 7.0e35
+}
+
+data Odd { x: i8, y: i8, z: i8, magnitude: Magnitude }
+type TinySide = Int where 1 <= it <= 10
+
+fn Odd.point(self) -> Point { point(F64(@x), F64(@y), F64(@z)) * @magnitude.factor }
+
+test "at any scale, every pixel of the silhouette shows the chosen part" (
+  others: List<(Odd, Odd, Bool)>,
+  eye: Odd,
+  width: TinySide,
+  height: TinySide,
+) {
+  view = View {
+    ..straight_view(),
+    eye: eye.point(),
+    look_at: point(0.0, 0.0, 10.0),
+    field_of_view: each(1.0, 150.0),
+    width,
+    height,
+  }
+
+  camera = Camera.new(view) catch _ { return }
+  alone = render([valve()], 0, [], camera, 45.0) catch _ { return }
+  var parts: List<Part> = [valve()], uncuttable = List<PartId>()
+  for (low, high, is_uncuttable) in others {
+    if is_uncuttable { uncuttable.push(u32(parts.size)) }
+    parts.push(box("other", low.point(), high.point()))
+  }
+
+  cutaway = render(parts, 0, uncuttable, camera, each(1.0, 80.0)) catch problem {
+    expect problem == :eye_touches("other")
+    return
+  }
+
+  for at, spot in cutaway.spots.cells {
+    expect (spot.sight == :chosen) == (alone.spots.cells[at].sight == :chosen)
+    expect spot.lost_by != 0
+  }
+}
