@@ -15,6 +15,13 @@ pub type Taper = F64 where 1.0 <= it <= 80.0, "must be from 1 to 80 degrees"
 
 // Turns a depth image into its funnel, or returns none if the image has no surface in it.
 pub fn from_depth(take depth: Grid<Nearness>, taper: Taper, focal_length: F64) -> Grid<Nearness>? {
+  // On the silhouette, the funnel is never in front of the chosen part.
+  claim if result is some(funnel) {
+    funnel.cells.size == (old depth).cells.size and every at, surface in (old depth).cells {
+      surface == no_surface or funnel.cells[at] <= surface
+    }
+  }
+
   var deepest: Nearness? = none
   for edit cell in depth.cells {
     if cell == no_surface { cell = max_nearness } else { deepest = min(deepest else cell, cell) }
@@ -22,6 +29,10 @@ pub fn from_depth(take depth: Grid<Nearness>, taper: Taper, focal_length: F64) -
 
   spread(edit depth, F64(try deepest) / (focal_length * taper.to_radians().tan()))
   depth
+}
+
+spec fn is_no_nearer(after: [Nearness], before: [Nearness]) -> Bool {
+  after.size == before.size and every at in 0..before.size { after[at] <= before[at] }
 }
 
 // How many pixels away a pixel looks, across and down.
@@ -32,6 +43,8 @@ data Step { across: Int, down: Int, rise: Nearness }
 
 // `slope` is how much nearer a cone comes for each pixel from its tip.
 fn spread(edit funnel: Grid<Nearness>, slope: F64) {
+  claim is_no_nearer(funnel.cells, old funnel.cells)
+
   steps = steps_for(slope)
   for row in 0..funnel.height {
     finish_row(edit funnel, row, -1, steps, rise_over(1, 0, slope))
@@ -62,6 +75,8 @@ fn rise_over(across: Int, down: Int, slope: F64) -> Nearness {
 
 // Deepens a row from the rows above it, if `side` is -1, or below it, and then along itself.
 fn finish_row(edit funnel: Grid<Nearness>, row: Int, side: Int, steps: [Step], rise: Nearness) {
+  claim is_no_nearer(funnel.cells, old funnel.cells)
+
   width = funnel.width
   var line = copy funnel.cells[row * width..][..width]
   for step in steps {
@@ -80,6 +95,7 @@ fn finish_row(edit funnel: Grid<Nearness>, row: Int, side: Int, steps: [Step], r
 
 simd fn deepen(edit line: [Nearness], from: [Nearness], rise: Nearness) {
   require from.size == line.size
+  claim is_no_nearer(line, old line)
 
   for at in 0..line.size { line[at] = min(line[at], from[at] + rise) }
 }

@@ -5,8 +5,22 @@ import ./mesh { Part }
 
 pub data Loss { part: Size, pixels: Int }
 
+spec fn pixels_lost(spots: [Spot], part: Int) -> Int {
+  spots.count(spot => spot.lost_by is some(loser) and loser == part)
+}
+
 // The parts are in the order that they were given.
 pub fn find(spots: [Spot], part_count: Size) -> List<Loss> {
+  claim every loss in result {
+    loss.pixels > 0 and loss.pixels == pixels_lost(spots, loss.part)
+  }
+
+  claim every part in 0..part_count {
+    if pixels_lost(spots, part) > 0 {
+      any loss in result { loss.part == part }
+    }
+  }
+
   var losses = List<Loss>()
   for part, pixels in tally(spots, part_count) {
     if pixels > 0 { losses.push(Loss { part, pixels }) }
@@ -16,6 +30,9 @@ pub fn find(spots: [Spot], part_count: Size) -> List<Loss> {
 }
 
 fn tally(spots: [Spot], part_count: Size) -> List<Int> {
+  claim result.size == part_count
+  claim every part in 0..part_count { result[part] == pixels_lost(spots, part) }
+
   var counts = List.filled(part_count, 0)
   for spot in spots {
     if spot.lost_by is some(part) { counts[part] += 1 }

@@ -45,8 +45,13 @@ pub fn paint(spots: Grid<Spot>, focal_length: F64) -> Grid<Color> {
 // What's drawn over a pixel, which depends on its place and on its neighbors.
 data Marks { is_line: Bool, is_hatch: Bool, is_opening: Bool }
 
+spec fn is_amber(color: Color) -> Bool { color.red > color.green > color.blue + 30 }
+
 // An outlined part's line is faint, so that what's behind it still shows.
 fn color_of(spot: Spot, marks: Marks) -> Color {
+  // No line or shadow hides the chosen part, and nothing else can be mistaken for it.
+  claim is_amber(result) == (spot.sight == :chosen)
+
   mix(solid_color(spot, marks), ink, if spot.is_traced { 40 } else { 0 })
 }
 

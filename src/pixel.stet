@@ -27,6 +27,23 @@ pub fn Pixel.new(funnel: Nearness) -> Pixel { Pixel { funnel } }
 
 // Returns true if the surface is cut away.
 pub inline fn Pixel.add_surface(edit self, hit: Hit, role: Role) -> Bool {
+  claim result == (role == :cuttable and hit.nearness > old @funnel)
+  claim @funnel == old @funnel
+
+  // A surface that stays is shown, unless something at least as near already is.
+  claim @shown
+    == if not result and role != :outlined and hit.nearness > old @shown.nearness {
+      hit
+    } else {
+      old @shown
+    }
+
+  // Nothing hides the chosen part, whose surface is at or in front of the funnel, but a solid
+  // uncuttable part or more of itself.
+  claim if old @shown.nearness >= @funnel and role is :cuttable | :outlined {
+    @shown == old @shown and @is_cap == old @is_cap
+  }
+
   if role is :cuttable and hit.nearness > @funnel {
     if hit.nearness > @cut.nearness { @cut = hit }
     return true
@@ -45,6 +62,12 @@ pub inline fn Pixel.add_surface(edit self, hit: Hit, role: Role) -> Bool {
 // Records that the funnel passes through the inside of a part here. The wall's normal depends on
 // the pixels around this one, so it's left for the caller to find.
 pub fn Pixel.add_cap(edit self, part: PartId) {
+  claim if old @shown.nearness >= old @funnel {
+    self == old self
+  } else {
+    @is_cap and @shown.part == part and @shown.nearness == old @funnel
+  }
+
   if @funnel > @shown.nearness {
     @shown = Hit { ..miss, nearness: @funnel, part }
     @is_cap = true
