@@ -33,3 +33,8 @@ test "a skyline is covered exactly" (first: Height, rest: List<Height>, start: u
   for x, height in heights { outline.extend([(x, height), (x + 1, height)]) }
   expect covered_area(outline, start, flip) == F64(heights.sum())
 }
+
+test "a figure of eight is refused" {
+  outline = [(0, 0), (6, 0), (6, 6), (8, 6), (9, 5), (9, 4), (8, 3), (0, 3)]
+  expect covered_area(outline, 0, each(true, false)) fails Tangled {}
+}
