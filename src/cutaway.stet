@@ -77,8 +77,8 @@ fn project(parts: [Part], chosen: PartId, camera: Camera) -> List<Figure> {
 fn render_depth(figure: Figure, camera: Camera) -> Grid<Nearness> {
   var depth = Grid.filled<Nearness>(camera.width, camera.height, no_surface)
   depth.each_band((rows, edit band) => figure.each_span(rows, (span, _) => {
-    for at, edit cell in band[(span.row - rows.start)
-        * camera.width..][span.columns.start..span.columns.end] {
+    first = (span.row - rows.start) * camera.width
+    for at, edit cell in band[first..][span.columns.start..span.columns.end] {
       cell = max(cell, span.nearness_at(at))
     }
   }))
@@ -169,10 +169,8 @@ fn Band.add_part(edit self, figure: Figure, part: PartId, role: Role) {
     edit windings = @windings[start..end]
     var is_cut = false
     for at, edit pixel in @pixels[start..end] {
-      if pixel.add_surface(
-        Hit { nearness: span.nearness_at(at), part, normal: face.normal },
-        role,
-      ) {
+      hit = Hit { nearness: span.nearness_at(at), part, normal: face.normal }
+      if pixel.add_surface(hit, role) {
         windings[at] += face.facet.winding
         is_cut = true
       }
