@@ -9,6 +9,7 @@
   list it, marked `outlined` in place of `cut`.
 - **When does an uncuttable part "block the view"?** We say when it's in front of the chosen part
   at one pixel or more. All of it is then an outline. Otherwise it's solid, even inside the funnel.
+- **Is the list part of the picture?** We print it on standard output, and draw no legend.
 
 ## Rules that must always hold
 1. The part I asked for is never cut, and every pixel of its silhouette shows it.
@@ -16,9 +17,23 @@
 3. A cut part looks solid: its wall is capped just where the funnel passes through it.
 4. An uncuttable part is never cut. It's a faint outline if it blocks my view, and solid if not.
 5. The list names exactly the parts that lost visible pixels.
-6. A damaged or open mesh is refused with a reason, and never drawn wrongly.
+6. A mesh that's open or can't be parsed is refused with a reason, and not drawn.
 7. The picture never overwrites one of my meshes.
 
 ## Other rules that a user would notice
 - The chosen part counts as 1/64 of a pixel's width nearer than it is, so a part that only touches
   it is never in front of it.
+- The funnel starts at the chosen part's front surface. Its taper is measured from the deepest point
+  of that surface, as if that were in the middle of the picture. It's wider from nearer points.
+- The opening's outline goes around the pixels where the front surface was cut away, but never over
+  the chosen part. An outlined part's faint lines do cross it.
+- Where two cut parts overlap, the wall belongs to the one that was given first.
+- Pixels aren't antialiased, so each shows one part. A chosen part that covers none is refused.
+- An eye that's inside a part is refused. So is one with a surface in view at under 1/65,536 of the
+  depth of the chosen part's far end.
+- A part is closed if each edge is used as often one way as the other, once points at exactly the
+  same place are joined. It may be inside out, or made of shells that overlap.
+- A face may be concave. One that crosses itself is refused only if it can't be split into triangles.
+- A name that comes again in one OBJ file continues its part. The same name in two files is refused.
+- Coordinates are from -1e38 to 1e38, the field of view from 1 to 150 degrees, and the taper from 1
+  to 80 degrees.
