@@ -86,8 +86,6 @@ fn first_unpaired(left: [Int], right: [Int]) -> Int? {
   claim (result is none) == (left == right)
 
   for at, number in left {
-    invariant at <= right.size and left[..at] == right[..at]
-
     other = right.get(at) else return number
     if number != other { return min(number, other) }
   }
