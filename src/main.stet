@@ -118,6 +118,15 @@ fn draw(machine: Machine, options: Options) -> Drawing {
 }
 
 fn run(options: Options) {
+  // Nothing is saved until every mesh has been found to be a different file from the output.
+  claim before io.save_or_print(out, _) {
+    out is some(path) and every file in options.meshes {
+      any io.is_same_file(first, second) returned is_same {
+        not is_same and identical(first, file.path()) and identical(second, path)
+      }
+    }
+  }
+
   for file in options.meshes {
     is_input = io.is_same_file(file.path(), options.out.path()) catch e {
       fail Failure.cannot_start(e.unquoted())
@@ -144,6 +153,10 @@ fn report_error(exit_code: u8, message: Str) -> u8 {
 }
 
 fn main() -> u8 {
+  // Only `run` writes a file, and only in the way that its claim covers.
+  claim never uses files except [io.read, io.is_same_file, io.save_or_print]
+  claim never uses io.save_or_print except [run]
+
   options = cli.read<Options>("cutaway") catch e { return cli.report(e) }
   run(options) catch failure {
     return match failure {

@@ -89,6 +89,17 @@ test "the picture never overwrites a mesh" with scenarios {
   })
 }
 
+test "it doesn't overwrite a later mesh either" with scenarios {
+  with_tool(() => {
+    before = read_file("lid.obj")
+    for after in ["", "bad.obj"] {
+      expect run_command("{usual} {after} -o lid.obj")
+        == refusal(2, "the picture would overwrite lid.obj")
+      expect read_file("lid.obj") == before
+    }
+  })
+}
+
 test "whatever fails, the picture is whole or isn't there" with scenarios {
   with_tool(() => check_all_or_nothing("{usual} -o a.png"))
 }
