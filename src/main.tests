@@ -1,6 +1,6 @@
 // These tests run the real main on a simulated machine.
 import server/scenarios {
-  CommandResult, check_all_or_nothing, read_file, read_file_bytes, run_command,
+  CommandResult, check_all_or_nothing, read_file, read_file_bytes, run_command, write_file,
 }
 import ./png_reader
 import ./shapes { as_obj, box, point }
@@ -41,6 +41,59 @@ test "it writes the picture and prints the list" with scenarios {
       color => color.red > color.green and Int(color.green) > Int(color.blue) + 30
     )
     expect amber == 4 * 4
+  })
+}
+
+// The funnel reaches a part that's at half of the valve's depth 10 tan(taper) pixels from the
+// valve. The lid's 64 pixels are the valve's 16, then 16, 4, 16, 8 and 4 at 1, 1.4, 2, 2.2 and 2.8
+// away.
+test "the taper sets how wide the window is" with scenarios {
+  with_tool(() => {
+    for (taper, lost) in [(5, 16), (7, 32), (10, 36), (12, 52), (14, 60), (17, 64)] {
+      expect run_command("{usual} --taper {taper} -o a.png").stdout == "cut\t{lost}\tlid\n"
+    }
+  })
+}
+
+// The left, top, right and bottom pixels of the amber in the picture that these options give.
+fn amber_bounds(options: Str) -> (Int, Int, Int, Int) {
+  expect run_command("valve.obj --find valve --width 30 --height 20 {options} -o a.png")
+    == CommandResult {}
+  picture = png_reader.decode(read_file_bytes("a.png") else panic("there's no picture"))
+  var left = 30, top = 20, right = -1, bottom = -1
+  for at, color in picture.cells {
+    if color.red <= color.green or Int(color.green) <= Int(color.blue) + 30 { continue }
+    (left, right) = (min(left, at % 30), max(right, at % 30))
+    (top, bottom) = (min(top, at / 30), max(bottom, at / 30))
+  }
+
+  (left, top, right, bottom)
+}
+
+test "the eye, the point looked at, up and the field of view each move the part" with scenarios {
+  with_tool(() => {
+    expect amber_bounds("--eye 0,0,0 --up 0,-1,0 --fov 90") == (13, 8, 16, 11)
+    expect amber_bounds("--eye 0,0,5 --up 0,-1,0 --fov 90") == (11, 6, 18, 13)
+    expect amber_bounds("--eye 0,0,0 --up 0,-1,0 --fov 53.13") == (11, 6, 18, 13)
+    expect amber_bounds("--eye 1,0,0 --look-at 1,0,1 --up 0,-1,0 --fov 90") == (12, 8, 15, 11)
+    expect amber_bounds("--eye 1,0,0 --look-at 1,0,1 --up 1,0,0 --fov 90") == (13, 9, 16, 12)
+  })
+}
+
+test "any part can be the one to find, and any others uncuttable" with scenarios {
+  with_tool(() => {
+    write_file("shim.obj", as_obj([box("shim", point(-1.0, -1.0, 7.0), point(1.0, 1.0, 8.0))]))
+    for (options, list) in [
+      ("--find lid", ""),
+      ("--find valve", "cut\t64\tlid\n"),
+      ("--find valve --uncuttable valve", "cut\t64\tlid\n"),
+      ("--find valve --list-hidden", "cut\t64\tlid\ncut\t0\tshim\n"),
+      ("--find valve --uncuttable shim --uncuttable lid", "outlined\t64\tlid\n"),
+      ("--find valve --uncuttable shim --list-hidden", "cut\t64\tlid\noutlined\t0\tshim\n"),
+    ] {
+      expect run_command("shim.obj valve.obj lid.obj {options} --eye 0,0,0 {lens} -o a.png")
+        == CommandResult { stdout: list }
+    }
   })
 }
 
