@@ -1,7 +1,7 @@
 import ./camera { Camera }
 import ./cutaway
 import ./mesh { Part }
-import ./shapes { box, point, straight_view }
+import ./shapes { as_lines, box, point, straight_view }
 
 // O is the opening's outline, | a line, # amber, / a wall, . paper and = any other part.
 fn letter(color: Color) -> Str {
@@ -12,16 +12,114 @@ fn letter(color: Color) -> Str {
   if Int(color.green) > Int(color.blue) + 30 { "#" } else { "/" }
 }
 
-fn middle_row(others: [Part]) -> Text {
+fn picture_of(others: [Part], uncuttable: [u32] = []) -> Grid<Color> {
   camera = Camera.new(straight_view())
   parts = [box("valve", point(-2.0, -2.0, 10.0), point(2.0, 2.0, 11.0))] + others
-  picture = paint(cutaway.render(parts, 0, [], camera, 45.0).spots, camera.focal_length)
-  picture.cells[10 * 30..][..30].map(color => letter(color)).join("")
+  paint(cutaway.render(parts, 0, uncuttable, camera, 45.0).spots, camera.focal_length)
+}
+
+fn middle_row(others: [Part]) -> Text {
+  picture_of(others).cells[10 * 30..][..30].map(color => letter(color)).join("")
 }
 
 test "the opening is outlined, and its walls have a line at their far edge" {
   panel = box("panel", point(-50.0, -50.0, 6.0), point(50.0, 50.0, 8.0))
   expect middle_row([panel]) == "======|OO/|..####..|/OO|======"
+}
+
+test "the opening is outlined all the way around" {
+  sheet = box("sheet", point(-50.0, -50.0, 7.0), point(50.0, 50.0, 7.001))
+  expect as_lines(picture_of([sheet]).cells.map(color => letter(color))) == """
+    ==============================
+    ==============================
+    ==============================
+    ============||||||============
+    ==========||OOOOOO||==========
+    =========|OOOOOOOOOO|=========
+    =========|OO......OO|=========
+    ========|OO........OO|========
+    ========|OO..####..OO|========
+    ========|OO..####..OO|========
+    ========|OO..####..OO|========
+    ========|OO..####..OO|========
+    ========|OO........OO|========
+    =========|OO......OO|=========
+    =========|OOOOOOOOOO|=========
+    ==========||OOOOOO||==========
+    ============||||||============
+    ==============================
+    ==============================
+    ==============================
+    """
+}
+
+fn brightness(color: Color) -> Int { Int(color.red) + color.green + color.blue }
+
+// The pixels that an uncuttable part darkens: + if the line is faint but clear, and ? if it isn't.
+fn outline_of(parts: [Part]) -> Text {
+  without = picture_of([])
+  outlined = picture_of(parts, List.filled_by(parts.size, at => u32(at + 1)))
+  as_lines(List.filled_by(30 * 20, at => {
+    percent = 100 * brightness(outlined.cells[at]) / brightness(without.cells[at])
+    if outlined.cells[at] == without.cells[at] {
+      "."
+    } else if 50 <= percent <= 75 {
+      "+"
+    } else {
+      "?"
+    }
+  }))
+}
+
+test "a part in the way is a faint line on all four sides, which crosses the chosen part" {
+  strap = box("strap", point(-0.5, -4.0, 5.0), point(3.0, 3.0, 5.001))
+  expect outline_of([strap]) == """
+    ..............................
+    ..............................
+    ..............+++++++.........
+    ..............+.....+.........
+    ..............+.....+.........
+    ..............+.....+.........
+    ..............+.....+.........
+    ..............+.....+.........
+    ..............+.....+.........
+    ..............+.....+.........
+    ..............+.....+.........
+    ..............+.....+.........
+    ..............+.....+.........
+    ..............+.....+.........
+    ..............+.....+.........
+    ..............+++++++.........
+    ..............................
+    ..............................
+    ..............................
+    ..............................
+    """
+}
+
+test "walls are hatched in clear diagonal lines, which slant the other way on the next part" {
+  part = each(u32(0), 1)
+  wall = Spot { sight: :cap, part, nearness: 1.0, normal: Normal { x: 0, y: 0, z: -127 } }
+  picture = paint(Grid.filled(30, 3, wall), 10.0)
+  plain = picture.cells.max_by(color => brightness(color)) else panic("there are pixels")
+  letters = picture.cells.map(color => {
+    if color == plain { "." } else if Int(plain.green) - color.green >= 30 { "x" } else { "?" }
+  })
+
+  expect as_lines(letters)
+    == if part == 0 {
+      """
+        x......x......x......x......x.
+        ......x......x......x......x..
+        .....x......x......x......x...
+        """
+    } else {
+      """
+        ....x......x......x......x....
+        .....x......x......x......x...
+        ......x......x......x......x..
+        """
+    }
 }
 
 test "the opening's outline never covers the chosen part" {

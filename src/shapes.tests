@@ -61,3 +61,6 @@ pub fn as_obj(parts: [Part]) -> Text {
 
   text
 }
+
+// Lays out a letter for each pixel of a picture that's as wide as the straight view.
+pub fn as_lines(letters: [Str]) -> Text { letters.chunks(30).map(row => row.join("")).join("\n") }

@@ -1,0 +1,50 @@
+import ./camera { Camera }
+import ./mesh { Mesh }
+import ./shapes { as_lines, box, box_corners, box_triangles, point, straight_view }
+
+// Traces the top 10 rows in two bands, which meet at row `seam`.
+fn traced(mesh: Mesh, seam: Int) -> Text {
+  camera = Camera.new(straight_view())
+  figure = Figure.new(mesh, camera, 1.0e6)
+  var letters = List.filled<Str>(30 * 10, ".")
+  for rows in [Interval { start: 0, end: seam }, Interval { start: seam, end: 10 }] {
+    trace(figure, camera, rows, (column, row, _) => { letters[row * 30 + column] = "+" })
+  }
+
+  as_lines(letters)
+}
+
+// The block's front is columns 1 to 8 of rows 1 to 5, and its right side and its bottom run away.
+test "creases are traced both ways, wherever the bands meet" {
+  block = box("block", point(-7.0, -4.5, 5.0), point(-3.0, -2.0, 19.0))
+  expect traced(block.mesh, each(1..10)) == """
+    ..............................
+    .++++++++.....................
+    .+......++....................
+    .+......+.+...................
+    .+......+.+...................
+    .+++++++++.+..................
+    ...+++...++.+.................
+    ......+++++++.................
+    ..........+++.................
+    ..............................
+    """
+}
+
+test "a part is traced where it passes in front of itself, and not along the picture's edge" {
+  points = box_corners(point(-2.0, -2.8, 4.0), point(2.0, -0.8, 4.001))
+    + box_corners(point(-50.0, -50.0, 8.0), point(50.0, 50.0, 9.0))
+  triangles = box_triangles + box_triangles.map(t => [t[0] + 8, t[1] + 8, t[2] + 8])
+  expect traced(Mesh.new(points, triangles), each(1..10)) == """
+    ..............................
+    ..............................
+    ..............................
+    ..........++++++++++..........
+    ..........+........+..........
+    ..........+........+..........
+    ..........+........+..........
+    ..........++++++++++..........
+    ..............................
+    ..............................
+    """
+}
