@@ -30,6 +30,10 @@ const hatch_spacing = 7
 const opening_thickness = 2
 
 pub fn paint(spots: Grid<Spot>, focal_length: F64) -> Grid<Color> {
+  // The picture is amber at just the pixels that show the chosen part.
+  claim result.width == spots.width and result.height == spots.height
+  claim every at, spot in spots.cells { is_amber(result.cells[at]) == (spot.sight == :chosen) }
+
   var picture = Grid.filled(spots.width, spots.height, paper)
   picture.each_band((rows, edit band) => {
     for row in rows.start..rows.end {
@@ -47,10 +51,19 @@ data Marks { is_line: Bool, is_hatch: Bool, is_opening: Bool }
 
 spec fn is_amber(color: Color) -> Bool { color.red > color.green > color.blue + 30 }
 
+spec fn brightness(color: Color) -> Int { Int(color.red) + color.green + color.blue }
+
 // An outlined part's line is faint, so that what's behind it still shows.
 fn color_of(spot: Spot, marks: Marks) -> Color {
   // No line or shadow hides the chosen part, and nothing else can be mistaken for it.
   claim is_amber(result) == (spot.sight == :chosen)
+
+  // An outline can be seen on anything but a line of ink, and what's under it keeps half its light.
+  spec under = solid_color(spot, marks)
+  claim if not spot.is_traced { result == under }
+  claim if spot.is_traced and under != ink {
+    brightness(under) / 2 <= brightness(result) <= brightness(under) - 50
+  }
 
   mix(solid_color(spot, marks), ink, if spot.is_traced { 40 } else { 0 })
 }
@@ -65,6 +78,15 @@ fn solid_color(spot: Spot, marks: Marks) -> Color {
     :cap => mix(shade(wall_red, spot.normal), opening_red, if marks.is_hatch { 55 } else { 0 })
     :surface => shade(part_colors[spot.part % 6], spot.normal)
   }
+}
+
+// Hatching stands out from its wall, whichever way the wall is lit.
+pub proof fn hatching_shows(wall: Spot) {
+  require wall.sight == :cap
+
+  spec plain = Marks { is_line: false, is_hatch: false, is_opening: false }
+  claim brightness(solid_color(wall, Marks { ..plain, is_hatch: true }))
+    <= brightness(solid_color(wall, plain)) - 40
 }
 
 type Percent = Int where 0 <= it <= 100

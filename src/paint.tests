@@ -53,14 +53,14 @@ test "the opening is outlined all the way around" {
     """
 }
 
-fn brightness(color: Color) -> Int { Int(color.red) + color.green + color.blue }
+fn light_in(color: Color) -> Int { Int(color.red) + color.green + color.blue }
 
 // The pixels that an uncuttable part darkens: + if the line is faint but clear, and ? if it isn't.
 fn outline_of(parts: [Part]) -> Text {
   without = picture_of([])
   outlined = picture_of(parts, List.filled_by(parts.size, at => u32(at + 1)))
   as_lines(List.filled_by(30 * 20, at => {
-    percent = 100 * brightness(outlined.cells[at]) / brightness(without.cells[at])
+    percent = 100 * light_in(outlined.cells[at]) / light_in(without.cells[at])
     if outlined.cells[at] == without.cells[at] {
       "."
     } else if 50 <= percent <= 75 {
@@ -101,7 +101,7 @@ test "walls are hatched in clear diagonal lines, which slant the other way on th
   part = each(u32(0), 1)
   wall = Spot { sight: :cap, part, nearness: 1.0, normal: Normal { x: 0, y: 0, z: -127 } }
   picture = paint(Grid.filled(30, 3, wall), 10.0)
-  plain = picture.cells.max_by(color => brightness(color)) else panic("there are pixels")
+  plain = picture.cells.max_by(color => light_in(color)) else panic("there are pixels")
   letters = picture.cells.map(color => {
     if color == plain { "." } else if Int(plain.green) - color.green >= 30 { "x" } else { "?" }
   })
