@@ -1,8 +1,9 @@
 import random
 import ./camera { View }
+import ./losses
 import ./mesh { Mesh, Point }
-import ./ray_model { Answer, Block, Seen }
-import ./shapes { box, box_corners, box_triangles, point, straight_view }
+import ./ray_model { Answer, Block, Form, Seen }
+import ./shapes { as_part, box, box_corners, box_triangles, point, straight_view }
 
 // It covers the middle 4 by 4 pixels.
 fn valve() -> Part { box("valve", point(-2.0, -2.0, 10.0), point(2.0, 2.0, 11.0)) }
@@ -116,32 +117,84 @@ fn Spot.answer(self) -> Answer {
     :cap => :cap(@part)
   }
 
-  Answer { seen, lost_by: @lost_by.map(part => Int(part)) }
+  Answer { seen, lost_by: @lost_by.map(part => Int(part)), is_opened: @is_opened }
+}
+
+// The list as README.md describes it, for parts that are named by their positions.
+fn plain_list(pixels: [Answer], outlined: [Int], hidden: [Int], part_count: Int) -> Text {
+  var visible = "", behind = ""
+  for part in 0..part_count {
+    lost = pixels.count(pixel => pixel.lost_by == part)
+    line = "{if outlined.has(part) { "outlined" } else { "cut" }}\t{lost}\t{part}\n"
+    if lost > 0 { visible.add(line) } else if hidden.has(part) { behind.add(line) }
+  }
+
+  visible + behind
+}
+
+fn compare_with_rays(blocks: [Block], chosen: Int, view: View, taper: F64) {
+  ids = List.filled_by(blocks.size, part => part)
+  parts = ids.map(part => as_part("{part}", blocks[part]))
+  uncuttable = ids.filter(part => blocks[part].is_uncuttable).map(part => u32(part))
+  cutaway = render(parts, u32(chosen), uncuttable, Camera.new(view), taper)
+
+  // The funnel lies between the true one and one that's 0.5% steeper.
+  exact = ray_model.answers(blocks, chosen, view, taper, 1.0)
+  steeper = ray_model.answers(blocks, chosen, view, taper, 1.005)
+  pixels = cutaway.spots.cells.map(spot => spot.answer())
+  for at, pixel in pixels {
+    if pixel != steeper.pixels[at] { expect (at, pixel) == (at, exact.pixels[at]) }
+  }
+
+  cut_parts = ids.filter(part => cutaway.cut_parts.has(u32(part)))
+  expect steeper.cut.all(part => cut_parts.has(part)) and cut_parts.all(part => exact.cut.has(part))
+  expect ids.filter(part => cutaway.roles[part] is :outlined) == exact.outlined
+  expect losses.report(cutaway, parts, false) == plain_list(pixels, exact.outlined, [], parts.size)
+  expect losses.report(cutaway, parts, true)
+    == plain_list(pixels, exact.outlined, exact.outlined + cut_parts, parts.size)
 }
 
 // The seeds are fixed, because once in a great while a ray passes so close to an edge that rounding
 // decides. Blocks overlap, run out of the picture, and reach behind the eye.
 test "every pixel agrees with a ray caster" {
   var rng = random.new(each(0..150))
-  eye = (random_point(edit rng) - 0.5).normalize_or_zero() * (3.5 + 5.0 * rng.float())
+  eye = random_direction(edit rng) * (3.5 + 5.0 * rng.float())
   var blocks: List<Block> = [random_block(edit rng, 0.0, 0.8)]
   while blocks.size < 8 {
     block = random_block(edit rng, 7.0, 2.0)
-    if eye.max(block.low).min(block.high) != eye { blocks.push(block) }
+    if not block.has(eye) { blocks.push(block) }
   }
 
   view = View { ..straight_view(), eye, look_at: random_point(edit rng), field_of_view: 50.0 }
-  taper = 5.0 + 60.0 * rng.float()
-  parts = blocks.map(block => box("block", block.low, block.high))
-  uncuttable = List.filled_by(8, part => u32(part)).filter(part => blocks[part].is_uncuttable)
-  spots = render(parts, 0, uncuttable, Camera.new(view), taper).spots
+  compare_with_rays(blocks, 0, view, 5.0 + 60.0 * rng.float())
+}
 
-  // The funnel lies between the true one and one that's 0.5% steeper.
-  exact = ray_model.answers(blocks, view, taper, 1.0)
-  steeper = ray_model.answers(blocks, view, taper, 1.005)
-  for at, spot in spots.cells {
-    if spot.answer() != steeper[at] { expect (at, spot.answer()) == (at, exact[at]) }
+fn random_direction(edit rng: random.Rng) -> Point {
+  (random_point(edit rng) - 0.5).normalize_or_zero()
+}
+
+// Its axes may be left-handed, which turns its mesh inside out.
+fn turned_block(edit rng: random.Rng, spread: F64, size: F64) -> Block {
+  first = random_direction(edit rng)
+  second = first.cross(random_direction(edit rng)).normalize_or_zero()
+  third = first.cross(second) * if rng.below(2) == 0 { 1.0 } else { -1.0 }
+  form = Form.all[rng.below(3)]
+  Block { ..random_block(edit rng, spread, size), form, axes: [first, second, third] }
+}
+
+// The large blocks often have the chosen part or the eye in their cavities.
+test "turned blocks, hollow ones and tubes agree too, whichever part is chosen" {
+  var rng = random.new(each(0..150)), blocks = List<Block>()
+  eye = random_direction(edit rng) * (3.5 + 5.0 * rng.float())
+  while blocks.size < 7 {
+    block = turned_block(edit rng, 7.0, if blocks.size == 3 { 6.0 } else { 2.0 })
+    if not block.has(eye) { blocks.push(block) }
   }
+
+  chosen = rng.below(8)
+  blocks.insert(chosen, turned_block(edit rng, 0.0, 1.0))
+  view = View { ..straight_view(), eye, look_at: random_point(edit rng), field_of_view: 50.0 }
+  compare_with_rays(blocks, chosen, view, 5.0 + 60.0 * rng.float())
 }
 
 table Magnitude | factor: F64 {

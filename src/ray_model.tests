@@ -1,28 +1,76 @@
-// The spec, done the slow way for machines made of boxes: a ray for each pixel, and a true cone for
-// each pixel of the silhouette. It calls none of the renderer's code.
+// The spec, done the slow way for machines made of blocks: a ray for each pixel, and a true cone
+// for each pixel of the silhouette. It calls none of the renderer's code, and never sees a
+// triangle.
+import vectors { vec3 }
 import ./camera { View }
 import ./mesh { Point }
 
-pub data Block { low: Point, high: Point, is_uncuttable: Bool }
+// A hollow block has a closed cavity, and a tube is open at both ends of its third axis.
+pub type Form = full | hollow | tube
 
-// Parts are positions in the list of blocks, and the first is the chosen one.
+// `low` and `high` are measured along `axes`, which are unit vectors at right angles.
+pub data Block {
+  low: Point,
+  high: Point,
+  is_uncuttable: Bool,
+  form: Form = :full,
+  axes: [Point; 3] = [vec3(1.0, 0.0, 0.0), vec3(0.0, 1.0, 0.0), vec3(0.0, 0.0, 1.0)],
+}
+
+// The corners of the cavity or the bore.
+pub fn Block.inner(self) -> (Point, Point) {
+  size = @high - @low
+  wall = vec3(size.x, size.y, if @form is :tube { 0.0 } else { size.z }) * 0.15
+  (@low + wall, @high - wall)
+}
+
+fn Block.along_axes(self, point: Point) -> Point {
+  vec3(point.dot(@axes[0]), point.dot(@axes[1]), point.dot(@axes[2]))
+}
+
+pub fn Block.has(self, point: Point) -> Bool {
+  at = @along_axes(point)
+  (low, high) = @inner()
+  at.max(@low).min(@high) == at and (@form is :full or at.max(low).min(high) != at)
+}
+
+// Parts are positions in the list of blocks.
 pub type Seen = nothing | surface(Int) | cap(Int)
 
-pub data Answer { seen: Seen, lost_by: Int? }
+pub data Answer { seen: Seen, lost_by: Int?, is_opened: Bool }
 
-// The depths between which a ray is inside a block.
+// `cut` has the parts that reach in front of the funnel, whether or not that could be seen.
+pub data Answers { pixels: List<Answer>, outlined: List<Int>, cut: List<Int> }
+
+// The depths between which a ray is inside something.
 data Passage { enter: F64, leave: F64 }
 
-fn passage(block: Block, eye: Point, ray: Point) -> Passage? {
-  a = (block.low - eye) / ray
-  b = (block.high - eye) / ray
-  enter = max(min(a.x, b.x), max(min(a.y, b.y), min(a.z, b.z)))
-  leave = min(max(a.x, b.x), min(max(a.y, b.y), max(a.z, b.z)))
-  if 0.0 < enter < leave { Passage { enter, leave } } else { none }
+fn through_box(low: Point, high: Point, eye: Point, ray: Point) -> Passage {
+  a = (low - eye) / ray
+  b = (high - eye) / ray
+  Passage {
+    enter: max(min(a.x, b.x), max(min(a.y, b.y), min(a.z, b.z))),
+    leave: min(max(a.x, b.x), min(max(a.y, b.y), max(a.z, b.z))),
+  }
+}
+
+// The nearest comes first.
+fn passages(block: Block, eye: Point, ray: Point) -> List<Passage> {
+  (from, along) = (block.along_axes(eye), block.along_axes(ray))
+  (low, high) = block.inner()
+  outer = through_box(block.low, block.high, from, along)
+  inner = through_box(low, high, from, along)
+  pieces: List<Passage> = if block.form is :full or inner.leave <= inner.enter {
+    [outer]
+  } else {
+    [Passage { ..outer, leave: inner.enter }, Passage { ..outer, enter: inner.leave }]
+  }
+
+  pieces.filter(piece => 0.0 < piece.enter < piece.leave)
 }
 
 // `steepness` multiplies the cones' slope.
-pub fn answers(blocks: [Block], view: View, taper: F64, steepness: F64) -> List<Answer> {
+pub fn answers(blocks: [Block], chosen: Int, view: View, taper: F64, steepness: F64) -> Answers {
   focal = F64(view.height) / (2.0 * (view.field_of_view.to_radians() / 2.0).tan())
   forward = (view.look_at - view.eye).normalize_or_zero()
   right = forward.cross(view.up).normalize_or_zero()
@@ -30,25 +78,19 @@ pub fn answers(blocks: [Block], view: View, taper: F64, steepness: F64) -> List<
     x = F64(at % view.width) + 0.5 - F64(view.width) / 2.0
     y = F64(view.height) / 2.0 - F64(at / view.width) - 0.5
     ray = forward + right * (x / focal) + right.cross(forward) * (y / focal)
-    blocks.map(block => passage(block, view.eye, ray))
+    blocks.map(block => passages(block, view.eye, ray))
   })
 
   // The chosen part counts as 1/64 of a pixel nearer than it is, as NOTES.md says.
   var tips = Map<Int, F64>(), deepest = 0.0
-  for at, passages in rays {
-    through = passages[0] else continue
+  for at, ray in rays {
+    through = ray[chosen].first() else continue
     tips[at] = through.enter / (1.0 + 1.0 / 64.0 / focal)
     deepest = max(deepest, through.enter / (1.0 + 1.0 / 64.0 / focal))
   }
 
-  is_outlined = List.filled_by(
-    blocks.size,
-    part => blocks[part].is_uncuttable
-      and tips.any((at, tip) => rays[at][part] is some(through) and through.enter < tip),
-  )
-
   slope = steepness / (deepest * focal * taper.to_radians().tan())
-  List.filled_by(rays.size, at => {
+  funnels = List.filled_by(rays.size, at => {
     var funnel = 0.0
     for from, tip in tips {
       across = F64(at % view.width - from % view.width)
@@ -56,33 +98,66 @@ pub fn answers(blocks: [Block], view: View, taper: F64, steepness: F64) -> List<
       funnel = max(funnel, 1.0 / (1.0 / tip + slope * (across * across + down * down).sqrt()))
     }
 
-    answer(blocks, is_outlined, rays[at], tips.get(at), funnel)
+    funnel
   })
-}
 
-fn answer(blocks: [Block], is_outlined: [Bool], ray: [Passage?], tip: F64?, funnel: F64) -> Answer {
-  var before = List<(F64, Seen, Int)>(), after = List<(F64, Seen)>()
-  if tip is some(depth) {
-    before.push((depth, :surface(0), 0))
-    after.push((depth, :surface(0)))
-  }
-
-  for part in 1..blocks.size {
-    through = ray[part] else continue
-    before.push((through.enter, :surface(part), part))
-    if is_outlined[part] { continue }
-    if blocks[part].is_uncuttable or through.enter >= funnel {
-      after.push((through.enter, :surface(part)))
-    } else if through.leave >= funnel {
-      after.push((funnel, :cap(part)))
+  var outlined = List<Int>(), cut = List<Int>()
+  for part, block in blocks {
+    if part == chosen { continue }
+    if block.is_uncuttable {
+      if tips.any((at, tip) => starts_before(rays[at][part], tip)) { outlined.push(part) }
+    } else {
+      for at, funnel in funnels {
+        if starts_before(rays[at][part], funnel) { cut.push_unique(part) }
+      }
     }
   }
 
-  (_, was_seen, part) = before.min_by(hit => hit.0)
-    else return Answer { seen: :nothing, lost_by: none }
+  pixels = List.filled_by(rays.size, at => {
+    answer(blocks, chosen, outlined, rays[at], tips.get(at), funnels[at])
+  })
+
+  Answers { pixels, outlined, cut }
+}
+
+fn starts_before(pieces: [Passage], depth: F64) -> Bool { pieces.any(piece => piece.enter < depth) }
+
+// Of surfaces at the same depth, the part that was given first is the one that's seen.
+fn answer(
+  blocks: [Block],
+  chosen: Int,
+  outlined: [Int],
+  ray: [List<Passage>],
+  tip: F64?,
+  funnel: F64,
+) -> Answer {
+  var before = List<(F64, Int)>(), after = List<(F64, Seen)>(), first_cut = F64.infinity()
+  if tip is some(depth) {
+    before.push((depth, chosen))
+    after.push((depth, :surface(chosen)))
+  }
+
+  for part, pieces in ray {
+    if part == chosen { continue }
+    for through in pieces {
+      before.push((through.enter, part))
+      if outlined.has(part) { continue }
+      if blocks[part].is_uncuttable or through.enter >= funnel {
+        after.push((through.enter, :surface(part)))
+        continue
+      }
+
+      first_cut = min(first_cut, through.enter)
+      if through.leave >= funnel { after.push((funnel, :cap(part))) }
+    }
+  }
+
+  (old_depth, part) = before.min_by(hit => hit.0)
+    else return Answer { seen: :nothing, lost_by: none, is_opened: false }
 
   // A cap that's level with the chosen part doesn't hide it, whichever way the division rounded.
-  seen =
-    after.min_by(hit => if hit.1 is :cap(_) { hit.0 + 1.0e-12 } else { hit.0 })?.1 else :nothing
-  Answer { seen, lost_by: if seen == was_seen { none } else { part } }
+  (depth, seen) = after.min_by(hit => if hit.1 is :cap(_) { hit.0 + 1.0e-12 } else { hit.0 })
+    else (F64.infinity(), Seen.nothing)
+  is_kept = depth == old_depth and seen == :surface(part)
+  Answer { seen, lost_by: if is_kept { none } else { part }, is_opened: first_cut < depth }
 }

@@ -2,6 +2,7 @@
 import vectors { vec3 }
 import ./camera { View }
 import ./mesh { Mesh, Part, Point, Triangle }
+import ./ray_model { Block }
 
 pub fn point(x: F64, y: F64, z: F64) -> Point { vec3(x, y, z) }
 
@@ -35,6 +36,33 @@ pub const box_triangles: List<Triangle> = [
 pub fn box(name: Str, low: Point, high: Point) -> Part {
   mesh = Mesh.new(box_corners(low, high), box_triangles) catch _ { panic("a box is closed") }
   Part { name, mesh }
+}
+
+// The corners of a box's two ends, in the direction that their faces run.
+const box_ends: [[u32; 4]; 2] = [[0, 2, 3, 1], [4, 5, 7, 6]]
+
+pub fn as_part(name: Str, block: Block) -> Part {
+  (low, high) = block.inner()
+  points = (box_corners(block.low, block.high) + box_corners(low, high)).map(
+    at => block.axes[0] * at.x + block.axes[1] * at.y + block.axes[2] * at.z
+  )
+
+  // A box's first four triangles are its ends.
+  var triangles = copy box_triangles[if block.form is :tube { 4 } else { 0 }..]
+  if block.form is not :full {
+    triangles += triangles.map(t => [t[1] + 8, t[0] + 8, t[2] + 8])
+  }
+
+  if block.form is :tube {
+    for end in box_ends {
+      for at, corner in end {
+        next = end[(at + 1) % 4]
+        triangles.extend([[corner, next, next + 8], [corner, next + 8, corner + 8]])
+      }
+    }
+  }
+
+  Part { name, mesh: Mesh.new(points, triangles) catch _ { panic("a block is closed") } }
 }
 
 // From the origin along z, with y down, so that the point (x, y, z) is at 10x/z, 10y/z pixels from
