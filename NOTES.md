@@ -28,6 +28,8 @@
 - The opening's outline goes around the pixels where the front surface was cut away, but never over
   the chosen part. An outlined part's faint lines do cross it.
 - Where two cut parts overlap, the wall belongs to the one that was given first.
+- Where two surfaces are exactly flush, the part that was given first is the visible one, so it's
+  the one that can lose the pixel.
 - Pixels aren't antialiased, so each shows one part. A chosen part that covers none is refused.
 - An eye that's inside a part is refused. So is one with a surface in view at under 1/65,536 of the
   depth of the chosen part's far end.

@@ -197,6 +197,25 @@ test "turned blocks, hollow ones and tubes agree too, whichever part is chosen" 
   compare_with_rays(blocks, chosen, view, 5.0 + 60.0 * rng.float())
 }
 
+// Each block's front and back are at one of a few depths and face the eye, so many tie exactly.
+test "blocks whose faces are flush agree too" {
+  var rng = random.new(each(0..150))
+  blocks = List.filled_by(6, _ => {
+    block = random_block(edit rng, 9.0, 3.0)
+    near = F64(4 + 2 * rng.below(4))
+    Block {
+      low: point(block.low.x, block.low.y, near),
+      high: point(block.high.x, block.high.y, near + F64(2 + 2 * rng.below(2))),
+      is_uncuttable: rng.below(2) == 0,
+    }
+  })
+
+  valve = Block { low: point(-1.7, -1.3, 8.0), high: point(1.1, 1.9, 10.0), is_uncuttable: false }
+  chosen = rng.below(7)
+  taper = 5.0 + 60.0 * rng.float()
+  compare_with_rays(blocks[..chosen] + [valve] + blocks[chosen..], chosen, straight_view(), taper)
+}
+
 table Magnitude | factor: F64 {
   zero          | 0.0
   least         | 1.0e-300

@@ -44,3 +44,16 @@ test "an outlined part is listed as that, and so is what was visible beside it" 
   strap = box("strap", point(-0.8, -1.6, 4.0), point(0.8, 1.6, 4.1))
   expect list_for([lid("lid"), strap], [2]) == "cut\t32\tlid\noutlined\t32\tstrap\n"
 }
+
+test "of two parts that are flush, the one given first could be seen, and loses the pixels" {
+  expect list_for([lid("first"), lid("second")]) == "cut\t64\tfirst\n"
+  expect list_for([lid("first"), lid("second")], [1]) == "outlined\t64\tfirst\n"
+  expect list_for([lid("first"), lid("second")], [2]) == "cut\t64\tfirst\n"
+}
+
+test "a part is listed if one that's flush with it shows in its place" {
+  sticker = box("sticker", point(1.0, 0.0, 5.0), point(2.0, 1.0, 5.5))
+  post = box("post", point(1.0, 0.0, 5.0), point(2.0, 1.0, 5.1))
+  expect list_for([sticker, post], [2]) == "cut\t4\tsticker\n"
+  expect list_for([post, sticker], [1]) == ""
+}

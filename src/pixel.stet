@@ -13,14 +13,16 @@ pub data Hit { nearness: Nearness, part: PartId, normal: Normal }
 
 const miss = Hit { nearness: no_surface, part: 0, normal: Normal { x: 0, y: 0, z: 0 } }
 
-// `shown` is the nearest surface that stays, `cut` the nearest that's cut away, and `outlined` the
-// nearest of an outlined part. Of two that are equally near, the one that was added first counts.
+// `shown` is the nearest surface that stays, `cut` the nearest that's cut away, and `uncut` the
+// nearest of all, which the uncut picture shows. Of two that are equally near, the one that was
+// added first counts. `lost_by` is the part that the uncut picture shows, if that surface is gone.
 pub type Pixel {
   pub readonly funnel: Nearness,
   pub readonly shown: Hit = miss,
   pub readonly is_cap: Bool = false,
-  pub readonly cut: Hit = miss,
-  pub readonly outlined: Hit = miss,
+  pub readonly cut: Nearness = no_surface,
+  pub readonly uncut: Nearness = no_surface,
+  pub readonly lost_by: PartId? = none,
 }
 
 pub fn Pixel.new(funnel: Nearness) -> Pixel { Pixel { funnel } }
@@ -44,19 +46,30 @@ pub inline fn Pixel.add_surface(edit self, hit: Hit, role: Role) -> Bool {
     @shown == old @shown and @is_cap == old @is_cap
   }
 
-  if role is :cuttable and hit.nearness > @funnel {
-    if hit.nearness > @cut.nearness { @cut = hit }
-    return true
+  // The surface that the uncut picture shows decides the loss, even if another is flush with it.
+  claim @uncut == max(old @uncut, hit.nearness)
+  claim if hit.nearness <= old @uncut {
+    @lost_by == old @lost_by
+  } else if result or role == :outlined {
+    @lost_by == hit.part
+  } else {
+    @lost_by is none
   }
 
-  if role is :outlined {
-    if hit.nearness > @outlined.nearness { @outlined = hit }
-  } else if hit.nearness > @shown.nearness {
+  is_cut = role is :cuttable and hit.nearness > @funnel
+  is_gone = is_cut or role is :outlined
+  if hit.nearness > @uncut {
+    @uncut = hit.nearness
+    @lost_by = if is_gone { hit.part } else { none }
+  }
+
+  if is_cut { @cut = max(@cut, hit.nearness) }
+  if not is_gone and hit.nearness > @shown.nearness {
     @shown = hit
     @is_cap = false
   }
 
-  false
+  is_cut
 }
 
 // Records that the funnel passes through the inside of a part here. The wall's normal depends on
@@ -75,10 +88,4 @@ pub fn Pixel.add_cap(edit self, part: PartId) {
 }
 
 // Whether this pixel looks through the window.
-pub fn Pixel.is_opened(self) -> Bool { @cut.nearness > @shown.nearness }
-
-// The part that the uncut picture shows here, if that surface is gone.
-pub fn Pixel.lost_by(self) -> PartId? {
-  gone = if @outlined.nearness > @cut.nearness { @outlined } else { @cut }
-  if gone.nearness > @shown.nearness { gone.part } else { none }
-}
+pub fn Pixel.is_opened(self) -> Bool { @cut > @shown.nearness }
