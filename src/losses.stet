@@ -9,17 +9,24 @@ spec fn pixels_lost(spots: [Spot], part: Int) -> Int {
   spots.count(spot => spot.lost_by is some(loser) and loser == part)
 }
 
-// The parts are in the order that they were given.
+// No part is there twice, and they're in the order that they were given.
+spec fn is_in_order(losses: [Loss]) -> Bool {
+  every later in 0..losses.size {
+    every earlier in 0..later { losses[earlier].part < losses[later].part }
+  }
+}
+
+spec fn names(losses: [Loss], part: Int) -> Bool {
+  any loss in losses { loss.part == part }
+}
+
 pub fn find(spots: [Spot], part_count: Size) -> List<Loss> {
+  claim is_in_order(result)
   claim every loss in result {
-    loss.pixels > 0 and loss.pixels == pixels_lost(spots, loss.part)
+    loss.part < part_count and loss.pixels > 0 and loss.pixels == pixels_lost(spots, loss.part)
   }
 
-  claim every part in 0..part_count {
-    if pixels_lost(spots, part) > 0 {
-      any loss in result { loss.part == part }
-    }
-  }
+  claim every part in 0..part_count { names(result, part) == (pixels_lost(spots, part) > 0) }
 
   var losses = List<Loss>()
   for part, pixels in tally(spots, part_count) {
@@ -43,6 +50,14 @@ fn tally(spots: [Spot], part_count: Size) -> List<Int> {
 
 // The other parts that are cut or outlined. The uncut picture doesn't show what they lost.
 fn find_hidden(cutaway: Cutaway, visible: [Loss]) -> List<Loss> {
+  claim is_in_order(result)
+  claim every loss in result { loss.part < cutaway.roles.size and loss.pixels == 0 }
+  claim every part, role in cutaway.roles {
+    names(result, part)
+      == (not names(visible, part)
+        and (role == :outlined or any cut in cutaway.cut_parts { cut == part }))
+  }
+
   listed = Set.of(visible.map(loss => loss.part))
   var hidden = List<Loss>()
   for part, role in cutaway.roles {
