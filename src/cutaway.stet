@@ -76,12 +76,13 @@ fn project(parts: [Part], chosen: PartId, camera: Camera) -> List<Figure> {
 
 fn render_depth(figure: Figure, camera: Camera) -> Grid<Nearness> {
   var depth = Grid.filled<Nearness>(camera.width, camera.height, no_surface)
-  depth.each_band((rows, edit band) => figure.each_span(rows, (span, _) => {
-    first = (span.row - rows.start) * camera.width
-    for at, edit cell in band[first..][span.columns.start..span.columns.end] {
-      cell = max(cell, span.nearness_at(at))
+  depth.each_band((rows, edit band) => {
+    for stroke in figure.strokes(rows, camera.width) {
+      for at in stroke.cells.start..stroke.cells.end {
+        band[at] = max(band[at], stroke.nearness_at(at))
+      }
     }
-  }))
+  })
 
   depth
 }
@@ -95,14 +96,17 @@ table role_of(is_chosen: Bool, is_uncuttable: Bool, is_blocking: Bool) -> Role {
 
 // Whether the figure is in front of the depth image's surface at any pixel.
 fn blocks_view(figure: Figure, depth: Grid<Nearness>) -> Bool {
-  var is_in_front = false
-  figure.each_span(figure.rows, (span, _) => {
-    for at, cell in depth.cells[span.row * depth.width..][span.columns.start..span.columns.end] {
-      if cell != no_surface and span.nearness_at(at) > cell { is_in_front = true }
+  for band in 0..depth.band_count() {
+    rows = depth.rows_of(band)
+    cells = depth.band(rows)
+    for stroke in figure.strokes(rows, depth.width) {
+      for at in stroke.cells.start..stroke.cells.end {
+        if cells[at] != no_surface and stroke.nearness_at(at) > cells[at] { return true }
+      }
     }
-  })
+  }
 
-  is_in_front
+  false
 }
 
 type Scene {
@@ -161,23 +165,18 @@ fn Band.new(rows: Interval, surface: Grid<Nearness>) -> Band {
 fn Band.add_part(edit self, figure: Figure, part: PartId, role: Role) {
   // For each row, the pixels at which the part may have been cut.
   var touched = [Interval { start: 0, end: 0 }; band_rows]
-  rows = @rows
-  figure.each_span(rows, (span, face) => {
-    line = span.row - rows.start
-    start = line * @width + span.columns.start
-    end = line * @width + span.columns.end
-    edit windings = @windings[start..end]
+  for stroke in figure.strokes(@rows, @width) {
     var is_cut = false
-    for at, edit pixel in @pixels[start..end] {
-      hit = Hit { nearness: span.nearness_at(at), part, normal: face.normal }
-      if pixel.add_surface(hit, role) {
-        windings[at] += face.facet.winding
+    for at in stroke.cells.start..stroke.cells.end {
+      hit = Hit { nearness: stroke.nearness_at(at), part, normal: stroke.normal }
+      if @pixels[at].add_surface(hit, role) {
+        @windings[at] += stroke.winding
         is_cut = true
       }
     }
 
-    if is_cut { touched[line] = touched[line].hull(Interval { start, end }) }
-  })
+    if is_cut { touched[stroke.row] = touched[stroke.row].hull(stroke.cells) }
+  }
 
   if touched.any(run => not run.is_empty()) { @cut_parts.push(part) }
   for run in touched {

@@ -3,7 +3,7 @@
 import ./camera { Camera, borders_crossed, clip }
 import ./grid { band_rows }
 import ./mesh { Mesh, Point }
-import ./raster { Facet, Interval, Span, Vertex, max_nearness }
+import ./raster { Facet, Interval, Nearness, Span, Vertex, max_nearness }
 
 // A unit vector in the camera's axes, times `normal_length`, that points to the viewer's side.
 pub data Normal { x: i8, y: i8, z: i8 }
@@ -36,6 +36,34 @@ pub inline fn Figure.each_span(self, rows: Interval, visit: fn(Span, Face)) {
       face.facet.each_span(in_band, span => visit(span, face))
     }
   }
+}
+
+// A span of a face. `row` and `cells` count from the top left of the rows that were asked for.
+pub data Stroke { row: u16, cells: Interval, nearness: Int, step: Int, normal: Normal, winding: i8 }
+
+pub inline fn Stroke.nearness_at(self, cell: Int) -> Nearness {
+  @nearness + @step * (cell - @cells.start)
+}
+
+// The figure's spans in these rows of a picture that's `width` wide.
+pub fn Figure.strokes(self, rows: Interval, width: Int) -> List<Stroke> {
+  var strokes = List<Stroke>()
+  @each_span(rows, (span, face) => {
+    row = span.row - rows.start
+    strokes.push(Stroke {
+      row: u16(row),
+      cells: Interval {
+        start: row * width + span.columns.start,
+        end: row * width + span.columns.end,
+      },
+      nearness: span.nearness,
+      step: span.step,
+      normal: face.normal,
+      winding: face.facet.winding,
+    })
+  })
+
+  strokes
 }
 
 // A ray from outside a closed mesh leaves it as often as it enters. Any pixel's ray will do.

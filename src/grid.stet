@@ -22,6 +22,12 @@ pub inline fn Grid.nearest<T>(self, column: Int, row: Int) -> read T {
   @at(column.clamp(0, @width - 1), row.clamp(0, @height - 1))
 }
 
+pub fn Grid.band_count<T>(self) -> Int { @height.ceil_div(band_rows) }
+
+pub fn Grid.rows_of<T>(self, band: Int) -> Interval {
+  Interval { start: band * band_rows, end: min((band + 1) * band_rows, @height) }
+}
+
 // The cells of these rows.
 pub fn Grid.band<T>(self, rows: Interval) -> [T] { @cells[rows.start * @width..rows.end * @width] }
 
