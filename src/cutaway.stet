@@ -2,9 +2,9 @@
 import parallel
 import vectors { vec3 }
 import ./camera { Camera }
-import ./figure { Figure, Normal }
+import ./figure { Figure, Normal, Stroke, front_of }
 import ./funnel { Taper }
-import ./grid { Grid, band_rows }
+import ./grid { Grid, band_rows, rows_of }
 import ./mesh { Part }
 import ./outline
 import ./pixel { Hit, PartId, Pixel, Role }
@@ -38,19 +38,7 @@ pub fn render(
 ) -> Cutaway {
   require chosen < parts.size
 
-  figures = project(parts, chosen, camera)
-  depth = render_depth(figures[chosen], camera)
-  roles = parallel.filled_by(parts.size, part => {
-    is_uncuttable = uncuttable.has(u32(part))
-    role_of(part == chosen, is_uncuttable, is_uncuttable and blocks_view(figures[part], depth))
-  })
-
-  surface = funnel.from_depth(depth, taper, camera.focal_length) else fail Unseen.out_of_view
-  scene = Scene { figures, roles, chosen, funnel: surface, camera }
-
-  var spots = Grid.filled(camera.width, camera.height, Spot {})
-  cut_in_bands = spots.map_bands((rows, edit band) => scene.draw_band(rows, edit band))
-  Cutaway { spots, roles, cut_parts: Set.of(cut_in_bands.join([])) }
+  Scene.new(project(parts, chosen, camera), chosen, uncuttable, camera, taper).draw()
 }
 
 // The nearness of the chosen part's farthest point. That leaves room for surfaces that are 65,536
@@ -75,16 +63,33 @@ fn project(parts: [Part], chosen: PartId, camera: Camera) -> List<Figure> {
 }
 
 fn render_depth(figure: Figure, camera: Camera) -> Grid<Nearness> {
+  claim result.width == camera.width and result.height == camera.height
+  claim every at, cell in result.cells { cell == figure.front_at(camera, at) }
+
   var depth = Grid.filled<Nearness>(camera.width, camera.height, no_surface)
   depth.each_band((rows, edit band) => {
-    for stroke in figure.strokes(rows, camera.width) {
-      for at in stroke.cells.start..stroke.cells.end {
-        band[at] = max(band[at], stroke.nearness_at(at))
-      }
+    prove every cell in band { cell == no_surface }
+    add_depth(edit band, figure.strokes(rows, camera.width))
+    prove rows == rows_of(rows.start / band_rows, camera.height)
+    prove band.size == (rows.end - rows.start) * camera.width
+    prove every at, cell in band {
+      cell == figure.front_at(camera, rows.start * camera.width + at)
+    } by {
+      index_splits(rows.start / band_rows, at, band_rows * camera.width)
     }
   })
 
   depth
+}
+
+fn add_depth(edit cells: [Nearness], strokes: [Stroke]) {
+  claim every at, cell in cells { cell == max((old cells)[at], front_of(strokes, at)) }
+
+  for stroke in strokes {
+    for at in stroke.cells.start..stroke.cells.end {
+      cells[at] = max(cells[at], stroke.nearness_at(at))
+    }
+  }
 }
 
 table role_of(is_chosen: Bool, is_uncuttable: Bool, is_blocking: Bool) -> Role {
@@ -95,14 +100,39 @@ table role_of(is_chosen: Bool, is_uncuttable: Bool, is_blocking: Bool) -> Role {
 }
 
 // Whether the figure is in front of the depth image's surface at any pixel.
-fn blocks_view(figure: Figure, depth: Grid<Nearness>) -> Bool {
+fn blocks_view(figure: Figure, depth: Grid<Nearness>, camera: Camera) -> Bool {
+  proved require depth.width == camera.width and depth.height == camera.height
+  claim result
+    == any at, cell in depth.cells { cell != no_surface and figure.front_at(camera, at) > cell }
+
   for band in 0..depth.band_count() {
-    rows = depth.rows_of(band)
+    invariant every at in 0..min(band * band_rows * camera.width, depth.cells.size) {
+      depth.cells[at] == no_surface or figure.front_at(camera, at) <= depth.cells[at]
+    }
+
+    rows = rows_of(band, camera.height)
     cells = depth.band(rows)
-    for stroke in figure.strokes(rows, depth.width) {
-      for at in stroke.cells.start..stroke.cells.end {
-        if cells[at] != no_surface and stroke.nearness_at(at) > cells[at] { return true }
-      }
+    strokes = figure.strokes(rows, camera.width)
+    spec first = band * band_rows * camera.width
+    prove every at in first..first + cells.size {
+      figure.front_at(camera, at) == front_of(strokes, at - first)
+        and depth.cells[at] == cells[at - first]
+    } by {
+      index_splits(band, at - first, band_rows * camera.width)
+    }
+
+    if is_in_front(strokes, cells) { return true }
+  }
+
+  false
+}
+
+fn is_in_front(strokes: [Stroke], depth: [Nearness]) -> Bool {
+  claim result == any at, cell in depth { cell != no_surface and front_of(strokes, at) > cell }
+
+  for stroke in strokes {
+    for at in stroke.cells.start..stroke.cells.end {
+      if depth[at] != no_surface and stroke.nearness_at(at) > depth[at] { return true }
     }
   }
 
@@ -115,6 +145,69 @@ type Scene {
   chosen: PartId,
   funnel: Grid<Nearness>,
   camera: Camera,
+}
+  claim @roles.size == @figures.size and @chosen < @figures.size
+  claim @funnel.width == @camera.width and @funnel.height == @camera.height
+  claim every part, role in @roles { (role == :chosen) == (part == @chosen) }
+
+  // Neither the funnel nor a solid part is ever in front of the chosen part.
+  claim every at, cell in @funnel.cells {
+    @figures[@chosen].front_at(@camera, at) == no_surface
+      or cell <= @figures[@chosen].front_at(@camera, at)
+  }
+
+  claim every part, role in @roles {
+    if role == :solid { not hides(@figures[part], @figures[@chosen], @camera) }
+  }
+
+// Whether one figure is in front of another at any pixel.
+spec fn hides(figure: Figure, other: Figure, camera: Camera) -> Bool {
+  any at in 0..camera.width * camera.height {
+    no_surface < other.front_at(camera, at) < figure.front_at(camera, at)
+  }
+}
+
+fn Scene.new(
+  take figures: List<Figure>,
+  chosen: PartId,
+  uncuttable: [PartId],
+  camera: Camera,
+  taper: Taper,
+) -> Scene {
+  claim if succeeds {
+    identical(result.figures, old figures)
+      and result.chosen == chosen
+      and identical(result.camera, camera)
+  }
+
+  claim if succeeds {
+    every part, role in result.roles {
+      if part != chosen {
+        (role == :cuttable) == not (any id in uncuttable { id == part })
+          and (role == :outlined)
+            == (role != :cuttable and hides(result.figures[part], result.figures[chosen], camera))
+      }
+    }
+  }
+
+  depth = render_depth(figures[chosen], camera)
+  roles = parallel.filled_by(figures.size, part => {
+    is_uncuttable = uncuttable.has(u32(part))
+    role_of(
+      part == chosen,
+      is_uncuttable,
+      is_uncuttable and blocks_view(figures[part], depth, camera),
+    )
+  })
+
+  surface = funnel.from_depth(depth, taper, camera.focal_length) else fail Unseen.out_of_view
+  Scene { figures, roles, chosen, funnel: surface, camera }
+}
+
+fn Scene.draw(self) -> Cutaway {
+  var spots = Grid.filled(@camera.width, @camera.height, Spot {})
+  cut_in_bands = spots.map_bands((rows, edit band) => @draw_band(rows, edit band))
+  Cutaway { spots, roles: @roles, cut_parts: Set.of(cut_in_bands.join([])) }
 }
 
 // Returns the parts that are cut in these rows.

@@ -1,9 +1,9 @@
 // A part's mesh as it falls on the screen, sorted into bands of rows so that each core can draw its
 // own band.
 import ./camera { Camera, borders_crossed, clip }
-import ./grid { band_rows }
+import ./grid { band_rows, rows_of }
 import ./mesh { Mesh, Point }
-import ./raster { Facet, Interval, Nearness, Span, Vertex, max_nearness }
+import ./raster { Facet, Interval, Nearness, Span, Vertex, max_nearness, no_surface }
 
 // A unit vector in the camera's axes, times `normal_length`, that points to the viewer's side.
 pub data Normal { x: i8, y: i8, z: i8 }
@@ -43,6 +43,32 @@ pub data Stroke { row: u16, cells: Interval, nearness: Int, step: Int, normal: N
 
 pub inline fn Stroke.nearness_at(self, cell: Int) -> Nearness {
   @nearness + @step * (cell - @cells.start)
+}
+
+// The stroke's nearness at a cell, or no_surface if it doesn't cover that cell.
+pub spec fn Stroke.sample(self, cell: Int) -> Int {
+  if @cells.start <= cell < @cells.end {
+    @nearness + @step * (cell - @cells.start)
+  } else {
+    no_surface
+  }
+}
+
+// The nearest of these strokes at a cell, or no_surface if none covers it.
+pub spec fn front_of(strokes: [Stroke], cell: Int) -> Int {
+  claim every stroke in strokes { stroke.sample(cell) <= result }
+  claim result >= no_surface
+  claim result == no_surface or any stroke in strokes { stroke.sample(cell) == result }
+
+  last = strokes.last() else return no_surface
+  max(front_of(strokes[..strokes.size - 1], cell), last.sample(cell))
+}
+
+// The figure's nearest surface at a pixel of the picture, counted row by row. Its silhouette is the
+// pixels at which this isn't no_surface.
+pub spec fn Figure.front_at(self, camera: Camera, at: Int) -> Int {
+  size = band_rows * camera.width
+  front_of(@strokes(rows_of(at / size, camera.height), camera.width), at % size)
 }
 
 // The figure's spans in these rows of a picture that's `width` wide.

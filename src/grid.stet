@@ -5,6 +5,10 @@ import ./raster { Interval, Side }
 // Pictures are drawn a band of rows at a time, so that the work stays in the cache.
 pub const band_rows = 8
 
+pub fn rows_of(band: Int, height: Side) -> Interval {
+  Interval { start: band * band_rows, end: min((band + 1) * band_rows, height) }
+}
+
 pub data Grid<T> { width: Side, height: Side, cells: List<T> } where cells.size == width * height
 
 pub fn Grid.filled<T: Copy>(width: Side, height: Side, value: T) -> Grid<T> {
@@ -24,10 +28,6 @@ pub inline fn Grid.nearest<T>(self, column: Int, row: Int) -> read T {
 
 pub fn Grid.band_count<T>(self) -> Int { @height.ceil_div(band_rows) }
 
-pub fn Grid.rows_of<T>(self, band: Int) -> Interval {
-  Interval { start: band * band_rows, end: min((band + 1) * band_rows, @height) }
-}
-
 // The cells of these rows.
 pub fn Grid.band<T>(self, rows: Interval) -> [T] { @cells[rows.start * @width..rows.end * @width] }
 
@@ -39,7 +39,7 @@ pub fn Grid.map_bands<T: Owned, U: Owned>(
   (width, height) = (@width, @height)
   bounds = List.filled_by(height.ceil_div(band_rows) + 1, at => min(at * band_rows, height) * width)
   parallel.map_parts(edit @cells, bounds, (at, edit band) => {
-    draw(Interval { start: at * band_rows, end: min((at + 1) * band_rows, height) }, edit band)
+    draw(rows_of(at, height), edit band)
   })
 }
 
