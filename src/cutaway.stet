@@ -1,13 +1,14 @@
 // Renders the chosen part's depth, spreads it into a funnel, and draws the machine behind that.
 import parallel
 import vectors { vec3 }
+import ./band { Band }
 import ./camera { Camera }
 import ./figure { Figure, Normal, Stroke, front_of }
 import ./funnel { Taper }
 import ./grid { Grid, band_rows, rows_of }
 import ./mesh { Part }
 import ./outline
-import ./pixel { Hit, PartId, Pixel, Role }
+import ./pixel { PartId, Pixel, Role }
 import ./raster { Interval, Nearness, no_surface }
 
 pub type Sight = background | chosen | surface | cap
@@ -213,13 +214,15 @@ fn Scene.draw(self) -> Cutaway {
 // Returns the parts that are cut in these rows.
 fn Scene.draw_band(self, rows: Interval, edit spots: [Spot]) -> List<PartId> {
   width = @camera.width
-  var band = Band.new(rows, @funnel)
+  var band = Band.new(@funnel.band(rows)), cut_parts = List<PartId>()
 
   // The chosen part goes first, so that it wins any tie.
-  band.add_part(@figures[@chosen], @chosen, :chosen)
+  _ = band.add_part(@figures[@chosen].strokes(rows, width), @chosen, :chosen)
   for part, figure in @figures {
     if part == @chosen or figure.rows.overlap(rows).is_empty() { continue }
-    band.add_part(figure, u32(part), @roles[part])
+    if band.add_part(figure.strokes(rows, width), u32(part), @roles[part]) {
+      cut_parts.push(u32(part))
+    }
   }
 
   for row in rows.start..rows.end {
@@ -237,46 +240,7 @@ fn Scene.draw_band(self, rows: Interval, edit spots: [Spot]) -> List<PartId> {
     })
   }
 
-  take band.cut_parts
-}
-
-// `windings` counts how often each ray has entered the current part, less how often it has left, on
-// its way to the funnel. It's zero between parts.
-type Band {
-  rows: Interval,
-  width: Int,
-  pixels: List<Pixel>,
-  windings: List<i32>,
-  cut_parts: List<PartId> = [],
-}
-
-fn Band.new(rows: Interval, surface: Grid<Nearness>) -> Band {
-  pixels = surface.band(rows).map(nearness => Pixel.new(nearness))
-  Band { rows, width: surface.width, windings: List.filled(pixels.size, i32(0)), pixels }
-}
-
-fn Band.add_part(edit self, figure: Figure, part: PartId, role: Role) {
-  // For each row, the pixels at which the part may have been cut.
-  var touched = [Interval { start: 0, end: 0 }; band_rows]
-  for stroke in figure.strokes(@rows, @width) {
-    var is_cut = false
-    for at in stroke.cells.start..stroke.cells.end {
-      hit = Hit { nearness: stroke.nearness_at(at), part, normal: stroke.normal }
-      if @pixels[at].add_surface(hit, role) {
-        @windings[at] += stroke.winding
-        is_cut = true
-      }
-    }
-
-    if is_cut { touched[stroke.row] = touched[stroke.row].hull(stroke.cells) }
-  }
-
-  if touched.any(run => not run.is_empty()) { @cut_parts.push(part) }
-  for run in touched {
-    for at in run.start..run.end {
-      if replace(edit @windings[at], 0) != 0 { @pixels[at].add_cap(part) }
-    }
-  }
+  cut_parts
 }
 
 fn Scene.to_spot(self, pixel: Pixel, column: Int, row: Int) -> Spot {
