@@ -1,7 +1,7 @@
 // Renders the chosen part's depth, spreads it into a funnel, and draws the machine behind that.
 import parallel
 import vectors { vec3 }
-import ./band { Band }
+import ./band { Band, Layer, has_layer, layer_of }
 import ./camera { Camera }
 import ./figure { Figure, Normal, Stroke, front_of }
 import ./funnel { Taper }
@@ -10,6 +10,8 @@ import ./mesh { Part }
 import ./outline
 import ./pixel { PartId, Pixel, Role }
 import ./raster { Interval, Nearness, no_surface }
+
+part proofs/cutaway
 
 pub type Sight = background | chosen | surface | cap
 
@@ -39,7 +41,29 @@ pub fn render(
 ) -> Cutaway {
   require chosen < parts.size
 
-  Scene.new(project(parts, chosen, camera), chosen, uncuttable, camera, taper).draw()
+  // The chosen part is never cut, and it shows at just the pixels of its silhouette.
+  claim if succeeds {
+    result.spots.width == camera.width and result.spots.height == camera.height
+  }
+
+  claim if succeeds {
+    not result.cut_parts.has(chosen) and every at, spot in result.spots.cells {
+      spot.lost_by != chosen
+        and (spot.sight == :chosen)
+          == (project(parts, chosen, camera)[chosen].front_at(camera, at) != no_surface)
+    }
+  }
+
+  scene = Scene.new(project(parts, chosen, camera), chosen, uncuttable, camera, taper)
+  cutaway = scene.draw()
+  prove every at, spot in cutaway.spots.cells {
+    spot.lost_by != chosen
+      and (spot.sight == :chosen) == (scene.figures[chosen].front_at(camera, at) != no_surface)
+  } by {
+    silhouette_shows(scene, spot, at)
+  }
+
+  cutaway
 }
 
 // The nearness of the chosen part's farthest point. That leaves room for surfaces that are 65,536
@@ -205,26 +229,101 @@ fn Scene.new(
   Scene { figures, roles, chosen, funnel: surface, camera }
 }
 
+// What a part has at a pixel of the picture, counted row by row.
+spec fn Scene.layer(self, part: Int, at: Int) -> Layer {
+  if not (0 <= part < @figures.size and 0 <= at < @funnel.cells.size) {
+    return Layer { front: no_surface, kept: no_surface, is_cut: false, is_cap: false }
+  }
+
+  size = band_rows * @camera.width
+  strokes = @figures[part].strokes(rows_of(at / size, @camera.height), @camera.width)
+  layer_of(strokes, at % size, @roles[part], @funnel.cells[at])
+}
+
+spec fn Scene.wins_tie(self, part: Int, other: Int) -> Bool {
+  part == @chosen or (other != @chosen and part <= other)
+}
+
+// Whether the uncut picture shows this part here.
+spec fn Scene.showed(self, part: Int, at: Int) -> Bool {
+  front = @layer(part, at).front
+  front != no_surface and every other in 0..@figures.size {
+    @layer(other, at).front < front or (@layer(other, at).front == front and @wins_tie(part, other))
+  }
+}
+
+// Whether this part is the nearest once the cuts are made.
+spec fn Scene.shows(self, part: Int, at: Int) -> Bool {
+  kept = @layer(part, at).kept
+  kept != no_surface and every other in 0..@figures.size {
+    @layer(other, at).kept < kept or (@layer(other, at).kept == kept and @wins_tie(part, other))
+  }
+}
+
+spec fn Scene.is_drawn_right(self, spot: Spot, at: Int) -> Bool {
+  if spot.sight == :background {
+    return every part in 0..@figures.size { @layer(part, at).kept == no_surface }
+  }
+
+  @shows(spot.part, at)
+    and (spot.sight == :cap) == @layer(spot.part, at).is_cap
+    and (spot.sight == :chosen) == (spot.part == @chosen)
+}
+
+// A part loses a pixel just if the uncut picture shows it there, and that surface is gone.
+spec fn Scene.is_lost_right(self, spot: Spot, at: Int) -> Bool {
+  if spot.lost_by is some(part) {
+    return @showed(part, at) and @layer(part, at).kept < @layer(part, at).front
+  }
+
+  every part in 0..@figures.size {
+    if @showed(part, at) { @layer(part, at).kept == @layer(part, at).front }
+  }
+}
+
+spec fn Scene.is_right(self, spot: Spot, at: Int) -> Bool {
+  opaque
+  @is_drawn_right(spot, at) and @is_lost_right(spot, at)
+}
+
 fn Scene.draw(self) -> Cutaway {
+  claim result.roles == @roles
+  claim result.spots.width == @camera.width and result.spots.height == @camera.height
+  claim every at, spot in result.spots.cells { @is_right(spot, at) }
+  claim every part in result.cut_parts { part < @roles.size and @roles[part] == :cuttable }
+
   var spots = Grid.filled(@camera.width, @camera.height, Spot {})
-  cut_in_bands = spots.map_bands((rows, edit band) => @draw_band(rows, edit band))
-  Cutaway { spots, roles: @roles, cut_parts: Set.of(cut_in_bands.join([])) }
+  cut_in_bands = spots.map_bands((rows, edit band) => {
+    prove rows == rows_of(rows.start / band_rows, @camera.height)
+    prove band.size == (rows.end - rows.start) * @camera.width
+    @draw_band(rows, edit band)
+  })
+
+  prove every cut in cut_in_bands {
+    every part in cut { part < @roles.size and @roles[part] == :cuttable }
+  }
+
+  var cut_parts = Set<PartId>()
+  for cut in cut_in_bands { cut_parts.extend(cut) }
+  Cutaway { spots, roles: @roles, cut_parts }
+}
+
+spec fn Scene.is_band(self, rows: Interval, size: Int) -> Bool {
+  0 <= rows.start < @camera.height
+    and rows.start % band_rows == 0
+    and rows.end == min(rows.start + band_rows, @camera.height)
+    and size == (rows.end - rows.start) * @camera.width
 }
 
 // Returns the parts that are cut in these rows.
 fn Scene.draw_band(self, rows: Interval, edit spots: [Spot]) -> List<PartId> {
+  proved require @is_band(rows, spots.size)
+  claim every at, spot in spots { @is_right(spot, rows.start * @camera.width + at) }
+  claim every part in result { part < @roles.size and @roles[part] == :cuttable }
+
   width = @camera.width
-  var band = Band.new(@funnel.band(rows)), cut_parts = List<PartId>()
-
-  // The chosen part goes first, so that it wins any tie.
-  _ = band.add_part(@figures[@chosen].strokes(rows, width), @chosen, :chosen)
-  for part, figure in @figures {
-    if part == @chosen or figure.rows.overlap(rows).is_empty() { continue }
-    if band.add_part(figure.strokes(rows, width), u32(part), @roles[part]) {
-      cut_parts.push(u32(part))
-    }
-  }
-
+  var band = Band.new(@funnel.band(rows))
+  cut_parts = @add_parts(edit band, rows)
   for row in rows.start..rows.end {
     for column in 0..width {
       at = (row - rows.start) * width + column
@@ -232,15 +331,89 @@ fn Scene.draw_band(self, rows: Interval, edit spots: [Spot]) -> List<PartId> {
     }
   }
 
-  for part, figure in @figures {
-    if @roles[part] != :outlined or figure.rows.overlap(rows).is_empty() { continue }
-    outline.trace(figure, @camera, rows, (column, row, nearness) => {
-      edit spot = spots[(row - rows.start) * width + column]
-      if nearness > spot.nearness { spot.is_traced = true }
-    })
+  prove every at, spot in spots { @is_right(spot, rows.start * width + at) } by {
+    all_parts_make_it_right(self, band.pixels[at], spot, rows.start * width + at)
+  }
+
+  spec untraced = spots
+  @trace_outlines(rows, edit spots)
+  prove every at, spot in spots { @is_right(spot, rows.start * width + at) } by {
+    tracing_keeps_it_right(self, untraced[at], spot, rows.start * width + at)
   }
 
   cut_parts
+}
+
+// Returns the parts that are cut.
+fn Scene.add_parts(self, edit band: Band, rows: Interval) -> List<PartId> {
+  spec first = rows.start * @camera.width
+  proved require @is_band(rows, band.pixels.size)
+  proved require every at, pixel in band.pixels {
+    pixel == Pixel.new(@funnel.cells[rows.start * @camera.width + at])
+  }
+
+  claim band.pixels.size == (old band).pixels.size
+  claim every at, pixel in band.pixels { @has_parts(pixel, first + at, @figures.size) }
+  claim every part in result { part < @roles.size and @roles[part] == :cuttable }
+
+  // The chosen part goes first, so that it wins any tie.
+  _ = @add_part(edit band, rows, @chosen)
+  prove every at, pixel in band.pixels { @has_parts(pixel, first + at, 0) } by {
+    first_part(self, pixel, (old band).pixels[at], first + at)
+  }
+
+  var cut_parts = List<PartId>()
+  for part in 0..@figures.size {
+    invariant band.pixels.size == (old band).pixels.size
+    invariant every at, pixel in band.pixels {
+      @has_parts(pixel, first + at, part) and pixel.funnel == @funnel.cells[first + at]
+    }
+
+    spec before = band.pixels
+    if part != @chosen and @add_part(edit band, rows, u32(part)) { cut_parts.push(u32(part)) }
+    prove every at, pixel in band.pixels { @has_parts(pixel, first + at, part + 1) } by {
+      next_part(self, pixel, before[at], first + at, part)
+    }
+  }
+
+  cut_parts
+}
+
+// Returns true if the part is cut in these rows.
+fn Scene.add_part(self, edit band: Band, rows: Interval, part: PartId) -> Bool {
+  spec first = rows.start * @camera.width
+  proved require @is_band(rows, band.pixels.size) and part < @figures.size
+  proved require every at, pixel in band.pixels {
+    pixel.funnel == @funnel.cells[rows.start * @camera.width + at]
+  }
+
+  claim band.pixels.size == (old band).pixels.size
+  claim every at, before in (old band).pixels {
+    has_layer(band.pixels[at], before, @layer(part, first + at), part)
+  }
+
+  claim if result { @roles[part] == :cuttable }
+
+  strokes = @figures[part].strokes(rows, @camera.width)
+  prove every at, pixel in band.pixels {
+    @layer(part, first + at) == layer_of(strokes, at, @roles[part], pixel.funnel)
+  } by {
+    index_splits(rows.start / band_rows, at, band_rows * @camera.width)
+  }
+
+  not strokes.is_empty() and band.add_part(strokes, part, @roles[part])
+}
+
+fn Scene.trace_outlines(self, rows: Interval, edit spots: [Spot]) {
+  claim every at, spot in spots { is_same_but_traced(spot, (old spots)[at]) }
+
+  for part, figure in @figures {
+    if @roles[part] != :outlined or figure.rows.overlap(rows).is_empty() { continue }
+    outline.trace(figure, @camera, rows, (column, row, nearness) => {
+      edit spot = spots[(row - rows.start) * @camera.width + column]
+      if nearness > spot.nearness { spot.is_traced = true }
+    })
+  }
 }
 
 fn Scene.to_spot(self, pixel: Pixel, column: Int, row: Int) -> Spot {

@@ -1,0 +1,111 @@
+// How the parts add up to a pixel, one at a time.
+part of cutaway
+
+// The chosen part is drawn first, and then the others in order.
+spec fn Scene.is_among(self, part: Int, count: Int) -> Bool { part == @chosen or 0 <= part < count }
+
+spec fn Scene.shows_among(self, pixel: Pixel, at: Int, count: Int) -> Bool {
+  (pixel.shown.nearness == no_surface
+      or (@is_among(pixel.shown.part, count)
+        and @layer(pixel.shown.part, at).kept == pixel.shown.nearness
+        and @layer(pixel.shown.part, at).is_cap == pixel.is_cap))
+    and every other in 0..@figures.size {
+      if @is_among(other, count) {
+        @layer(other, at).kept <= pixel.shown.nearness
+          and if no_surface < @layer(other, at).kept == pixel.shown.nearness {
+            @wins_tie(pixel.shown.part, other)
+          }
+      }
+    }
+}
+
+spec fn Scene.showed_among(self, pixel: Pixel, at: Int, count: Int, part: Int) -> Bool {
+  layer = @layer(part, at)
+  @is_among(part, count)
+    and layer.front == pixel.uncut
+    and (if pixel.lost_by is some(loser) {
+      loser == part and layer.kept < layer.front
+    } else {
+      layer.kept == layer.front
+    })
+    and every other in 0..@figures.size {
+      if @is_among(other, count) {
+        @layer(other, at).front < pixel.uncut
+          or (@layer(other, at).front == pixel.uncut and @wins_tie(part, other))
+      }
+    }
+}
+
+spec fn Scene.has_parts(self, pixel: Pixel, at: Int, count: Int) -> Bool {
+  opaque
+  @shows_among(pixel, at, count)
+    and any part in 0..@figures.size { @showed_among(pixel, at, count, part) }
+}
+
+proof fn first_part(scene: Scene, pixel: Pixel, before: Pixel, at: Int) {
+  require before == Pixel.new(before.funnel)
+  require has_layer(pixel, before, scene.layer(scene.chosen, at), scene.chosen)
+  claim scene.has_parts(pixel, at, 0)
+
+  prove scene.showed_among(pixel, at, 0, scene.chosen)
+}
+
+proof fn next_part(scene: Scene, pixel: Pixel, before: Pixel, at: Int, part: Int) {
+  require 0 <= part < scene.figures.size, part <= u32.max_value(), scene.has_parts(before, at, part)
+  require if part == scene.chosen {
+    pixel == before
+  } else {
+    has_layer(pixel, before, scene.layer(part, at), u32(part))
+  }
+
+  claim scene.has_parts(pixel, at, part + 1)
+
+  prove scene.shows_among(pixel, at, part + 1)
+  prove every earlier in 0..scene.figures.size {
+    if scene.showed_among(before, at, part, earlier) {
+      scene.showed_among(
+        pixel,
+        at,
+        part + 1,
+        if scene.layer(part, at).front > before.uncut { part } else { earlier },
+      )
+    }
+  }
+}
+
+spec fn Scene.is_spot_of(self, spot: Spot, pixel: Pixel) -> Bool {
+  spot.part == pixel.shown.part
+    and spot.lost_by == pixel.lost_by
+    and spot.sight
+      == sight_of(pixel.shown.nearness != no_surface, pixel.is_cap, pixel.shown.part == @chosen)
+}
+
+proof fn all_parts_make_it_right(scene: Scene, pixel: Pixel, spot: Spot, at: Int) {
+  require scene.has_parts(pixel, at, scene.figures.size), scene.is_spot_of(spot, pixel)
+  claim scene.is_right(spot, at)
+
+  prove scene.is_drawn_right(spot, at)
+  prove scene.is_lost_right(spot, at)
+}
+
+spec fn is_same_but_traced(a: Spot, b: Spot) -> Bool {
+  identical(a, Spot { ..b, is_traced: a.is_traced })
+}
+
+proof fn tracing_keeps_it_right(scene: Scene, before: Spot, after: Spot, at: Int) {
+  require scene.is_right(before, at), is_same_but_traced(after, before)
+  claim scene.is_right(after, at)
+}
+
+proof fn silhouette_shows(scene: Scene, spot: Spot, at: Int) {
+  require 0 <= at < scene.funnel.cells.size, scene.is_right(spot, at)
+  claim spot.lost_by != scene.chosen
+  claim (spot.sight == :chosen)
+    == (scene.figures[scene.chosen].front_at(scene.camera, at) != no_surface)
+
+  spec front = scene.figures[scene.chosen].front_at(scene.camera, at)
+  prove scene.layer(scene.chosen, at).kept == front
+  prove every part in 0..scene.figures.size {
+    front == no_surface or scene.layer(part, at).kept <= front
+  }
+}
