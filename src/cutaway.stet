@@ -54,6 +54,24 @@ pub fn render(
     }
   }
 
+  // An uncuttable part is never cut or capped. It's outlined just if it hides some of the chosen
+  // one, and then no pixel shows it. Otherwise it loses none.
+  claim if succeeds {
+    result.roles.size == parts.size and every part in uncuttable {
+      if part != chosen and part < parts.size {
+        hides(project(parts, chosen, camera)[part], project(parts, chosen, camera)[chosen], camera)
+            == (result.roles[part] == :outlined)
+          and not result.cut_parts.has(part)
+          and every spot in result.spots.cells { spares(spot, part, result.roles[part]) }
+      }
+    }
+  }
+
+  // Every pixel, and the set of parts that are cut, are as the spec functions of Scene say.
+  claim if succeeds {
+    Scene.new(project(parts, chosen, camera), chosen, uncuttable, camera, taper).is_drawn_as(result)
+  }
+
   scene = Scene.new(project(parts, chosen, camera), chosen, uncuttable, camera, taper)
   cutaway = scene.draw()
   prove every at, spot in cutaway.spots.cells {
@@ -63,7 +81,21 @@ pub fn render(
     silhouette_shows(scene, spot, at)
   }
 
+  prove every part in 0..parts.size {
+    if scene.roles[part] is :solid | :outlined {
+      every spot in cutaway.spots.cells { spares(spot, part, scene.roles[part]) }
+    }
+  } by {
+    uncuttable_is_spared(scene, cutaway, part)
+  }
+
   cutaway
+}
+
+spec fn spares(spot: Spot, part: Int, role: Role) -> Bool {
+  is_shown = spot.sight != :background and spot.part == part
+  if role == :outlined { return not is_shown }
+  not (is_shown and spot.sight == :cap) and not (spot.lost_by is some(loser) and loser == part)
 }
 
 // The nearness of the chosen part's farthest point. That leaves room for surfaces that are 65,536
@@ -215,6 +247,11 @@ fn Scene.new(
     }
   }
 
+  claim if succeeds {
+    result.funnel
+      == funnel.from_depth(render_depth(result.figures[chosen], camera), taper, camera.focal_length)
+  }
+
   depth = render_depth(figures[chosen], camera)
   roles = parallel.filled_by(figures.size, part => {
     is_uncuttable = uncuttable.has(u32(part))
@@ -286,11 +323,24 @@ spec fn Scene.is_right(self, spot: Spot, at: Int) -> Bool {
   @is_drawn_right(spot, at) and @is_lost_right(spot, at)
 }
 
+// Whether any of the part is cut away between these rows, even where it's hidden.
+spec fn Scene.is_cut_in(self, part: Int, top: Int, bottom: Int) -> Bool {
+  opaque
+  any at in top * @camera.width..bottom * @camera.width { @layer(part, at).is_cut }
+}
+
+spec fn Scene.is_drawn_as(self, cutaway: Cutaway) -> Bool {
+  cutaway.roles == @roles
+    and cutaway.spots.width == @camera.width
+    and cutaway.spots.height == @camera.height
+    and (every at, spot in cutaway.spots.cells { @is_right(spot, at) })
+    and every part: PartId {
+      cutaway.cut_parts.has(part) == @is_cut_in(part, 0, @camera.height)
+    }
+}
+
 fn Scene.draw(self) -> Cutaway {
-  claim result.roles == @roles
-  claim result.spots.width == @camera.width and result.spots.height == @camera.height
-  claim every at, spot in result.spots.cells { @is_right(spot, at) }
-  claim every part in result.cut_parts { part < @roles.size and @roles[part] == :cuttable }
+  claim @is_drawn_as(result)
 
   var spots = Grid.filled(@camera.width, @camera.height, Spot {})
   cut_in_bands = spots.map_bands((rows, edit band) => {
@@ -299,12 +349,28 @@ fn Scene.draw(self) -> Cutaway {
     @draw_band(rows, edit band)
   })
 
-  prove every cut in cut_in_bands {
-    every part in cut { part < @roles.size and @roles[part] == :cuttable }
+  prove every band, cut in cut_in_bands {
+    every part: PartId {
+      cut.has(part)
+        == @is_cut_in(part, band * band_rows, min((band + 1) * band_rows, @camera.height))
+    }
   }
 
   var cut_parts = Set<PartId>()
-  for cut in cut_in_bands { cut_parts.extend(cut) }
+  for band, cut in cut_in_bands {
+    invariant every part: PartId {
+      cut_parts.has(part) == @is_cut_in(part, 0, min(band * band_rows, @camera.height))
+    }
+
+    spec top = band * band_rows
+    spec bottom = min(top + band_rows, @camera.height)
+    prove every part: PartId {
+      @is_cut_in(part, 0, bottom) == (@is_cut_in(part, 0, top) or @is_cut_in(part, top, bottom))
+    }
+
+    cut_parts.extend(cut)
+  }
+
   Cutaway { spots, roles: @roles, cut_parts }
 }
 
@@ -319,7 +385,7 @@ spec fn Scene.is_band(self, rows: Interval, size: Int) -> Bool {
 fn Scene.draw_band(self, rows: Interval, edit spots: [Spot]) -> List<PartId> {
   proved require @is_band(rows, spots.size)
   claim every at, spot in spots { @is_right(spot, rows.start * @camera.width + at) }
-  claim every part in result { part < @roles.size and @roles[part] == :cuttable }
+  claim every part: PartId { result.has(part) == @is_cut_in(part, rows.start, rows.end) }
 
   width = @camera.width
   var band = Band.new(@funnel.band(rows))
@@ -354,7 +420,7 @@ fn Scene.add_parts(self, edit band: Band, rows: Interval) -> List<PartId> {
 
   claim band.pixels.size == (old band).pixels.size
   claim every at, pixel in band.pixels { @has_parts(pixel, first + at, @figures.size) }
-  claim every part in result { part < @roles.size and @roles[part] == :cuttable }
+  claim every part: PartId { result.has(part) == @is_cut_in(part, rows.start, rows.end) }
 
   // The chosen part goes first, so that it wins any tie.
   _ = @add_part(edit band, rows, @chosen)
@@ -365,6 +431,10 @@ fn Scene.add_parts(self, edit band: Band, rows: Interval) -> List<PartId> {
   var cut_parts = List<PartId>()
   for part in 0..@figures.size {
     invariant band.pixels.size == (old band).pixels.size
+    invariant every id: PartId {
+      cut_parts.has(id) == (id < part and @is_cut_in(id, rows.start, rows.end))
+    }
+
     invariant every at, pixel in band.pixels {
       @has_parts(pixel, first + at, part) and pixel.funnel == @funnel.cells[first + at]
     }
@@ -392,7 +462,7 @@ fn Scene.add_part(self, edit band: Band, rows: Interval, part: PartId) -> Bool {
     has_layer(band.pixels[at], before, @layer(part, first + at), part)
   }
 
-  claim if result { @roles[part] == :cuttable }
+  claim result == @is_cut_in(part, rows.start, rows.end)
 
   strokes = @figures[part].strokes(rows, @camera.width)
   prove every at, pixel in band.pixels {

@@ -109,3 +109,10 @@ proof fn silhouette_shows(scene: Scene, spot: Spot, at: Int) {
     front == no_surface or scene.layer(part, at).kept <= front
   }
 }
+
+proof fn uncuttable_is_spared(scene: Scene, cutaway: Cutaway, part: Int) {
+  require scene.is_drawn_as(cutaway),
+    0 <= part < scene.roles.size,
+    scene.roles[part] is :solid | :outlined
+  claim every spot in cutaway.spots.cells { spares(spot, part, scene.roles[part]) }
+}
