@@ -11,7 +11,7 @@ import ./outline
 import ./pixel { PartId, Pixel, Role }
 import ./raster { Interval, Nearness, no_surface }
 
-part proofs/cutaway
+part drawing, picture_rules, proofs/cutaway
 
 pub type Sight = background | chosen | surface | cap
 
@@ -90,12 +90,6 @@ pub fn render(
   }
 
   cutaway
-}
-
-spec fn spares(spot: Spot, part: Int, role: Role) -> Bool {
-  is_shown = spot.sight != :background and spot.part == part
-  if role == :outlined { return not is_shown }
-  not (is_shown and spot.sight == :cap) and not (spot.lost_by is some(loser) and loser == part)
 }
 
 // The nearness of the chosen part's farthest point. That leaves room for surfaces that are 65,536
@@ -217,13 +211,6 @@ type Scene {
     if role == :solid { not hides(@figures[part], @figures[@chosen], @camera) }
   }
 
-// Whether one figure is in front of another at any pixel.
-spec fn hides(figure: Figure, other: Figure, camera: Camera) -> Bool {
-  any at in 0..camera.width * camera.height {
-    no_surface < other.front_at(camera, at) < figure.front_at(camera, at)
-  }
-}
-
 fn Scene.new(
   take figures: List<Figure>,
   chosen: PartId,
@@ -264,257 +251,4 @@ fn Scene.new(
 
   surface = funnel.from_depth(depth, taper, camera.focal_length) else fail Unseen.out_of_view
   Scene { figures, roles, chosen, funnel: surface, camera }
-}
-
-// What a part has at a pixel of the picture, counted row by row.
-spec fn Scene.layer(self, part: Int, at: Int) -> Layer {
-  if not (0 <= part < @figures.size and 0 <= at < @funnel.cells.size) {
-    return Layer { front: no_surface, kept: no_surface, is_cut: false, is_cap: false }
-  }
-
-  size = band_rows * @camera.width
-  strokes = @figures[part].strokes(rows_of(at / size, @camera.height), @camera.width)
-  layer_of(strokes, at % size, @roles[part], @funnel.cells[at])
-}
-
-spec fn Scene.wins_tie(self, part: Int, other: Int) -> Bool {
-  part == @chosen or (other != @chosen and part <= other)
-}
-
-// Whether the uncut picture shows this part here.
-spec fn Scene.showed(self, part: Int, at: Int) -> Bool {
-  front = @layer(part, at).front
-  front != no_surface and every other in 0..@figures.size {
-    @layer(other, at).front < front or (@layer(other, at).front == front and @wins_tie(part, other))
-  }
-}
-
-// Whether this part is the nearest once the cuts are made.
-spec fn Scene.shows(self, part: Int, at: Int) -> Bool {
-  kept = @layer(part, at).kept
-  kept != no_surface and every other in 0..@figures.size {
-    @layer(other, at).kept < kept or (@layer(other, at).kept == kept and @wins_tie(part, other))
-  }
-}
-
-spec fn Scene.is_drawn_right(self, spot: Spot, at: Int) -> Bool {
-  if spot.sight == :background {
-    return every part in 0..@figures.size { @layer(part, at).kept == no_surface }
-  }
-
-  @shows(spot.part, at)
-    and (spot.sight == :cap) == @layer(spot.part, at).is_cap
-    and (spot.sight == :chosen) == (spot.part == @chosen)
-}
-
-// A part loses a pixel just if the uncut picture shows it there, and that surface is gone.
-spec fn Scene.is_lost_right(self, spot: Spot, at: Int) -> Bool {
-  if spot.lost_by is some(part) {
-    return @showed(part, at) and @layer(part, at).kept < @layer(part, at).front
-  }
-
-  every part in 0..@figures.size {
-    if @showed(part, at) { @layer(part, at).kept == @layer(part, at).front }
-  }
-}
-
-spec fn Scene.is_right(self, spot: Spot, at: Int) -> Bool {
-  opaque
-  @is_drawn_right(spot, at) and @is_lost_right(spot, at)
-}
-
-// Whether any of the part is cut away between these rows, even where it's hidden.
-spec fn Scene.is_cut_in(self, part: Int, top: Int, bottom: Int) -> Bool {
-  opaque
-  any at in top * @camera.width..bottom * @camera.width { @layer(part, at).is_cut }
-}
-
-spec fn Scene.is_drawn_as(self, cutaway: Cutaway) -> Bool {
-  cutaway.roles == @roles
-    and cutaway.spots.width == @camera.width
-    and cutaway.spots.height == @camera.height
-    and (every at, spot in cutaway.spots.cells { @is_right(spot, at) })
-    and every part: PartId {
-      cutaway.cut_parts.has(part) == @is_cut_in(part, 0, @camera.height)
-    }
-}
-
-fn Scene.draw(self) -> Cutaway {
-  claim @is_drawn_as(result)
-
-  var spots = Grid.filled(@camera.width, @camera.height, Spot {})
-  cut_in_bands = spots.map_bands((rows, edit band) => {
-    prove rows == rows_of(rows.start / band_rows, @camera.height)
-    prove band.size == (rows.end - rows.start) * @camera.width
-    @draw_band(rows, edit band)
-  })
-
-  prove every band, cut in cut_in_bands {
-    every part: PartId {
-      cut.has(part)
-        == @is_cut_in(part, band * band_rows, min((band + 1) * band_rows, @camera.height))
-    }
-  }
-
-  var cut_parts = Set<PartId>()
-  for band, cut in cut_in_bands {
-    invariant every part: PartId {
-      cut_parts.has(part) == @is_cut_in(part, 0, min(band * band_rows, @camera.height))
-    }
-
-    spec top = band * band_rows
-    spec bottom = min(top + band_rows, @camera.height)
-    prove every part: PartId {
-      @is_cut_in(part, 0, bottom) == (@is_cut_in(part, 0, top) or @is_cut_in(part, top, bottom))
-    }
-
-    cut_parts.extend(cut)
-  }
-
-  Cutaway { spots, roles: @roles, cut_parts }
-}
-
-spec fn Scene.is_band(self, rows: Interval, size: Int) -> Bool {
-  0 <= rows.start < @camera.height
-    and rows.start % band_rows == 0
-    and rows.end == min(rows.start + band_rows, @camera.height)
-    and size == (rows.end - rows.start) * @camera.width
-}
-
-// Returns the parts that are cut in these rows.
-fn Scene.draw_band(self, rows: Interval, edit spots: [Spot]) -> List<PartId> {
-  proved require @is_band(rows, spots.size)
-  claim every at, spot in spots { @is_right(spot, rows.start * @camera.width + at) }
-  claim every part: PartId { result.has(part) == @is_cut_in(part, rows.start, rows.end) }
-
-  width = @camera.width
-  var band = Band.new(@funnel.band(rows))
-  cut_parts = @add_parts(edit band, rows)
-  for row in rows.start..rows.end {
-    for column in 0..width {
-      at = (row - rows.start) * width + column
-      spots[at] = @to_spot(band.pixels[at], column, row)
-    }
-  }
-
-  prove every at, spot in spots { @is_right(spot, rows.start * width + at) } by {
-    all_parts_make_it_right(self, band.pixels[at], spot, rows.start * width + at)
-  }
-
-  spec untraced = spots
-  @trace_outlines(rows, edit spots)
-  prove every at, spot in spots { @is_right(spot, rows.start * width + at) } by {
-    tracing_keeps_it_right(self, untraced[at], spot, rows.start * width + at)
-  }
-
-  cut_parts
-}
-
-// Returns the parts that are cut.
-fn Scene.add_parts(self, edit band: Band, rows: Interval) -> List<PartId> {
-  spec first = rows.start * @camera.width
-  proved require @is_band(rows, band.pixels.size)
-  proved require every at, pixel in band.pixels {
-    pixel == Pixel.new(@funnel.cells[rows.start * @camera.width + at])
-  }
-
-  claim band.pixels.size == (old band).pixels.size
-  claim every at, pixel in band.pixels { @has_parts(pixel, first + at, @figures.size) }
-  claim every part: PartId { result.has(part) == @is_cut_in(part, rows.start, rows.end) }
-
-  // The chosen part goes first, so that it wins any tie.
-  _ = @add_part(edit band, rows, @chosen)
-  prove every at, pixel in band.pixels { @has_parts(pixel, first + at, 0) } by {
-    first_part(self, pixel, (old band).pixels[at], first + at)
-  }
-
-  var cut_parts = List<PartId>()
-  for part in 0..@figures.size {
-    invariant band.pixels.size == (old band).pixels.size
-    invariant every id: PartId {
-      cut_parts.has(id) == (id < part and @is_cut_in(id, rows.start, rows.end))
-    }
-
-    invariant every at, pixel in band.pixels {
-      @has_parts(pixel, first + at, part) and pixel.funnel == @funnel.cells[first + at]
-    }
-
-    spec before = band.pixels
-    if part != @chosen and @add_part(edit band, rows, u32(part)) { cut_parts.push(u32(part)) }
-    prove every at, pixel in band.pixels { @has_parts(pixel, first + at, part + 1) } by {
-      next_part(self, pixel, before[at], first + at, part)
-    }
-  }
-
-  cut_parts
-}
-
-// Returns true if the part is cut in these rows.
-fn Scene.add_part(self, edit band: Band, rows: Interval, part: PartId) -> Bool {
-  spec first = rows.start * @camera.width
-  proved require @is_band(rows, band.pixels.size) and part < @figures.size
-  proved require every at, pixel in band.pixels {
-    pixel.funnel == @funnel.cells[rows.start * @camera.width + at]
-  }
-
-  claim band.pixels.size == (old band).pixels.size
-  claim every at, before in (old band).pixels {
-    has_layer(band.pixels[at], before, @layer(part, first + at), part)
-  }
-
-  claim result == @is_cut_in(part, rows.start, rows.end)
-
-  strokes = @figures[part].strokes(rows, @camera.width)
-  prove every at, pixel in band.pixels {
-    @layer(part, first + at) == layer_of(strokes, at, @roles[part], pixel.funnel)
-  } by {
-    index_splits(rows.start / band_rows, at, band_rows * @camera.width)
-  }
-
-  not strokes.is_empty() and band.add_part(strokes, part, @roles[part])
-}
-
-fn Scene.trace_outlines(self, rows: Interval, edit spots: [Spot]) {
-  claim every at, spot in spots { is_same_but_traced(spot, (old spots)[at]) }
-
-  for part, figure in @figures {
-    if @roles[part] != :outlined or figure.rows.overlap(rows).is_empty() { continue }
-    outline.trace(figure, @camera, rows, (column, row, nearness) => {
-      edit spot = spots[(row - rows.start) * @camera.width + column]
-      if nearness > spot.nearness { spot.is_traced = true }
-    })
-  }
-}
-
-fn Scene.to_spot(self, pixel: Pixel, column: Int, row: Int) -> Spot {
-  Spot {
-    sight: sight_of(pixel.shown.nearness != no_surface, pixel.is_cap, pixel.shown.part == @chosen),
-    part: pixel.shown.part,
-    nearness: F32(pixel.shown.nearness),
-    normal: if pixel.is_cap { @wall_normal(column, row) } else { pixel.shown.normal },
-    is_opened: pixel.is_opened(),
-    lost_by: pixel.lost_by,
-  }
-}
-
-table sight_of(is_covered: Bool, is_cap: Bool, is_chosen: Bool) -> Sight {
-  false | _    | _    => :background
-  _     | true | _    => :cap
-  _     | _    | true => :chosen
-  _     | _    | _    => :surface
-}
-
-// The wall's slope is measured over this many pixels each way, to smooth the steps that the
-// silhouette's pixels leave in it.
-const wall_reach = 4
-
-fn Scene.wall_normal(self, column: Int, row: Int) -> Normal {
-  (left, right) = (max(column - wall_reach, 0), min(column + wall_reach, @camera.width - 1))
-  (above, below) = (max(row - wall_reach, 0), min(row + wall_reach, @camera.height - 1))
-  across = F64(@funnel.at(right, row) - @funnel.at(left, row)) / F64(max(right - left, 1))
-  down = F64(@funnel.at(column, below) - @funnel.at(column, above)) / F64(max(below - above, 1))
-  at_middle = F64(@funnel.at(column, row))
-    - across * F64(column - @camera.width / 2)
-    - down * F64(row - @camera.height / 2)
-  Normal.of(-vec3(across * @camera.focal_length, down * @camera.focal_length, at_middle))
 }
