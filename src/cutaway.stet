@@ -49,8 +49,7 @@ pub fn render(
   claim if succeeds {
     not result.cut_parts.has(chosen) and every at, spot in result.spots.cells {
       spot.lost_by != chosen
-        and (spot.sight == :chosen)
-          == (project(parts, chosen, camera)[chosen].front_at(camera, at) != no_surface)
+        and (spot.sight == :chosen) == is_on_silhouette(parts, chosen, camera, at)
     }
   }
 

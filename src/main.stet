@@ -90,6 +90,15 @@ fn find_part(machine: Machine, name: Str) -> PartId {
 data Drawing { picture: List<u8>, list: Text }
 
 fn draw(machine: Machine, options: Options) -> Drawing {
+  // The picture is amber at just the pixels of the silhouette of the part that was asked for.
+  claim before png.encode(picture) {
+    any Camera.new(_) returned camera {
+      machine.find(options.find) is some(asked) and every at, color in picture.cells {
+        paint.is_amber(color) == cutaway.is_on_silhouette(machine.parts, asked, camera, at)
+      }
+    }
+  }
+
   chosen = find_part(machine, options.find)
   uncuttable = options.uncuttable.map(name => find_part(machine, name))
   center = machine.parts[chosen].mesh.center() else panic("a part that was read has a face")

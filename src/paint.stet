@@ -49,7 +49,7 @@ pub fn paint(spots: Grid<Spot>, focal_length: F64) -> Grid<Color> {
 // What's drawn over a pixel, which depends on its place and on its neighbors.
 data Marks { is_line: Bool, is_hatch: Bool, is_opening: Bool }
 
-spec fn is_amber(color: Color) -> Bool { color.red > color.green > color.blue + 30 }
+pub spec fn is_amber(color: Color) -> Bool { color.red > color.green > color.blue + 30 }
 
 spec fn brightness(color: Color) -> Int { Int(color.red) + color.green + color.blue }
 
