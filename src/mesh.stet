@@ -8,6 +8,25 @@ pub type Point = Vec3<F64>
 pub type Triangle = [u32; 3]
 
 pub type Mesh { pub readonly points: List<Point>, pub readonly triangles: List<Triangle> }
+  claim is_closed(@triangles)
+
+// Each edge is used as often one way as the other.
+pub spec fn is_closed(triangles: [Triangle]) -> Bool {
+  every from: u32 {
+    every to: u32 { uses_of(triangles, from, to) == uses_of(triangles, to, from) }
+  }
+}
+
+pub spec fn uses_of(triangles: [Triangle], from: Int, to: Int) -> Int {
+  triangles.sum(triangle => uses_in(triangle, 3, from, to))
+}
+
+// How many of a triangle's first `sides` run from one point to the other.
+pub spec fn uses_in(triangle: Triangle, sides: Int, from: Int, to: Int) -> Int {
+  (if sides > 0 and triangle[0] == from and triangle[1] == to { 1 } else { 0 })
+    + (if sides > 1 and triangle[1] == from and triangle[2] == to { 1 } else { 0 })
+    + (if sides > 2 and triangle[2] == from and triangle[0] == to { 1 } else { 0 })
+}
 
 pub data Part { name: Text, mesh: Mesh }
 
@@ -23,12 +42,14 @@ pub fn is_coordinate(number: F64) -> Bool { number.abs() <= max_coordinate }
 // Keeps just the points that the triangles use, and joins those at the same place, as exporters
 // often repeat them. Fails with an OpenEdge unless the surface is closed.
 pub fn Mesh.new(points: [Point], triangles: [Triangle]) -> Mesh {
-  mesh = weld(points, triangles)
-  if find_open_edge(mesh.triangles) is some((from, to)) {
-    fail OpenEdge { from: mesh.points[from], to: mesh.points[to] }
+  claim if succeeds { result.triangles.size == triangles.size }
+
+  Surface { points: places, triangles: welded } = weld(points, triangles)
+  if find_open_edge(welded) is some((from, to)) {
+    fail OpenEdge { from: places[from], to: places[to] }
   }
 
-  mesh
+  Mesh { points: places, triangles: welded }
 }
 
 // The middle of the box around the mesh, or none if the mesh is empty.
@@ -42,20 +63,23 @@ pub fn Mesh.center(self) -> Point? {
   (low + high) * 0.5
 }
 
-fn weld(points: [Point], triangles: [Triangle]) -> Mesh {
-  var mesh = Mesh { points: [], triangles: [] }, indexes = Map<(u64, u64, u64), u32>()
+// A mesh that isn't yet known to be closed.
+type Surface { points: List<Point>, triangles: List<Triangle> }
+
+fn weld(points: [Point], triangles: [Triangle]) -> Surface {
+  var surface = Surface { points: [], triangles: [] }, indexes = Map<(u64, u64, u64), u32>()
   for triangle in triangles {
     var welded = [u32(0); 3]
     for corner in 0..3 {
       point = points[triangle[corner]]
-      welded[corner] = indexes.get_or_insert(place_key(point), u32(mesh.points.size))
-      if welded[corner] == mesh.points.size { mesh.points.push(point) }
+      welded[corner] = indexes.get_or_insert(place_key(point), u32(surface.points.size))
+      if welded[corner] == surface.points.size { surface.points.push(point) }
     }
 
-    mesh.triangles.push(welded)
+    surface.triangles.push(welded)
   }
 
-  mesh
+  surface
 }
 
 // Adding zero turns -0.0 into 0.0, which has other bits.
@@ -63,11 +87,38 @@ fn place_key(point: Point) -> (u64, u64, u64) {
   ((point.x + 0.0).bits(), (point.y + 0.0).bits(), (point.z + 0.0).bits())
 }
 
+// Whether the lists have just the edges of the `whole` triangles, and the first `sides` of the
+// next.
+spec fn are_edges_of(
+  rising: [Int],
+  falling: [Int],
+  whole: [Triangle],
+  next: Triangle,
+  sides: Int,
+) -> Bool {
+  every low: u32 {
+    every high: u32 {
+      if low < high {
+        rising.count_of(low * (1 << 32) + high)
+            == uses_of(whole, low, high) + uses_in(next, sides, low, high)
+          and falling.count_of(low * (1 << 32) + high)
+            == uses_of(whole, high, low) + uses_in(next, sides, high, low)
+      }
+    }
+  }
+}
+
 // In a closed mesh, the edges that run up to a higher index are those that run down, reversed.
 fn find_open_edge(triangles: [Triangle]) -> (Int, Int)? {
+  claim if result is none { is_closed(triangles) }
+
   var rising = List<Int>(), falling = List<Int>()
-  for triangle in triangles {
+  for done, triangle in triangles {
+    invariant are_edges_of(rising, falling, triangles[..done], [0; 3], 0)
+
     for corner in 0..3 {
+      invariant are_edges_of(rising, falling, triangles[..done], triangle, corner)
+
       from = Int(triangle[corner])
       to = Int(triangle[(corner + 1) % 3])
       if from < to { rising.push((from << 32) | to) }
