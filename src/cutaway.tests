@@ -43,6 +43,13 @@ test "a part that's buried in a solid is dug out" {
   expect middle_row(cut([valve(), panel(6.0, 20.0)])) == "1111111//////####//////1111111"
 }
 
+test "a wall faces the viewer and the middle of the window" {
+  spots = cut([valve(), panel(6.0, 20.0)]).spots
+  expect spots.at(10, 10).normal.x > 60 and spots.at(19, 10).normal.x < -60
+  expect spots.at(15, 5).normal.y > 60 and spots.at(15, 14).normal.y < -60
+  expect spots.cells.all(spot => spot.sight != :cap or spot.normal.z < 0)
+}
+
 test "a part made of overlapping shells, or turned inside out, is capped as one solid" {
   points = box_corners(point(-50.0, -50.0, 6.0), point(50.0, 50.0, 7.5))
     + box_corners(point(-50.0, -50.0, 6.5), point(50.0, 50.0, 8.0))

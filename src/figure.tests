@@ -36,3 +36,11 @@ test "a clipped part is still closed at every pixel" (x: i8, y: i8, z: i8, is_hu
 
   expect windings.all(winding => winding == 0)
 }
+
+test "a part that's inside out still faces the viewer, and still can't hold the eye" {
+  (low, high) = (point(1.0, -1.0, 5.0), point(-1.0, 1.0, 6.0))
+  figure_of(low, high, straight_view())
+    .each_span(Interval { start: 0, end: 20 }, (_, face) => { expect face.normal.z <= 0 })
+
+  expect figure_of(point(1.0, -1.0, -1.0), high, straight_view()) fails TouchesEye {}
+}

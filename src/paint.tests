@@ -127,12 +127,42 @@ test "the opening's outline never covers the chosen part" {
   expect middle_row([speck]) == ".............####............."
 }
 
+// It shows its front in columns 1 to 8 of rows 1 to 5, its right side and its bottom.
+fn corner_block() -> Part {
+  box("block", point(-7.0, -4.5, 5.0), point(-3.0, -2.0, 19.0))
+}
+
+test "a part has lines on its creases, and is lightest where it faces the light" {
+  camera = Camera.new(straight_view())
+  chosen = paint(cutaway.render([corner_block()], 0, [], camera, 45.0).spots, camera.focal_length)
+  for (picture, line) in [(picture_of([corner_block()], [1]), ink), (chosen, bronze)] {
+    expect picture.at(8, 3) == line and picture.at(4, 5) == line
+    (front, side) = (picture.at(4, 3), picture.at(9, 4))
+    expect front != line and side != line and light_in(front) >= light_in(side) + 30
+  }
+}
+
+test "parts that are flush side by side have their own colors, and one line between them" {
+  left = box("left", point(-50.0, -50.0, 20.0), point(-20.0, 50.0, 21.0))
+  right = box("right", point(-20.0, -50.0, 20.0), point(50.0, 50.0, 21.0))
+  expect middle_row([left, right]) == "====|========####============="
+  expect picture_of([left, right]).at(0, 0) != picture_of([left, right]).at(29, 0)
+}
+
+test "a wall has no lines across it, however it bends" {
+  var spots = Grid.filled(3, 1, Spot { sight: :cap, nearness: 1.0 })
+  spots.cells[1].nearness = 9.0
+  expect not paint(spots, 10.0).cells.has(ink)
+}
+
 fn flat(nearness: F32) -> Sample { Sample { nearness, normal: Normal { x: 0, y: 0, z: -127 } } }
 
 test "a step and a crease make a line, and a steep plane doesn't" {
   expect lines.is_line(flat(100.0), flat(100.0), flat(90.0), 100.0)
   expect not lines.is_line(flat(100.0), flat(90.0), flat(90.0), 100.0)
   expect not lines.is_line(flat(110.0), flat(100.0), flat(90.0), 100.0)
+  bent = Sample { nearness: 100.0, normal: Normal { x: 63, y: 0, z: -110 } }
+  expect not lines.is_line(flat(100.0), flat(100.0), bent, 100.0)
   folded = Sample { nearness: 100.0, normal: Normal { x: 90, y: 0, z: -90 } }
   expect lines.is_line(flat(100.0), flat(100.0), folded, 100.0)
 }
