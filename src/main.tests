@@ -3,7 +3,7 @@ import server/scenarios {
   CommandResult, check_all_or_nothing, read_file, read_file_bytes, run_command, write_file,
 }
 import ./png_reader
-import ./shapes { as_obj, box, point }
+import ./shapes { as_obj, box, point, straight_view }
 
 fn valve() -> Text {
   as_obj([box("valve", point(-2.0, -2.0, 10.0), point(2.0, 2.0, 11.0))])
@@ -41,6 +41,29 @@ test "it writes the picture and prints the list" with scenarios {
       color => color.red > color.green and Int(color.green) > Int(color.blue) + 30
     )
     expect amber == 4 * 4
+  })
+}
+
+test "the file has the pixels that were painted, with a taper of 25 unless one is given"
+    with scenarios {
+  with_tool(() => {
+    // Its two pieces are far enough apart in depth to have a line between them.
+    pieces = [
+      box("frame", point(-9.0, -9.0, 4.0), point(9.0, 0.0, 4.5)),
+      box("frame", point(-90.0, -90.0, 30.0), point(90.0, 90.0, 31.0)),
+    ]
+    write_file("frame.obj", as_obj(pieces))
+    expect run_command("{usual} frame.obj -o a.png").exit_code == 0
+
+    var machine = Machine.new()
+    for name in ["valve.obj", "lid.obj", "frame.obj"] {
+      machine.add_file(name, read_file_bytes(name) else panic("it was written"))
+    }
+
+    camera = Camera.new(straight_view())
+    spots = cutaway.render(machine.parts, 0, [], camera, 25.0).spots
+    expect png_reader.decode(read_file_bytes("a.png") else panic("there's no picture"))
+      == paint.paint(spots, camera.focal_length)
   })
 }
 
@@ -113,6 +136,16 @@ test "what can't be drawn is refused, and no picture is written" with scenarios 
       expect run_command("{arguments} -o a.png") == refusal(1, message)
       expect read_file_bytes("a.png") is none
     }
+  })
+}
+
+test "an open part is refused, even if it's out of view" with scenarios {
+  with_tool(() => {
+    write_file("flap.obj", "v 0 0 -9\nv 1 0 -9\nv 0 1 -9\nf 1 2 3\n")
+    reason = "there's a hole or a flipped face at the edge from 0,0,-9 to 1,0,-9"
+    expect run_command("{usual} flap.obj -o a.png")
+      == refusal(1, "flap.obj: flap isn't closed: {reason}")
+    expect read_file_bytes("a.png") is none
   })
 }
 

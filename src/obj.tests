@@ -37,6 +37,11 @@ test "a bad face is refused with its line" {
   expect read_parts("{corners}{line}", "file") fails BadFile.at_line(5, :bad_face)
 }
 
+test "a face that crosses itself is refused with its line" {
+  points = "v 0 0 0\nv 6 0 0\nv 6 6 0\nv 8 6 0\nv 9 5 0\nv 9 4 0\nv 8 3 0\nv 0 3 0\n"
+  expect read_parts("{points}f 1 2 3 4 5 6 7 8", "file") fails BadFile.at_line(9, :tangled_face)
+}
+
 test "an open part and an empty file are refused" {
   expect summary("{corners}o lid\n{half}")
     == "lid isn't closed: there's a hole or a flipped face at the edge from 0,0,0 to 0,1,0"

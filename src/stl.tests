@@ -59,3 +59,14 @@ test "a number that isn't finite, and a facet with four corners, are refused" {
   square = "solid\n" + "vertex 0 0 0\n".repeat(4) + "endloop\nendsolid\n"
   expect read_part(square, "square") fails BadFile.at_line(6, :bad_facet)
 }
+
+test "a file with no facets, or with a hole, is refused" {
+  expect read_part(
+    each(List.filled(84, u8(0)), copy "solid\nendsolid\n".bytes),
+    "none",
+  ) fails BadFile.no_faces
+  var file = as_binary(cube())
+  file.truncate(file.size - 50)
+  file.store_le32(80, 11)
+  expect read_part(file, "cube") fails BadFile.open_part("cube", _, _)
+}

@@ -73,3 +73,10 @@ assert amber_pixels(picture) == silhouette
 listed, _ = cutaway("tractor.obj", *VIEW, "--uncuttable", "fuel-line", "--list-hidden")
 in_the_way = [("cut", name) for name in ("hood", "heat-shield", "air-filter", "oil-pipes")]
 assert listed == in_the_way + [("outlined", "fuel-line")], listed
+
+# A list that doesn't fit on the disk is reported. Not every system has this device.
+if os.path.exists("/dev/full"):
+    with open("/dev/full", "w") as full:
+        command = [os.environ["PROGRAM"], "tractor.obj", *VIEW, "-o", "out.png"]
+        ended = subprocess.run(command, stdout=full, stderr=subprocess.PIPE, text=True)
+    assert ended.returncode == 3 and ended.stderr.startswith("cutaway: the list is incomplete"), ended
