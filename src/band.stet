@@ -177,11 +177,6 @@ fn add_caps(edit pixels: [Pixel], edit windings: [i32], touched: [Interval], par
     invariant are_within(windings, touched[done..])
 
     for at in run.start..run.end {
-      invariant is_partly_capped(pixels, windings, old pixels, old windings, part)
-      invariant every cell, winding in windings {
-        winding == 0 or at <= cell < run.end or is_within(cell, touched[done + 1..])
-      }
-
       if replace(edit windings[at], 0) != 0 { pixels[at].add_cap(part) }
     }
   }

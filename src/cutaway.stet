@@ -163,14 +163,6 @@ fn blocks_view(figure: Figure, depth: Grid<Nearness>, camera: Camera) -> Bool {
     rows = rows_of(band, camera.height)
     cells = depth.band(rows)
     strokes = figure.strokes(rows, camera.width)
-    spec first = band * band_rows * camera.width
-    prove every at in first..first + cells.size {
-      figure.front_at(camera, at) == front_of(strokes, at - first)
-        and depth.cells[at] == cells[at - first]
-    } by {
-      index_splits(band, at - first, band_rows * camera.width)
-    }
-
     if is_in_front(strokes, cells) { return true }
   }
 

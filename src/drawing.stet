@@ -63,12 +63,7 @@ fn Scene.draw_band(self, rows: Interval, edit spots: [Spot]) -> List<PartId> {
     all_parts_make_it_right(self, band.pixels[at], spot, rows.start * width + at)
   }
 
-  spec untraced = spots
   @trace_outlines(rows, edit spots)
-  prove every at, spot in spots { @is_right(spot, rows.start * width + at) } by {
-    tracing_keeps_it_right(self, untraced[at], spot, rows.start * width + at)
-  }
-
   cut_parts
 }
 
@@ -86,13 +81,9 @@ fn Scene.add_parts(self, edit band: Band, rows: Interval) -> List<PartId> {
 
   // The chosen part goes first, so that it wins any tie.
   _ = @add_part(edit band, rows, @chosen)
-  prove every at, pixel in band.pixels { @has_parts(pixel, first + at, 0) } by {
-    first_part(self, pixel, (old band).pixels[at], first + at)
-  }
 
   var cut_parts = List<PartId>()
   for part in 0..@figures.size {
-    invariant band.pixels.size == (old band).pixels.size
     invariant every id: PartId {
       cut_parts.has(id) == (id < part and @is_cut_in(id, rows.start, rows.end))
     }
@@ -129,8 +120,6 @@ fn Scene.add_part(self, edit band: Band, rows: Interval, part: PartId) -> Bool {
   strokes = @figures[part].strokes(rows, @camera.width)
   prove every at, pixel in band.pixels {
     @layer(part, first + at) == layer_of(strokes, at, @roles[part], pixel.funnel)
-  } by {
-    index_splits(rows.start / band_rows, at, band_rows * @camera.width)
   }
 
   not strokes.is_empty() and band.add_part(strokes, part, @roles[part])

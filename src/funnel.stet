@@ -45,7 +45,6 @@ pub fn from_depth(take depth: Grid<Nearness>, taper: Taper, focal_length: F64) -
   }
 
   slope = slope_of(try deepest, taper, focal_length)
-  prove deepest == least
   prove keeps_to_cones(depth, cones) by { tips_keep_to_cones(depth, cones) }
   spread(edit depth, slope, proof_only(cones))
   proof never_behind(depth, cones, least)
@@ -141,9 +140,7 @@ fn rise_over(across: Int, down: Int, slope: Nearness) -> Nearness {
   squared = across * across + down * down
   length = (squared * length_parts * length_parts).isqrt() + 1
   rise = (i128(slope) * length + length_parts - 1) / length_parts
-  prove slope * length <= rise * length_parts
   prove (slope * length) * (slope * length) <= rise * rise * length_parts * length_parts
-  prove slope * slope * squared * length_parts * length_parts <= slope * slope * length * length
   Int(min(rise, max_nearness))
 }
 
@@ -164,16 +161,12 @@ fn finish_row(
 
   width = funnel.width
   var line = copy funnel.cells[row * width..][..width]
-  proof read_row(funnel, row, cones)
   for step in steps {
-    invariant row_keeps_to_cones(line, row, cones)
-
     source = row + side * step.down
     size = width - step.across.abs()
     if size <= 0 or not (0 <= source < funnel.height) { continue }
 
     from = funnel.cells[source * width + max(-step.across, 0)..][..size]
-    proof read_row(funnel, source, cones)
     prove every at, cell in from { cones.has(max(step.across, 0) + at, row, cell + step.rise) } by {
       moved(
         cones,
@@ -192,8 +185,6 @@ fn finish_row(
   }
 
   for at in 1..width {
-    invariant row_keeps_to_cones(line, row, cones)
-
     proof moved(cones, at - 1, row, line[at - 1], 1, 0, rise, at, row)
     line[at] = min(line[at], line[at - 1] + rise)
   }
@@ -205,9 +196,7 @@ fn finish_row(
     line[at - 1] = min(line[at - 1], line[at] + rise)
   }
 
-  spec before = funnel
   funnel.cells[row * width..][..width].copy_from(line)
-  proof write_row(before, funnel, line, row, cones)
 }
 
 simd fn deepen(edit line: [Nearness], from: [Nearness], rise: Nearness) {

@@ -114,8 +114,6 @@ fn find_open_edge(triangles: [Triangle]) -> (Int, Int)? {
 
   var rising = List<Int>(), falling = List<Int>()
   for done, triangle in triangles {
-    invariant are_edges_of(rising, falling, triangles[..done], [0; 3], 0)
-
     for corner in 0..3 {
       invariant are_edges_of(rising, falling, triangles[..done], triangle, corner)
 

@@ -42,14 +42,6 @@ spec fn Scene.has_parts(self, pixel: Pixel, at: Int, count: Int) -> Bool {
     and any part in 0..@figures.size { @showed_among(pixel, at, count, part) }
 }
 
-proof fn first_part(scene: Scene, pixel: Pixel, before: Pixel, at: Int) {
-  require before == Pixel.new(before.funnel)
-  require has_layer(pixel, before, scene.layer(scene.chosen, at), scene.chosen)
-  claim scene.has_parts(pixel, at, 0)
-
-  prove scene.showed_among(pixel, at, 0, scene.chosen)
-}
-
 proof fn next_part(scene: Scene, pixel: Pixel, before: Pixel, at: Int, part: Int) {
   require 0 <= part < scene.figures.size, part <= u32.max_value(), scene.has_parts(before, at, part)
   require if part == scene.chosen {
@@ -59,18 +51,6 @@ proof fn next_part(scene: Scene, pixel: Pixel, before: Pixel, at: Int, part: Int
   }
 
   claim scene.has_parts(pixel, at, part + 1)
-
-  prove scene.shows_among(pixel, at, part + 1)
-  prove every earlier in 0..scene.figures.size {
-    if scene.showed_among(before, at, part, earlier) {
-      scene.showed_among(
-        pixel,
-        at,
-        part + 1,
-        if scene.layer(part, at).front > before.uncut { part } else { earlier },
-      )
-    }
-  }
 }
 
 spec fn Scene.is_spot_of(self, spot: Spot, pixel: Pixel) -> Bool {
@@ -83,18 +63,10 @@ spec fn Scene.is_spot_of(self, spot: Spot, pixel: Pixel) -> Bool {
 proof fn all_parts_make_it_right(scene: Scene, pixel: Pixel, spot: Spot, at: Int) {
   require scene.has_parts(pixel, at, scene.figures.size), scene.is_spot_of(spot, pixel)
   claim scene.is_right(spot, at)
-
-  prove scene.is_drawn_right(spot, at)
-  prove scene.is_lost_right(spot, at)
 }
 
 spec fn is_same_but_traced(a: Spot, b: Spot) -> Bool {
   identical(a, Spot { ..b, is_traced: a.is_traced })
-}
-
-proof fn tracing_keeps_it_right(scene: Scene, before: Spot, after: Spot, at: Int) {
-  require scene.is_right(before, at), is_same_but_traced(after, before)
-  claim scene.is_right(after, at)
 }
 
 proof fn silhouette_shows(scene: Scene, spot: Spot, at: Int) {

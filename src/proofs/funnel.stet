@@ -19,40 +19,6 @@ proof fn never_behind(funnel: Grid<Nearness>, cones: Cones, deepest: Nearness) {
   claim every cell in funnel.cells { cell >= deepest }
 }
 
-proof fn read_row(funnel: Grid<Nearness>, row: Int, cones: Cones) {
-  require keeps_to_cones(funnel, cones), 0 <= row < funnel.height
-  claim every column in 0..funnel.width {
-    cones.has(column, row, funnel.cells[row * funnel.width + column])
-  } by {
-    index_splits(row, column, funnel.width)
-  }
-}
-
-proof fn write_row(
-  before: Grid<Nearness>,
-  after: Grid<Nearness>,
-  line: [Nearness],
-  row: Int,
-  cones: Cones,
-) {
-  require keeps_to_cones(before, cones), row_keeps_to_cones(line, row, cones)
-  require after.width == before.width == line.size, after.cells.size == before.cells.size
-  require every at, cell in after.cells {
-    cell
-      == if 0 <= at - row * line.size < line.size {
-        line[at - row * line.size]
-      } else {
-        before.cells[at]
-      }
-  }
-
-  claim every at, cell in after.cells { cones.has(at % after.width, at / after.width, cell) } by {
-    if row >= 0 and 0 <= at - row * line.size < line.size {
-      index_splits(row, at - row * line.size, line.size)
-    }
-  }
-}
-
 // A point that's in front of a cone still is after a step that rises steeply enough.
 proof fn moved(
   cones: Cones,
@@ -71,7 +37,6 @@ proof fn moved(
 
   spec width = cones.tips.width
   if rise != max_nearness {
-    prove is_steep_enough(rise, to_column - column, to_row - row, cones.slope)
     prove every at, tip in cones.tips.cells {
       if is_steep_enough(nearness - tip, column - at % width, row - at / width, cones.slope) {
         is_steep_enough(
@@ -104,6 +69,8 @@ proof fn triangle(slope: Int, x: Int, y: Int, height: Int, across: Int, down: In
   spec second = slope * slope * (across * across + down * down)
   spec dot = slope * slope * (x * across + y * down)
   spec cross = slope * slope * (x * down - y * across)
+
+  // This is Lagrange's identity. A square isn't negative, so it bounds `dot`.
   prove dot * dot + cross * cross == first * second
   products_keep_order(first, height * height, second, rise * rise)
   roots_keep_order(dot, cross, height * rise)
