@@ -27,6 +27,8 @@
   of that surface, as if that were in the middle of the picture. It's wider from nearer points.
 - The opening's outline goes around the pixels where the front surface was cut away, but never over
   the chosen part. An outlined part's faint lines do cross it.
+- No line is drawn along the picture's edge, so a flat outlined part that fills the view leaves
+  no mark.
 - Where two cut parts overlap, the wall belongs to the one that was given first.
 - Where two surfaces are exactly flush, the part that was given first is the visible one, so it's
   the one that can lose the pixel.
@@ -39,3 +41,5 @@
 - A name that comes again in one OBJ file continues its part. The same name in two files is refused.
 - Coordinates are from -1e38 to 1e38, the field of view from 1 to 150 degrees, and the taper from 1
   to 80 degrees.
+- If the list goes to a pipe that's been closed, the command ends quietly by SIGPIPE, with the picture
+  already written.

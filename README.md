@@ -27,21 +27,41 @@ On four cores, the example takes under 0.1 s. Four million triangles take 0.6 s 
 largest picture, of 8192 by 8192 pixels, takes 1.5 s and 2 GB.
 
 ## What's proved
-- On the chosen part's silhouette, the funnel is never in front of its depth image.
-- At a pixel, a surface is cut just if its part is cuttable and it's in front of the funnel. No cap,
-  cuttable part or outlined part can replace a surface that's at or in front of the funnel.
-- The color that's picked for a pixel is amber just if it shows the chosen part, whatever lines are
-  drawn over it.
-- Given which part lost each pixel, the list that's worked out has exactly those parts, with the
-  right counts.
+The proofs about a picture start from the rasterizer's output: the pixels that each face covers, and
+its depth at each. That's what "silhouette" and "in front" mean here. They cover every picture that's
+drawn, and don't say when a view is refused. src/picture_rules.stet and `layer_of` in src/band.stet
+have the exact terms.
+- **The chosen part** is never cut. The picture that goes to the PNG writer is amber at every pixel
+  of its silhouette and nowhere else, whatever lines are drawn over it.
+- **The cut** drops just those surfaces of cuttable parts that are in front of the funnel. Each pixel
+  shows the nearest of what's left, or the background if nothing is.
+- **A wall** is capped just where the funnel is inside a cuttable part, counting the faces by which
+  the ray has entered and left it.
+- **The funnel** is never in front of the silhouette, or behind its deepest point. Nor is it anywhere
+  deeper than the true cones from the silhouette's pixels, given their slope.
+- **An uncuttable part** is never cut or capped. If it's in front of the chosen part at any pixel,
+  it's outlined, and no pixel shows its surface. If not, it's solid and loses no pixel.
+- **Lines show.** A pixel on an outlined part's line is clearly darker, unless it's ink already, and
+  keeps half of its brightness. Hatching is clearly darker than its wall.
+- **The list** that's worked out has exactly the parts that lost a pixel, once each, in the order
+  given and with the right counts. A part loses a pixel just if the uncut picture shows it there and
+  that surface is gone. The hidden parts are exactly the others that are cut or outlined.
+- **Every mesh** that's drawn is closed: each edge between its joined points is used as often one way
+  as the other.
+- **No file is written** but the picture, and that only after the system has said of each mesh that
+  it's a different file. That doesn't cover a file that another program moves in the meantime.
 
 ## What's only tested
-The steps between those rules are only tested, so the spec's promises about a whole picture are too.
-- What each pixel shows, where the caps are, which parts block the view and which part lost each
-  pixel are compared with a ray caster, on random machines made of boxes.
-- The rasterizer is compared with a test of each pixel, and the funnel with true cones. Its radius
+- **Projecting, clipping and rasterizing.** The rasterizer is compared with a test of each pixel. The
+  whole renderer and both printed lists are compared with a ray caster, on 450 random machines of
+  boxes. Those have turned boxes, hollow ones, square tubes and faces that are exactly flush. Curved
+  parts are only tried on the sample tractor.
+- **That the window is as wide as `--taper` asks.** The funnel is compared with true cones. Its radius
   may be up to 0.5% short.
-- The readers, the check that a mesh is closed, the outlines, the PNG, the printed list, and the
-  refusal to overwrite a mesh have tests of their own.
+- **Where the lines go:** the opening's outline, an outlined part's lines, creases and hatching are
+  compared with small pictures that are written out in the tests.
+- **The rest:** reading files and options, joining points, accepting a closed mesh, refusing a view,
+  shading, the PNG and the list's text.
 
-Indexes and arithmetic that the compiler couldn't prove safe are checked at run time.
+Indexes and arithmetic that the compiler couldn't prove safe are checked at run time, and the proofs
+say nothing about a run that stops at one of those checks.
