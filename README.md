@@ -41,8 +41,8 @@ have the exact terms.
   deeper than the true cones from the silhouette's pixels, given their slope.
 - **An uncuttable part** is never cut or capped. If it's in front of the chosen part at any pixel,
   it's outlined, and no pixel shows its surface. If not, it's solid and loses no pixel.
-- **Lines show.** A pixel on an outlined part's line is clearly darker, unless it's ink already, and
-  keeps half of its brightness. Hatching is clearly darker than its wall.
+- **Lines show.** The color that's picked for an outlined part's line is clearly darker than what's
+  under it, unless that's ink, and is at least half as bright. Hatching's is darker than its wall's.
 - **The list** that's worked out has exactly the parts that lost a pixel, once each, in the order
   given and with the right counts. A part loses a pixel just if the uncut picture shows it there and
   that surface is gone. The hidden parts are exactly the others that are cut or outlined.
