@@ -95,6 +95,15 @@ test "an outline is hidden where a solid part is in front of it" {
   expect traced_columns(cut([valve(), rod, panel(6.0, 8.0)], [1])) == [15]
 }
 
+test "an uncuttable shield is an outline, even if a panel covers all of its edges" {
+  shield = box("shield", point(-9.0, -7.2, 9.0), point(9.0, 7.2, 9.1))
+  expect traced_columns(cut([valve(), shield, panel(7.0, 8.0)], [1])) == [5, 24]
+}
+
+test "an uncuttable panel that fills the view is outlined along the picture's edge" {
+  expect traced_columns(cut([valve(), panel(6.0, 8.0)], [1])) == [0, 29]
+}
+
 test "an uncuttable part that's in the funnel, but not in the way, stays solid" {
   post = box("post", point(1.5, -1.0, 5.0), point(2.5, 1.0, 5.1))
   cutaway = cut([valve(), panel(6.0, 8.0), post], [2])
