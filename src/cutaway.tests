@@ -148,6 +148,22 @@ fn plain_list(pixels: [Answer], outlined: [Int], hidden: [Int], part_count: Int)
   visible + behind
 }
 
+// Each part in the way has a line all around what it covers, and no line is anywhere else but on
+// it.
+fn check_outlines(spots: Grid<Spot>, silhouettes: [List<Bool>]) {
+  for at, spot in spots.cells {
+    (column, row) = (at % spots.width, at / spots.width)
+    is_inland = 0 < column < spots.width - 1 and 0 < row < spots.height - 1
+    is_edge = silhouettes.any(covers => {
+      covers[at]
+        and not (is_inland and [1, -1, spots.width, -spots.width].all(step => covers[at + step]))
+    })
+
+    if is_edge { expect spot.is_traced }
+    if spot.is_traced { expect silhouettes.any(covers => covers[at]) }
+  }
+}
+
 fn compare_with_rays(blocks: [Block], chosen: Int, view: View, taper: F64) {
   ids = List.filled_by(blocks.size, part => part)
   parts = ids.map(part => as_part("{part}", blocks[part]))
@@ -165,6 +181,7 @@ fn compare_with_rays(blocks: [Block], chosen: Int, view: View, taper: F64) {
   cut_parts = ids.filter(part => cutaway.cut_parts.has(u32(part)))
   expect steeper.cut.all(part => cut_parts.has(part)) and cut_parts.all(part => exact.cut.has(part))
   expect ids.filter(part => cutaway.roles[part] is :outlined) == exact.outlined
+  check_outlines(cutaway.spots, exact.silhouettes)
   expect losses.report(cutaway, parts, false) == plain_list(pixels, exact.outlined, [], parts.size)
   expect losses.report(cutaway, parts, true)
     == plain_list(pixels, exact.outlined, exact.outlined + cut_parts, parts.size)

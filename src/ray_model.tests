@@ -40,7 +40,13 @@ pub type Seen = nothing | surface(Int) | cap(Int)
 pub data Answer { seen: Seen, lost_by: Int?, is_opened: Bool }
 
 // `cut` has the parts that reach in front of the funnel, whether or not that could be seen.
-pub data Answers { pixels: List<Answer>, outlined: List<Int>, cut: List<Int> }
+// `silhouettes` has the pixels that each of the `outlined` parts covers.
+pub data Answers {
+  pixels: List<Answer>,
+  outlined: List<Int>,
+  silhouettes: List<List<Bool>>,
+  cut: List<Int>,
+}
 
 // The depths between which a ray is inside something.
 data Passage { enter: F64, leave: F64 }
@@ -117,7 +123,8 @@ pub fn answers(blocks: [Block], chosen: Int, view: View, taper: F64, steepness: 
     answer(blocks, chosen, outlined, rays[at], tips.get(at), funnels[at])
   })
 
-  Answers { pixels, outlined, cut }
+  silhouettes = outlined.map(part => rays.map(ray => not ray[part].is_empty()))
+  Answers { pixels, outlined, silhouettes, cut }
 }
 
 fn starts_before(pieces: [Passage], depth: F64) -> Bool { pieces.any(piece => piece.enter < depth) }
