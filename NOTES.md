@@ -27,8 +27,8 @@
   of that surface, as if that were in the middle of the picture. It's wider from nearer points.
 - The opening's outline goes around the pixels where the front surface was cut away, but never over
   the chosen part. An outlined part's faint lines do cross it.
-- No line is drawn along the picture's edge, so a flat outlined part that fills the view leaves
-  no mark.
+- An outlined part's border is drawn whole: over any part that's in front of it, and along the
+  picture's edge where it runs out of view. Its creases are hidden by what's in front of them.
 - Where two cut parts overlap, the wall belongs to the one that was given first.
 - Where two surfaces are exactly flush, the part that was given first is the visible one, so it's
   the one that can lose the pixel.

@@ -58,8 +58,9 @@ have the exact terms.
   parts are only tried on the sample tractor.
 - **That the window is as wide as `--taper` asks.** The funnel is compared with true cones. Its radius
   may be up to 0.5% short.
-- **Where the lines go:** the opening's outline, an outlined part's lines, creases and hatching are
-  compared with small pictures that are written out in the tests.
+- **Where the lines go.** The ray caster checks that each outlined part has a line all around it. The
+  opening's outline, creases and hatching are compared with small pictures that are written out in
+  the tests.
 - **The rest:** reading files and options, joining points, accepting a closed mesh, refusing a view,
   shading, the PNG and the list's text.
 

@@ -22,7 +22,7 @@ pub data Spot {
   nearness: F32 = 0.0,
   normal: Normal = Normal { x: 0, y: 0, z: 0 },
   is_opened: Bool = false,
-  is_traced: Bool = false,  // An outlined part has a line in front of what the pixel shows.
+  is_traced: Bool = false,  // An outlined part has a line over what the pixel shows.
   lost_by: PartId? = none,
 }
 

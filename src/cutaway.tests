@@ -78,7 +78,9 @@ test "an eye inside a part is refused" {
 }
 
 fn traced_columns(cutaway: Cutaway) -> List<Int> {
-  List.filled_by(30, column => column).filter(column => cutaway.spots.at(column, 10).is_traced)
+  List
+    .filled_by(cutaway.spots.width, column => column)
+    .filter(column => cutaway.spots.at(column, cutaway.spots.height / 2).is_traced)
 }
 
 test "an uncuttable part in the way is an outline, even behind another one" {
@@ -89,10 +91,14 @@ test "an uncuttable part in the way is an outline, even behind another one" {
   expect traced_columns(cutaway) == [11, 12, 15, 18]
 }
 
-test "an outline is hidden where a solid part is in front of it" {
-  rod = box("rod", point(-10.8, -1.8, 9.0), point(0.9, 1.8, 9.1))
-  expect traced_columns(cut([valve(), rod], [1])) == [3, 15]
-  expect traced_columns(cut([valve(), rod, panel(6.0, 8.0)], [1])) == [15]
+test "a solid part hides an outlined part's inner lines, but not its border" {
+  points = box_corners(point(-10.8, -1.8, 9.0), point(0.9, 1.8, 9.1))
+    + box_corners(point(-8.1, -0.81, 8.1), point(-6.48, 0.81, 8.101))
+  triangles = box_triangles + box_triangles.map(t => [t[0] + 8, t[1] + 8, t[2] + 8])
+  rod = Part { name: "rod with a tag", mesh: Mesh.new(points, triangles) }
+  camera = Camera.new(View { ..straight_view(), width: 300, height: 200 })
+  expect traced_columns(render([valve(), rod], 0, [1], camera, 45.0)) == [30, 50, 69, 159]
+  expect traced_columns(render([valve(), rod, panel(6.0, 8.0)], 0, [1], camera, 45.0)) == [30, 159]
 }
 
 test "an uncuttable shield is an outline, even if a panel covers all of its edges" {

@@ -130,9 +130,13 @@ fn Scene.trace_outlines(self, rows: Interval, edit spots: [Spot]) {
 
   for part, figure in @figures {
     if @roles[part] != :outlined or figure.rows.overlap(rows).is_empty() { continue }
-    outline.trace(figure, @camera, rows, (column, row, nearness) => {
+    outline.trace(figure, @camera, rows, (column, row, line) => {
       edit spot = spots[(row - rows.start) * @camera.width + column]
-      if nearness > spot.nearness { spot.is_traced = true }
+      match line {
+        // Other parts may cover all of the border, and it's the only sign that the part is there.
+        :border => spot.is_traced = true
+        :inner(nearness) => if nearness > spot.nearness { spot.is_traced = true }
+      }
     })
   }
 }

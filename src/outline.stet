@@ -8,17 +8,30 @@ import ./raster { Interval }
 
 const nothing_there = Sample { nearness: 0.0, normal: Normal { x: 0, y: 0, z: 0 } }
 
-// Calls `visit` with the column, row and nearness of each pixel in these rows that's on the
-// figure's silhouette, or on one of its lines.
-pub fn trace(figure: Figure, camera: Camera, rows: Interval, visit: fn(Int, Int, F32)) {
+// A `border` goes around all that the figure covers. An `inner` line is a crease, or a place where
+// the figure passes in front of itself.
+pub type Line = border | inner(nearness: F32)
+
+// Along the picture's edge, a thin line would be overlooked. So there it's a pixel thick for each
+// this many of the picture's shorter side.
+const side_per_thickness = 300
+
+// Calls `visit` with the column and row of each pixel in these rows that's on one of the figure's
+// lines.
+pub fn trace(figure: Figure, camera: Camera, rows: Interval, visit: fn(Int, Int, Line)) {
   around = Interval { start: max(rows.start - 1, 0), end: min(rows.end + 1, camera.height) }
   samples = render_alone(figure, camera, around)
+  thickness = max(min(camera.width, camera.height) / side_per_thickness, 1)
   for row in rows.start..rows.end {
     for column in 0..camera.width {
-      nearness = samples.at(column, row - around.start).nearness
-      if nearness > 0.0
-          and is_on_line(samples, column, row - around.start, F32(camera.focal_length)) {
-        visit(column, row, nearness)
+      if samples.at(column, row - around.start).nearness == 0.0 { continue }
+
+      inset = min(min(column, camera.width - 1 - column), min(row, camera.height - 1 - row))
+      if inset < thickness {
+        visit(column, row, :border)
+      } else if line_at(samples, column, row - around.start, F32(camera.focal_length))
+          is some(line) {
+        visit(column, row, line)
       }
     }
   }
@@ -37,11 +50,13 @@ fn render_alone(figure: Figure, camera: Camera, rows: Interval) -> Grid<Sample> 
   samples
 }
 
-fn is_on_line(samples: Grid<Sample>, column: Int, row: Int, focal_length: F32) -> Bool {
-  [(1, 0), (0, 1)].any(((across, down)) => {
-    before = samples.nearest(column - across, row - down)
-    after = samples.nearest(column + across, row + down)
-    is_silhouette = before.nearness == 0.0 or after.nearness == 0.0
-    is_silhouette or lines.is_line(before, samples.at(column, row), after, focal_length)
-  })
+fn line_at(samples: Grid<Sample>, column: Int, row: Int, focal_length: F32) -> Line? {
+  (left, right) = (samples.at(column - 1, row), samples.at(column + 1, row))
+  (above, below) = (samples.at(column, row - 1), samples.at(column, row + 1))
+  if [left, right, above, below].any(sample => sample.nearness == 0.0) { return :border }
+
+  here = samples.at(column, row)
+  is_inner = lines.is_line(left, here, right, focal_length)
+    or lines.is_line(above, here, below, focal_length)
+  if is_inner { :inner(here.nearness) } else { none }
 }

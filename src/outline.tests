@@ -1,4 +1,4 @@
-import ./camera { Camera }
+import ./camera { Camera, View }
 import ./mesh { Mesh }
 import ./shapes { as_lines, box, box_corners, box_triangles, point, straight_view }
 
@@ -31,20 +31,32 @@ test "creases are traced both ways, wherever the bands meet" {
     """
 }
 
-test "a part is traced where it passes in front of itself, and not along the picture's edge" {
+test "a part is traced where it passes in front of itself, and along the picture's edge" {
   points = box_corners(point(-2.0, -2.8, 4.0), point(2.0, -0.8, 4.001))
     + box_corners(point(-50.0, -50.0, 8.0), point(50.0, 50.0, 9.0))
   triangles = box_triangles + box_triangles.map(t => [t[0] + 8, t[1] + 8, t[2] + 8])
   expect traced(Mesh.new(points, triangles), each(1..10)) == """
-    ..............................
-    ..............................
-    ..............................
-    ..........++++++++++..........
-    ..........+........+..........
-    ..........+........+..........
-    ..........+........+..........
-    ..........++++++++++..........
-    ..............................
-    ..............................
+    ++++++++++++++++++++++++++++++
+    +............................+
+    +............................+
+    +.........++++++++++.........+
+    +.........+........+.........+
+    +.........+........+.........+
+    +.........+........+.........+
+    +.........++++++++++.........+
+    +............................+
+    +............................+
     """
+}
+
+test "the line along a large picture's edge is thicker" {
+  camera = Camera.new(View { ..straight_view(), width: 1600, height: 1200 })
+  figure =
+    Figure.new(box("wall", point(-50.0, -50.0, 8.0), point(50.0, 50.0, 9.0)).mesh, camera, 1.0e9)
+  var counts = [0; 8]
+  trace(figure, camera, Interval { start: 1192, end: 1200 }, (_, row, _) => {
+    counts[row - 1192] += 1
+  })
+
+  expect counts == [8, 8, 8, 8, 1600, 1600, 1600, 1600]
 }
