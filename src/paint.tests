@@ -53,6 +53,11 @@ test "the opening is outlined all the way around" {
     """
 }
 
+test "an opening that's no wider than the chosen part is outlined just outside it" {
+  cover = box("cover", point(-50.0, -50.0, 9.9), point(50.0, 50.0, 10.0))
+  expect middle_row([cover]) == "===========OO####OO==========="
+}
+
 fn light_in(color: Color) -> Int { Int(color.red) + color.green + color.blue }
 
 // The pixels that an uncuttable part darkens: + if the line is faint but clear, and ? if it isn't.
