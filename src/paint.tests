@@ -1,5 +1,5 @@
 import ./camera { Camera }
-import ./cutaway
+import ./cutaway { Sight }
 import ./mesh { Part }
 import ./shapes { as_lines, box, point, straight_view }
 
@@ -56,6 +56,27 @@ test "the opening is outlined all the way around" {
 test "an opening that's no wider than the chosen part is outlined just outside it" {
   cover = box("cover", point(-50.0, -50.0, 9.9), point(50.0, 50.0, 10.0))
   expect middle_row([cover]) == "===========OO####OO==========="
+}
+
+// The rim runs between an opened pixel and one beside it that isn't.
+test "the rim is red on one side, unless it's within the chosen part, and red keeps to the rim" (
+  pixels: [(Sight, Bool); 20],
+) {
+  cells = pixels.map(((sight, is_opened)) => Spot { sight, is_opened, nearness: 1.0 })
+  picture = paint(Grid { width: 5, height: 4, cells }, 10.0)
+  for at, here in cells {
+    var is_near_rim = false
+    for other, there in cells {
+      if here.is_opened == there.is_opened { continue }
+      distance = (at % 5 - other % 5).abs() + (at / 5 - other / 5).abs()
+      if distance <= 2 { is_near_rim = true }
+      if distance == 1 and here.sight != :chosen {
+        expect picture.cells[at] == opening_red or picture.cells[other] == opening_red
+      }
+    }
+
+    if not is_near_rim { expect picture.cells[at] != opening_red }
+  }
 }
 
 fn light_in(color: Color) -> Int { Int(color.red) + color.green + color.blue }
