@@ -26,7 +26,8 @@
 - The funnel starts at the chosen part's front surface. Its taper is measured from the deepest point
   of that surface, as if that were in the middle of the picture. It's wider from nearer points.
 - The opening's outline goes around the pixels where the front surface was cut away, but never over
-  the chosen part. An outlined part's faint lines do cross it.
+  the chosen part. Where the opening ends at that part's edge, the outline goes just outside it. An
+  outlined part's faint lines do cross the chosen part.
 - An outlined part's border is drawn whole: over any part that's in front of it, and along the
   picture's edge where it runs out of view. Its creases are hidden by what's in front of them.
 - Where two cut parts overlap, the wall belongs to the one that was given first.

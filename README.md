@@ -59,8 +59,8 @@ have the exact terms.
 - **That the window is as wide as `--taper` asks.** The funnel is compared with true cones. Its radius
   may be up to 0.5% short.
 - **Where the lines go.** The ray caster checks that each outlined part has a line all around it. The
-  opening's outline, creases and hatching are compared with small pictures that are written out in
-  the tests.
+  opening's outline is checked for gaps on random pictures. It, creases and hatching are also
+  compared with small pictures that are written out in the tests.
 - **The rest:** reading files and options, joining points, accepting a closed mesh, refusing a view,
   shading, the PNG and the list's text.
 

@@ -131,7 +131,7 @@ fn marks_at(spots: Grid<Spot>, column: Int, row: Int, focal_length: F32) -> Mark
   Marks {
     is_line,
     is_hatch: diagonal % hatch_spacing == 0,
-    is_opening: here.is_opened and is_near_rim(spots, column, row),
+    is_opening: is_on_rim(spots, column, row),
   }
 }
 
@@ -150,10 +150,17 @@ fn is_same_piece(a: Spot, b: Spot) -> Bool { a.sight == b.sight and a.part == b.
 
 fn sample(spot: Spot) -> Sample { Sample { nearness: spot.nearness, normal: spot.normal } }
 
-fn is_near_rim(spots: Grid<Spot>, column: Int, row: Int) -> Bool {
-  for distance in 1..=opening_thickness {
-    for (across, down) in [(distance, 0), (-distance, 0), (0, distance), (0, -distance)] {
-      if not spots.nearest(column + across, row + down).is_opened { return true }
+// The outline goes just inside the opening, or just outside it where the chosen part is in the way.
+fn is_on_rim(spots: Grid<Spot>, column: Int, row: Int) -> Bool {
+  is_opened = spots.at(column, row).is_opened
+  for (across, down) in [(1, 0), (-1, 0), (0, 1), (0, -1)] {
+    for distance in 1..=opening_thickness {
+      other = spots.nearest(column + across * distance, row + down * distance)
+      if is_opened and not other.is_opened { return true }
+      if not is_opened and other.sight == :chosen {
+        if other.is_opened { return true }
+        break
+      }
     }
   }
 
