@@ -255,6 +255,13 @@ test "blocks whose faces are flush agree too" {
   compare_with_rays(blocks[..chosen] + [valve] + blocks[chosen..], chosen, straight_view(), taper)
 }
 
+test "a badge that's flush with its panel loses no pixel, from a slanted view too" {
+  badge = box("badge", point(-1.0, -1.0, 6.0), point(3.0, 2.0, 6.5))
+  view = View { ..straight_view(), eye: point(1.0, -1.3, 0.0), look_at: point(0.0, 0.0, 10.0) }
+  cutaway = render([valve(), panel(6.0, 8.0), badge], 0, [], Camera.new(view), 45.0)
+  expect cutaway.spots.cells.count(spot => spot.lost_by == 2) == 0
+}
+
 table Magnitude | factor: F64 {
   zero          | 0.0
   least         | 1.0e-300
