@@ -255,6 +255,24 @@ test "blocks whose faces are flush agree too" {
   compare_with_rays(blocks[..chosen] + [valve] + blocks[chosen..], chosen, straight_view(), taper)
 }
 
+fn lattice_point(edit rng: random.Rng) -> Point {
+  point(F64(rng.below(3)), F64(rng.below(3)), F64(rng.below(3)))
+}
+
+// The corners are on a coarse lattice, so faces on all six sides are flush or touch.
+test "flush and touching blocks agree from any side" {
+  var rng = random.new(each(0..150))
+  blocks = List.filled_by(6, _ => Block {
+    low: (lattice_point(edit rng) - 2.0) * 0.7,
+    high: (lattice_point(edit rng) + 1.0) * 0.7,
+    is_uncuttable: rng.below(4) == 0,
+  })
+
+  eye = random_direction(edit rng) * (4.0 + 5.0 * rng.float())
+  view = View { ..straight_view(), eye, look_at: random_point(edit rng), field_of_view: 50.0 }
+  compare_with_rays(blocks, rng.below(6), view, 5.0 + 60.0 * rng.float())
+}
+
 test "a badge that's flush with its panel loses no pixel, from a slanted view too" {
   badge = box("badge", point(-1.0, -1.0, 6.0), point(3.0, 2.0, 6.5))
   view = View { ..straight_view(), eye: point(1.0, -1.3, 0.0), look_at: point(0.0, 0.0, 10.0) }
