@@ -32,7 +32,7 @@
   picture's edge where it runs out of view. Its creases are hidden by what's in front of them.
 - Where two cut parts overlap, the wall belongs to the one that was given first.
 - Where two surfaces are exactly flush, the part that was given first is the visible one, so it's
-  the one that can lose the pixel.
+  the one that can lose the pixel. If a file's rounding leaves one a hair in front, that one is.
 - Pixels aren't antialiased, so each shows one part. A chosen part that covers none is refused.
 - An eye that's inside a part is refused. So is one with a surface in view at under 1/65,536 of the
   depth of the chosen part's far end.

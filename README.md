@@ -53,9 +53,9 @@ have the exact terms.
 
 ## What's only tested
 - **Projecting, clipping and rasterizing.** The rasterizer is compared with a test of each pixel. The
-  whole renderer and both printed lists are compared with a ray caster, on 450 random machines of
-  boxes. Those have turned boxes, hollow ones, square tubes and faces that are exactly flush. Curved
-  parts are only tried on the sample tractor.
+  whole renderer and both printed lists are compared with a ray caster, on 750 random machines of
+  boxes. Those have turned boxes, hollow ones, square tubes and flush faces, seen from any side.
+  Curved parts are only tried on the sample tractor.
 - **That the window is as wide as `--taper` asks.** The funnel is compared with true cones. Its radius
   may be up to 0.5% short.
 - **Where the lines go.** The ray caster checks that each outlined part has a line all around it. The

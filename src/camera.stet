@@ -1,7 +1,7 @@
 // The viewpoint, and the edges of what it sees.
 import vectors { vec3 }
 import ./mesh { Point }
-import ./raster { Side, pixel_steps, Position }
+import ./raster { Plane, Side, pixel_steps, Position }
 
 pub type FieldOfView = F64 where 1.0 <= it <= 150.0, "must be from 1 to 150 degrees"
 
@@ -58,6 +58,23 @@ pub fn Camera.turn(self, direction: Point) -> Point {
 // Whether the eye is on the side of a plane that its normal points to.
 pub fn Camera.is_facing(self, normal: Point, on_plane: Point) -> Bool {
   normal.dot(@eye - on_plane) > 0.0
+}
+
+// The nearness of a plane across the picture, where that's `unit_nearness` divided by the depth.
+// It's rounded at the middle pixel, to keep the error at the edges small.
+pub fn Camera.plane(self, normal: Point, on_plane: Point, unit_nearness: F64) -> Plane {
+  // Every face of a plane gives the same direction, whatever its size and its side.
+  direction = normal / normal.component(normal.dominant_axis())
+  tilt = @turn(direction) * (unit_nearness / direction.dot(on_plane - @eye))
+  (across, down) = (tilt.x / @focal_length, tilt.y / @focal_length)
+  (column, row) = (F64(@width / 2), F64(@height / 2))
+  middle =
+    tilt.z + across * (column + 0.5 - F64(@width) / 2.0) + down * (row + 0.5 - F64(@height) / 2.0)
+  Plane {
+    corner: middle.round() - across.round() * column - down.round() * row,
+    across: across.round(),
+    down: down.round(),
+  }
 }
 
 // A point as the camera sees it. z is its depth, and it's in the picture if x and y are both

@@ -259,10 +259,18 @@ fn lattice_point(edit rng: random.Rng) -> Point {
   point(F64(rng.below(3)), F64(rng.below(3)), F64(rng.below(3)))
 }
 
-// The corners are on a coarse lattice, so faces on all six sides are flush or touch.
+// The corners are on a coarse lattice, so faces on all six sides are flush or touch. Half of the
+// lattices are turned.
 test "flush and touching blocks agree from any side" {
   var rng = random.new(each(0..150))
+  model = if each(false, true) {
+    turned_block(edit rng, 0.0, 1.0)
+  } else {
+    random_block(edit rng, 0.0, 1.0)
+  }
+
   blocks = List.filled_by(6, _ => Block {
+    axes: model.axes,
     low: (lattice_point(edit rng) - 2.0) * 0.7,
     high: (lattice_point(edit rng) + 1.0) * 0.7,
     is_uncuttable: rng.below(4) == 0,

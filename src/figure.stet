@@ -3,7 +3,7 @@
 import ./camera { Camera, borders_crossed, clip }
 import ./grid { band_rows, rows_of }
 import ./mesh { Mesh, Point }
-import ./raster { Facet, Interval, Nearness, Span, Vertex, max_nearness, no_surface }
+import ./raster { Facet, Interval, Nearness, Plane, Span, Vertex, max_nearness, no_surface }
 
 // A unit vector in the camera's axes, times `normal_length`, that points to the viewer's side.
 pub data Normal { x: i8, y: i8, z: i8 }
@@ -119,7 +119,7 @@ fn project(mesh: Mesh, camera: Camera, unit_nearness: F64) -> List<Face> {
     points = [mesh.points[triangle[0]], mesh.points[triangle[1]], mesh.points[triangle[2]]]
     if a.vertex is some(first) and b.vertex is some(second) and c.vertex is some(third) {
       facet = Facet.new(first, second, third) else continue
-      faces.push(Face { facet, normal: facing_normal(points, camera) })
+      faces.push(to_face(facet, points, camera, unit_nearness))
     } else if (a.borders & b.borders & c.borders) == 0 {
       fan = clip([a.located, b.located, c.located]).map(located => {
         to_vertex(located, camera, unit_nearness) else fail TouchesEye {}
@@ -127,7 +127,7 @@ fn project(mesh: Mesh, camera: Camera, unit_nearness: F64) -> List<Face> {
 
       for next in 2..fan.size {
         facet = Facet.new(fan[0], fan[next - 1], fan[next]) else continue
-        faces.push(Face { facet, normal: facing_normal(points, camera) })
+        faces.push(to_face(facet, points, camera, unit_nearness))
       }
     }
   }
@@ -144,9 +144,16 @@ fn to_vertex(located: Point, camera: Camera, unit_nearness: F64) -> Vertex? {
   Vertex { x, y, nearness }
 }
 
-fn facing_normal(points: [Point; 3], camera: Camera) -> Normal {
+// The facet is all or part of the triangle that has these points.
+fn to_face(facet: Facet, points: [Point; 3], camera: Camera, unit_nearness: F64) -> Face {
   normal = (points[1] - points[0]).cross(points[2] - points[0])
-  Normal.of(camera.turn(if camera.is_facing(normal, points[0]) { normal } else { -normal }))
+  plane = camera.plane(normal, points[0], unit_nearness)
+  Face {
+    facet: facet.on(Plane { ..plane, corner: plane.corner + 1.0 }),  // as in `to_vertex`
+    normal: Normal.of(
+      camera.turn(if camera.is_facing(normal, points[0]) { normal } else { -normal })
+    ),
+  }
 }
 
 pub fn Normal.of(direction: Point) -> Normal {

@@ -41,8 +41,29 @@ pub data Span { row: Int, columns: Interval, nearness: Int, step: Int }
 // The nearness of the pixel that's `offset` from the span's start.
 pub inline fn Span.nearness_at(self, offset: Int) -> Nearness { @nearness + @step * offset }
 
-// `winding` is 1 or -1, by which side of the triangle faces the viewer.
-pub type Facet { top: Vertex, middle: Vertex, bottom: Vertex, pub readonly winding: i8 }
+// A plane's nearness at the top left pixel, and how much that grows with each pixel right and down.
+// They're whole numbers, so a pixel's nearness is the same whichever span it's reached by.
+pub data Plane { corner: F64, across: F64, down: F64 }
+
+fn Plane.at(self, column: F64, row: F64) -> F64 { @corner + @across * column + @down * row }
+
+// The share of a corner's nearness by which a plane may miss it.
+const plane_tolerance = 1.0 / F64(1 << 14)
+
+fn Plane.meets(self, vertex: Vertex) -> Bool {
+  found = @at(F64(vertex.x) / pixel_steps - 0.5, F64(vertex.y) / pixel_steps - 0.5)
+  (found - F64(vertex.nearness)).abs() <= F64(vertex.nearness) * plane_tolerance
+}
+
+// `winding` is 1 or -1, by which side of the triangle faces the viewer. A facet with no `plane`
+// takes its nearness from its corners.
+pub type Facet {
+  top: Vertex,
+  middle: Vertex,
+  bottom: Vertex,
+  plane: Plane? = none,
+  pub readonly winding: i8,
+}
 
 // Returns none for a triangle that plainly covers no pixel's center.
 pub fn Facet.new(a: Vertex, b: Vertex, c: Vertex) -> Facet? {
@@ -58,6 +79,13 @@ pub fn Facet.new(a: Vertex, b: Vertex, c: Vertex) -> Facet? {
   if area == 0 or facet.rows().is_empty() { none } else { facet }
 }
 
+// Facets on one plane tie at every pixel, which they wouldn't by their rounded corners. But a plane
+// that's all but edge-on misses the corners, and then they're the better guide.
+pub fn Facet.on(self, plane: Plane) -> Facet {
+  is_met = plane.meets(@top) and plane.meets(@middle) and plane.meets(@bottom)
+  if is_met { Facet { ..self, plane } } else { self }
+}
+
 pub fn Facet.rows(self) -> Interval {
   Interval { start: first_pixel(@top.y), end: first_pixel(@bottom.y) }
 }
@@ -65,7 +93,6 @@ pub fn Facet.rows(self) -> Interval {
 // Calls `visit` for each of these rows in which the facet covers a pixel. A center that's exactly
 // on an edge belongs to the triangle below it, or to its right.
 pub inline fn Facet.each_span(self, rows: Interval, visit: fn(Span)) {
-  slope = @slope()
   covered = @rows().overlap(rows)
   for row in covered.start..covered.end {
     y = center(row)
@@ -74,8 +101,8 @@ pub inline fn Facet.each_span(self, rows: Interval, visit: fn(Span)) {
     if long == short { continue }
 
     columns = Interval { start: min(long, short), end: max(long, short) }
-    first = @nearness_at(slope, center(columns.start), y)
-    last = @nearness_at(slope, center(columns.end - 1), y)
+    first = @nearness_at(columns.start, row)
+    last = @nearness_at(columns.end - 1, row)
     step = if first == last { 0 } else { (last - first) / (columns.end - 1 - columns.start) }
     visit(Span { row, columns, nearness: first, step })
   }
@@ -94,11 +121,16 @@ fn Facet.slope(self) -> Slope {
   }
 }
 
-// A sliver's slope is so steep that rounding could take the answer beyond that of its corners.
-fn Facet.nearness_at(self, slope: Slope, x: Int, y: Int) -> Int {
+fn Facet.nearness_at(self, column: Int, row: Int) -> Int {
+  if @plane is some(plane) {
+    return plane.at(F64(column), F64(row)).to_int_clamped(1, max_nearness)
+  }
+
+  // A sliver's slope is so steep that rounding could take the answer beyond that of its corners.
+  slope = @slope()
   low = min(@top.nearness, min(@middle.nearness, @bottom.nearness))
   high = max(@top.nearness, max(@middle.nearness, @bottom.nearness))
-  rise = slope.x * F64(x - @top.x) + slope.y * F64(y - @top.y)
+  rise = slope.x * F64(center(column) - @top.x) + slope.y * F64(center(row) - @top.y)
   (F64(@top.nearness) + rise).to_int_clamped(low, high)
 }
 

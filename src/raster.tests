@@ -79,6 +79,25 @@ test "a closed surface is left as often as it's entered" (
   expect windings.all((_, winding) => winding == 0)
 }
 
+test "a plane is used only if it meets the corners" {
+  corners = [(0, 0), (4, 0), (0, 4)].map(((x, y)) => {
+    Vertex { x: i32(x * pixel_steps), y: i32(y * pixel_steps), nearness: 1_000_000 + 1000 * x }
+  })
+
+  facet = Facet.new(corners[0], corners[1], corners[2]) else panic("it covers pixels")
+  for (corner, across, expected) in [
+    (1_000_510.0, 1001.0, (1_000_510, 1001)),
+    (1_000_600.0, 1000.0, (1_000_500, 1000)),
+    (1_000_500.0, 1030.0, (1_000_500, 1000)),
+    (F64.nan(), F64.infinity(), (1_000_500, 1000)),
+  ] {
+    var spans = List<(Int, Int)>()
+    facet.on(Plane { corner, across, down: 0.0 })
+      .each_span(Interval { start: 0, end: 1 }, span => { spans.push((span.nearness, span.step)) })
+    expect spans == [expected]
+  }
+}
+
 test "the largest triangle doesn't overflow" {
   edge = i32(max_side * pixel_steps)
   corners = [
