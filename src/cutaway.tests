@@ -147,6 +147,10 @@ test "a sunken plug isn't in the way in the largest picture, at the narrowest vi
   expect not is_plug_in_front(point(-97.0, -25.0, -90.0), 1.0)
 }
 
+test "a sunken plug is never in the way, however fine the pixels" (x: i8, y: i8) {
+  expect not is_plug_in_front(point(F64(x), F64(y), -90.0), each(1.0, 2.0, 4.0, 40.0))
+}
+
 fn random_point(edit rng: random.Rng) -> Point { point(rng.float(), rng.float(), rng.float()) }
 
 fn random_block(edit rng: random.Rng, spread: F64, size: F64) -> Block {
