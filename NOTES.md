@@ -21,8 +21,8 @@
 7. The picture never overwrites one of my meshes.
 
 ## Other rules that a user would notice
-- The chosen part counts as 1/64 of a pixel's width nearer than it is, so a part that only touches
-  it is never in front of it.
+- The chosen part counts as 1/64 of a pixel's width nearer than it is, and at least a four-millionth
+  of its depth, so a part that only touches it is never in front of it.
 - The funnel starts at the chosen part's front surface. Its taper is measured from the deepest point
   of that surface, as if that were in the middle of the picture. It's wider from nearer points.
 - The opening's outline goes around the pixels where the front surface was cut away, but never over

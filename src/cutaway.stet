@@ -9,7 +9,7 @@ import ./grid { Grid, band_rows, rows_of }
 import ./mesh { Part }
 import ./outline
 import ./pixel { PartId, Pixel, Role }
-import ./raster { Interval, Nearness, no_surface }
+import ./raster { Interval, Nearness, max_side, no_surface }
 
 part drawing, picture_rules, proofs/cutaway
 
@@ -99,13 +99,22 @@ const chosen_nearness = F64(1 << 36)
 // chosen part is brought forward by this much of a pixel's width.
 const contact_margin = 1.0 / 64.0
 
+// But it's at least this share of the part's depth. Each of two surfaces may be rounded by up to 1
+// of nearness for each pixel across the picture.
+const least_margin = F64(2 * max_side) / chosen_nearness
+
 fn project(parts: [Part], chosen: PartId, camera: Camera) -> List<Figure> {
   var farthest = 0.0
   for point in parts[chosen].mesh.points { farthest = max(farthest, camera.locate(point).z) }
   if farthest == 0.0 { fail Unseen.out_of_view }
 
   parallel.filled_by(parts.size, part => {
-    margin = if part == chosen { contact_margin / camera.focal_length } else { 0.0 }
+    margin = if part == chosen {
+      max(contact_margin / camera.focal_length, least_margin)
+    } else {
+      0.0
+    }
+
     Figure.new(parts[part].mesh, camera, chosen_nearness * farthest * (1.0 + margin)) catch _ {
       fail Unseen.eye_touches(parts[part].name)
     }
