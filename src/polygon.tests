@@ -1,8 +1,9 @@
 import ./shapes { point }
 
 // The area that the triangles cover, which is too large if any of them spills outside the face.
-fn covered_area(outline: [(Int, Int)], start: Int, is_reversed: Bool) -> F64 {
-  points = outline.map(((x, y)) => point(F64(x), 7.0, F64(y)))
+// The outline's numbers count `parts` to the unit.
+fn covered_area(outline: [(Int, Int)], start: Int, is_reversed: Bool, parts: F64 = 1.0) -> F64 {
+  points = outline.map(((x, y)) => point(F64(x) / parts, 7.0, F64(y) / parts))
   var face = List.filled_by(points.size, at => u32((at + start) % points.size))
   if is_reversed { face.reverse() }
   var triangles = List<Triangle>(), area = 0.0
@@ -23,6 +24,31 @@ test "a bracket is covered exactly, from any corner and either side" {
 test "a hole that's reached by a doubled edge stays open" {
   plate = [(0, 0), (6, 0), (6, 6), (0, 6), (0, 0), (2, 2), (2, 4), (4, 4), (4, 2), (2, 2)]
   expect covered_area(plate, each(0..10), each(true, false)) == 32.0
+}
+
+// Reads corners such as "0,0 4,0 0,4".
+fn outline_of(text: Str) -> List<(Int, Int)> {
+  text.words().map(word => {
+    [x, y] = word.split(',').filter_map(number => number.to_int()) else panic("it's a pair")
+    (x, y)
+  })
+}
+
+test "holes stay open where corners line up in tenths" {
+  plate = outline_of(
+    "4,3 6,3 6,1 4,1 4,3 3,7 0,0 10,0 10,10 0,10 0,0 3,7 1,7 1,9 3,9 "
+      + "4,8 5,8 5,7 4,7 4,8 3,9 3,7"
+  )
+  expect covered_area(plate, each(0..22), each(false, true), 10.0).is_near(0.91, 1.0e-9)
+}
+
+test "a face isn't refused where an edge to a hole runs straight on" {
+  plate = outline_of(
+    "6,8 6,7 4,8 2,9 2,7 1,7 0,0 1,6 2,6 4,6 5,6 5,4 4,6 2,6 2,4 4,3 6,3 9,2 9,1 "
+      + "7,1 7,2 9,2 6,3 4,1 4,3 2,4 1,4 1,2 2,2 2,1 1,1 1,2 1,4 1,6 0,0 10,0 10,10 9,6 9,4 7,4 "
+      + "7,7 7,9 9,9 9,7 7,7 7,4 9,6 10,10 0,10 0,0 1,7 1,9 2,9 4,8"
+  )
+  expect covered_area(plate, 0, each(false, true)) == 83.0
 }
 
 type Height = Int where 1 <= it <= 4
