@@ -38,7 +38,8 @@
   depth of the chosen part's far end.
 - A part is closed if each edge is used as often one way as the other, once points at exactly the
   same place are joined. It may be inside out, or made of shells that overlap.
-- A face may be concave. One that crosses itself is refused only if it can't be split into triangles.
+- A face may be concave, and may reach holes by doubled edges. One that crosses itself, or has a
+  corner on the middle of one of its own edges, is refused only if no split into triangles is found.
 - A name that comes again in one OBJ file continues its part. The same name in two files is refused.
 - Coordinates are from -1e38 to 1e38, the field of view from 1 to 150 degrees, and the taper from 1
   to 80 degrees.

@@ -1,12 +1,17 @@
 // Splits a face into triangles. A plain fan would spill outside a concave face, such as the side of
 // a bracket, so this clips ears.
-import vectors { Vec2, vec2 }
 import ./mesh { Point, Triangle }
 
 // The face's outline crosses itself.
 pub data Tangled {}
 
-type Corner { index: u32, at: Vec2<F64> }
+// Corners are placed in integers. With floats, a corner that's in line with two others could seem
+// to be on both sides of them. With this many bits, the products in a turn fit in an Int.
+const place_bits = 29
+type Coordinate = Int where -(1 << place_bits) <= it <= 1 << place_bits
+data Position { x: Coordinate, y: Coordinate }
+
+type Corner { index: u32, at: Position }
 
 // Adds triangles that cover the face, and that turn the same way as it does.
 pub fn triangulate(points: [Point], face: [u32], edit triangles: List<Triangle>) {
@@ -39,10 +44,21 @@ fn flatten(points: [Point], face: [u32]) -> List<Corner> {
   }
 
   axis = normal.dominant_axis()
+  var across = (axis + 1) % 3, up = (axis + 2) % 3
+  if normal.component(axis) < 0.0 { swap(edit across, edit up) }
+
+  // Scaling by a power of two keeps corners in line.
+  var reach = 0.0
+  for index in face {
+    reach = max(reach, (points[index] - origin).max_abs_component())
+  }
+
+  shift = place_bits - reach.frexp().1
   face.map(index => {
-    x = points[index].component((axis + 1) % 3)
-    y = points[index].component((axis + 2) % 3)
-    Corner { index, at: if normal.component(axis) < 0.0 { vec2(y, x) } else { vec2(x, y) } }
+    offset = points[index] - origin
+    x = offset.component(across).ldexp(shift).to_int() else panic("it's within reach")
+    y = offset.component(up).ldexp(shift).to_int() else panic("it's within reach")
+    Corner { index, at: Position { x, y } }
   })
 }
 
@@ -51,14 +67,20 @@ fn around(corners: [Corner], at: Int) -> (Corner, Corner, Corner) {
 }
 
 // Positive for a left turn.
-fn turn(a: Corner, b: Corner, c: Corner) -> F64 { (b.at - a.at).cross(c.at - a.at) }
+fn turn(a: Corner, b: Corner, c: Corner) -> Int {
+  (b.at.x - a.at.x) * (c.at.y - a.at.y) - (b.at.y - a.at.y) * (c.at.x - a.at.x)
+}
+
+fn goes_straight_on(a: Corner, b: Corner, c: Corner) -> Bool {
+  turn(a, b, c) == 0
+    and (b.at.x - a.at.x) * (c.at.x - b.at.x) + (b.at.y - a.at.y) * (c.at.y - b.at.y) > 0
+}
 
 // The outline goes straight on or turns left at every corner, and never doubles back.
 fn is_convex(corners: [Corner]) -> Bool {
   for at in 0..corners.size {
     (a, b, c) = around(corners, at)
-    is_straight = turn(a, b, c) == 0.0 and (b.at - a.at).dot(c.at - b.at) > 0.0
-    if not (turn(a, b, c) > 0.0 or is_straight) { return false }
+    if not (turn(a, b, c) > 0 or goes_straight_on(a, b, c)) { return false }
   }
 
   true
@@ -68,17 +90,24 @@ fn is_convex(corners: [Corner]) -> Bool {
 // place as the triangle's own don't count, since a face reaches a hole by an edge that it uses
 // twice.
 fn find_ear(corners: [Corner], start: Int) -> Int? {
+  // A straight corner is the last resort. Another corner may be at the same place, and would be
+  // left in the middle of an edge, where it blocks every ear along that edge.
+  var straight: Int? = none
   for step in 0..corners.size {
     at = (start + step) % corners.size
     (a, b, c) = around(corners, at)
-    if turn(a, b, c) == 0.0 { return at }
-    if turn(a, b, c) > 0.0 and not corners.any(other => intrudes(other, a, b, c)) { return at }
+    if goes_straight_on(a, b, c) {
+      straight = at
+    } else if turn(a, b, c) == 0
+        or (turn(a, b, c) > 0 and not corners.any(other => intrudes(other, a, b, c))) {
+      return at
+    }
   }
 
-  none
+  straight
 }
 
 fn intrudes(other: Corner, a: Corner, b: Corner, c: Corner) -> Bool {
   if other.at == a.at or other.at == b.at or other.at == c.at { return false }
-  turn(a, b, other) >= 0.0 and turn(b, c, other) >= 0.0 and turn(c, a, other) >= 0.0
+  turn(a, b, other) >= 0 and turn(b, c, other) >= 0 and turn(c, a, other) >= 0
 }
