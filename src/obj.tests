@@ -42,6 +42,13 @@ test "a face that crosses itself is refused with its line" {
   expect read_parts("{points}f 1 2 3 4 5 6 7 8", "file") fails BadFile.at_line(9, :tangled_face)
 }
 
+test "a free-form surface is refused, and not left out" {
+  hood =
+    "o hood\ncstype bspline\ndeg 1 1\nsurf 0 1 0 1 1 2 3 4\nparm u 0 0 1 1\nparm v 0 0 1 1\nend\n"
+  expect summary("{corners}o valve\n{solid}{hood}")
+    == "line 13: only faces can be drawn, so export it as one file of polygons"
+}
+
 test "an open part and an empty file are refused" {
   expect summary("{corners}o lid\n{half}")
     == "lid isn't closed: there's a hole or a flipped face at the edge from 0,0,0 to 0,1,0"
