@@ -49,6 +49,23 @@ test "a free-form surface is refused, and not left out" {
     == "line 13: only faces can be drawn, so export it as one file of polygons"
 }
 
+// The format's other statements. Only these two add a surface: `call` reads another file.
+const adds_surface = "surf call"
+
+const adds_none =
+  "vt vn vp p l curv curv2 cstype deg bmat step parm trim hole scrv sp end con s mg "
+    + "bevel c_interp d_interp lod usemtl mtllib usemap maplib shadow_obj trace_obj ctech stech csh"
+
+test "a statement is passed over just if it adds no surface" {
+  for keyword in adds_none.words() {
+    expect summary("{corners}{solid}{keyword} 1 2 3") == "file=4"
+  }
+
+  for keyword in adds_surface.words() {
+    expect summary("{corners}{solid}{keyword} 1 2 3").starts_with("line 9: only faces")
+  }
+}
+
 test "an open part and an empty file are refused" {
   expect summary("{corners}o lid\n{half}")
     == "lid isn't closed: there's a hole or a flipped face at the edge from 0,0,0 to 0,1,0"
