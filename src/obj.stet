@@ -28,6 +28,9 @@ pub fn read_parts(text: [u8], file_name: Str) -> List<Part> {
     } else if keyword == "o" or keyword == "g" {
       name = words.rest.trim().utf8() else fail Fault.bad_name
       model.headings.push(Heading { is_object: keyword == "o", name, start: model.triangles.size })
+    } else if keyword == "surf" or keyword == "call" {
+      // A free-form surface, or another file's contents, would be missing from the picture.
+      fail Fault.not_faces
     }
   })
 

@@ -6,6 +6,7 @@ pub table Fault | message: Str {
   bad_point     | "a point needs three numbers between -1e38 and 1e38"
   bad_face      | "a face needs three or more of the points above it"
   tangled_face  | "the face crosses itself"
+  not_faces     | "only faces can be drawn, so export it as one file of polygons"
   bad_facet     | "a facet needs three corners"
   bad_name      | "a name has to be UTF-8"
 }
