@@ -4,12 +4,19 @@
 - **Which parts "lost visible pixels"?** We take it literally: a part loses a pixel if the uncut
   picture shows it there, and the surface that it shows is gone. So a part that's cut, but was
   wholly hidden behind a panel, isn't listed. A technician may want those too, so `--list-hidden`
-  adds them. Should that be the default?
+  adds them. Should that be the default? It matters most behind an outlined part: with the sample's
+  hood uncuttable, the heat shield is plainly cut in the picture, but it isn't on the list.
 - **Is an outlined part on the list?** It isn't cut away, but it does lose its visible pixels. We
   list it, marked `outlined` in place of `cut`.
 - **When does an uncuttable part "block the view"?** We say when it's in front of the chosen part
   at one pixel or more. All of it is then an outline. Otherwise it's solid, even inside the funnel.
+- **Should an outline show through the parts in front of it?** Its border does, or a shield behind
+  the hood could leave no mark. The line then doesn't tell which is nearer. It could be dashed there.
 - **Is the list part of the picture?** We print it on standard output, and draw no legend.
+- **What if the picture goes to standard output too?** With `-o /dev/stdout`, the list follows the
+  PNG's last byte. With `-o a.png > a.png`, the list is lost. Both could be refused.
+- **Is a closed pipe an error?** If the list goes to one, the command ends quietly by SIGPIPE, as most
+  do, with the picture already written. It could print a message and exit with 3.
 
 ## Rules that must always hold
 1. The part I asked for is never cut, and every pixel of its silhouette shows it.
@@ -45,5 +52,3 @@
 - A name that comes again in one OBJ file continues its part. The same name in two files is refused.
 - Coordinates are from -1e38 to 1e38, the field of view from 1 to 150 degrees, and the taper from 1
   to 80 degrees.
-- If the list goes to a pipe that's been closed, the command ends quietly by SIGPIPE, with the picture
-  already written.

@@ -21,10 +21,11 @@ and its name. Here only the hood could be seen before, so the list is `cut 46250
 - **The view** is from `--eye`, toward the part unless you give `--look-at`. z is up unless you give
   `--up`. `--help` has the field of view, the funnel's taper and the picture's size.
 - **Exit codes:** 1 if a mesh, a name or the view can't be used, 2 for a wrong option or a file that
-  can't be read, and 3 if the output can't be written.
+  can't be read, and 3 if the output can't be written. A closed pipe ends it by SIGPIPE.
 
 On four cores, the example takes under 0.1 s. Four million triangles take 0.6 s and 0.5 GB, and the
-largest picture, of 8192 by 8192 pixels, takes 1.5 s and 2 GB.
+largest picture, of 8192 by 8192 pixels, takes 1.5 s and 2 GB. A concave face takes time by the
+square of its corners: about a second for 20,000.
 
 ## What's proved
 The proofs about a picture start from the rasterizer's output: the pixels that each face covers, and
@@ -40,7 +41,8 @@ have the exact terms.
 - **The funnel** is never in front of the silhouette, or behind its deepest point. Nor is it anywhere
   deeper than the true cones from the silhouette's pixels, given their slope.
 - **An uncuttable part** is never cut or capped. If it's in front of the chosen part at any pixel,
-  it's outlined, and no pixel shows its surface. If not, it's solid and loses no pixel.
+  it counts as outlined, and no pixel shows its surface. If not, it's solid and loses no pixel. That
+  its outline is drawn is only tested, and so is that `--uncuttable` marks the right parts.
 - **Lines show.** The color that's picked for an outlined part's line is clearly darker than what's
   under it, unless that's ink, and is at least half as bright. Hatching's is darker than its wall's.
 - **The list** that's worked out has exactly the parts that lost a pixel, once each, in the order
@@ -61,6 +63,7 @@ have the exact terms.
 - **Where the lines go.** The ray caster checks that each outlined part has a line all around it. The
   opening's outline is checked for gaps on random pictures. It, creases and hatching are also
   compared with small pictures that are written out in the tests.
+- **Splitting faces into triangles,** by the area that's covered, on random plates with holes.
 - **The rest:** reading files and options, joining points, accepting a closed mesh, refusing a view,
   shading, the PNG and the list's text.
 
