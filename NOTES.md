@@ -1,33 +1,24 @@
 # Notes
 
 ## Open questions about the spec
-- **Which parts "lost visible pixels"?** We take it literally: a part loses a pixel if the uncut
-  picture shows it there, and the surface that it shows is gone. So a part that's cut, but was
-  wholly hidden behind a panel, isn't listed. A technician may want those too, so `--list-hidden`
-  adds them. Should that be the default? It matters most behind an outlined part: with the sample's
-  hood uncuttable, the heat shield is plainly cut in the picture, but it isn't on the list.
-- **Is an outlined part on the list?** It isn't cut away, but it does lose its visible pixels. We
-  list it, marked `outlined` in place of `cut`.
-- **When does an uncuttable part "block the view"?** We say when it's in front of the chosen part
-  at one pixel or more. All of it is then an outline. Otherwise it's solid, even inside the funnel.
-- **Should an outline show through the parts in front of it?** Its border does, or a shield behind
-  the hood could leave no mark. The line then doesn't tell which is nearer. It could be dashed there.
-- **Is the list part of the picture?** We print it on standard output, and draw no legend.
-- **What if the picture goes to standard output too?** With `-o /dev/stdout`, the list follows the
-  PNG's last byte. With `-o a.png > a.png`, the list is lost. Both could be refused.
-- **Is a closed pipe an error?** If the list goes to one, the command ends quietly by SIGPIPE, as most
-  do, with the picture already written. It could print a message and exit with 3.
+None.
 
 ## Rules that must always hold
 1. The part I asked for is never cut, and every pixel of its silhouette shows it.
 2. Only what lies in front of the funnel is cut away. Everything else is drawn.
 3. A cut part looks solid: its wall is capped just where the funnel passes through it.
 4. An uncuttable part is never cut. It's a faint outline if it blocks my view, and solid if not.
-5. The list names exactly the parts that lost visible pixels.
+   One that blocks my view always leaves a mark.
+5. The list names exactly the parts that lost visible pixels, and what's seen through an outline is
+   visible.
 6. A mesh that's open or can't be parsed is refused with a reason, and not drawn.
 7. The picture never overwrites one of my meshes.
+8. A face that doesn't cross itself is drawn with just the shape that the file gives.
 
 ## Other rules that a user would notice
+- An uncuttable part blocks the view if it's in front of the chosen part at one pixel or more. All of
+  it is then an outline. Otherwise it's solid, even inside the funnel.
+- The list goes to standard output, even if the picture is sent there too. No legend is drawn.
 - The chosen part counts as 1/64 of a pixel's width nearer than it is, and at least a four-millionth
   of its depth, so a part that only touches it is never in front of it.
 - The funnel starts at the chosen part's front surface. Its taper is measured from the deepest point
