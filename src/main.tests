@@ -2,6 +2,7 @@
 import server/scenarios {
   CommandResult, check_all_or_nothing, read_file, read_file_bytes, run_command, write_file,
 }
+import ./mesh { Part }
 import ./png_reader
 import ./shapes { as_obj, box, point, straight_view }
 
@@ -117,6 +118,42 @@ test "any part can be the one to find, and any others uncuttable" with scenarios
       expect run_command("shim.obj valve.obj lid.obj {options} --eye 0,0,0 {lens} -o a.png")
         == CommandResult { stdout: list }
     }
+  })
+}
+
+// A box that's centered on the line of sight, and reaches `across` and `down` from it.
+fn slab(name: Str, across: F64, down: F64, near: F64, far: F64) -> Part {
+  box(name, point(-across, -down, near), point(across, down, far))
+}
+
+fn list_for(parts: [Part], options: Str) -> Text {
+  write_file("machine.obj", as_obj(parts))
+  ran = run_command("machine.obj --find valve {options} --eye 0,0,0 {lens} -o a.png")
+  expect ran.exit_code == 0
+  ran.stdout
+}
+
+test "a part that's cut behind an outline is listed, unless a solid part hides it" with scenarios {
+  with_tool(() => {
+    inside = slab("valve", 2.0, 2.0, 10.0, 11.0)
+    (hood, shield) = (slab("hood", 3.2, 3.2, 4.0, 4.5), slab("shield", 3.0, 3.0, 6.0, 6.5))
+    expect list_for([inside, hood, shield], "--uncuttable hood")
+      == "outlined\t256\thood\ncut\t80\tshield\n"
+
+    (shim, cage) = (slab("shim", 1.0, 1.0, 7.0, 8.0), slab("cage", 2.0, 2.0, 5.0, 5.2))
+    options = "--uncuttable hood --uncuttable cage --list-hidden"
+    expect list_for([shim, shield, inside, cage, hood], options)
+      == "cut\t80\tshield\noutlined\t256\thood\ncut\t0\tshim\noutlined\t0\tcage\n"
+
+    (strap, lid) = (slab("strap", 0.4, 3.2, 4.0, 4.2), slab("lid", 2.0, 2.0, 5.0, 5.5))
+    expect list_for([inside, strap, lid], "--uncuttable strap")
+      == "outlined\t32\tstrap\ncut\t64\tlid\n"
+
+    post = box("post", point(1.5, -3.0, 5.0), point(2.0, 3.0, 5.2))
+    expect list_for(
+      [inside, hood, post, shield],
+      "--uncuttable hood --uncuttable post --list-hidden",
+    ) == "outlined\t256\thood\ncut\t72\tshield\n"
   })
 }
 
