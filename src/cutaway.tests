@@ -166,14 +166,15 @@ fn Spot.answer(self) -> Answer {
     :cap => :cap(@part)
   }
 
-  Answer { seen, lost_by: @lost_by.map(part => Int(part)), is_opened: @is_opened }
+  lost_by = [@lost_by].filter_map(loser => loser.map(part => Int(part)))
+  Answer { seen, lost_by, is_opened: @is_opened }
 }
 
 // The list as README.md describes it, for parts that are named by their positions.
 fn plain_list(pixels: [Answer], outlined: [Int], hidden: [Int], part_count: Int) -> Text {
   var visible = "", behind = ""
   for part in 0..part_count {
-    lost = pixels.count(pixel => pixel.lost_by == part)
+    lost = pixels.count(pixel => pixel.lost_by.has(part))
     line = "{if outlined.has(part) { "outlined" } else { "cut" }}\t{lost}\t{part}\n"
     if lost > 0 { visible.add(line) } else if hidden.has(part) { behind.add(line) }
   }

@@ -37,7 +37,8 @@ pub fn Block.has(self, point: Point) -> Bool {
 // Parts are positions in the list of blocks.
 pub type Seen = nothing | surface(Int) | cap(Int)
 
-pub data Answer { seen: Seen, lost_by: Int?, is_opened: Bool }
+// `lost_by` has the parts that lose the pixel, nearest first.
+pub data Answer { seen: Seen, lost_by: List<Int>, is_opened: Bool }
 
 // `cut` has the parts that reach in front of the funnel, whether or not that could be seen.
 // `silhouettes` has the pixels that each of the `outlined` parts covers.
@@ -159,12 +160,18 @@ fn answer(
     }
   }
 
-  (old_depth, part) = before.min_by(hit => hit.0)
-    else return Answer { seen: :nothing, lost_by: none, is_opened: false }
-
   // A cap that's level with the chosen part doesn't hide it, whichever way the division rounded.
   (depth, seen) = after.min_by(hit => if hit.1 is :cap(_) { hit.0 + 1.0e-12 } else { hit.0 })
     else (F64.infinity(), Seen.nothing)
-  is_kept = depth == old_depth and seen == :surface(part)
-  Answer { seen, lost_by: if is_kept { none } else { part }, is_opened: first_cut < depth }
+
+  var lost_by = List<Int>()
+  if before.min_by(hit => hit.0) is some((_, part)) and outlined.has(part) { lost_by.push(part) }
+
+  // What's seen through an outlined part is visible.
+  before.retain(hit => not outlined.has(hit.1))
+  if before.min_by(hit => hit.0) is some((old_depth, part)) {
+    if depth != old_depth or seen != :surface(part) { lost_by.push(part) }
+  }
+
+  Answer { seen, lost_by, is_opened: first_cut < depth }
 }
