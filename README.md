@@ -14,7 +14,8 @@ outline. An uncuttable part is a faint outline if it blocks the view, and solid 
 
 The list has a line for each part, with tabs between `cut` or `outlined`, the pixels that it lost,
 and its name. Here only the hood could be seen before, so the list is `cut 46250 hood`. Add
-`--list-hidden` to get the parts that are cut or outlined behind it too, each with 0 pixels.
+`--list-hidden` to get the parts that are cut or outlined behind it too, each with 0 pixels. What's
+seen through an outline is visible, so with `--uncuttable hood` the heat shield is listed as cut.
 
 - **Meshes** are OBJ or STL files, as many as you like, and every part has to be closed. An OBJ
   names its parts by `o` lines, or by `g` lines if it has none. An STL is one part, named for its file.
@@ -46,8 +47,9 @@ have the exact terms.
 - **Lines show.** The color that's picked for an outlined part's line is clearly darker than what's
   under it, unless that's ink, and is at least half as bright. Hatching's is darker than its wall's.
 - **The list** that's worked out has exactly the parts that lost a pixel, once each, in the order
-  given and with the right counts. A part loses a pixel just if the uncut picture shows it there and
-  that surface is gone. The hidden parts are exactly the others that are cut or outlined.
+  given and with the right counts. An outlined part loses a pixel just if the uncut picture shows it
+  there. Any other loses it just if the uncut picture would show it there with the outlined parts
+  left out, and that surface is gone. The hidden parts are exactly the others that are cut or outlined.
 - **Every mesh** that's drawn is closed: each edge between its joined points is used as often one way
   as the other.
 - **No file is written** but the picture, and that only after the system has said of each mesh that

@@ -6,19 +6,25 @@ import ./raster { Interval, Nearness, no_surface }
 
 part proofs/band
 
-// What one part has along one pixel's ray. `front` is its nearest surface, and `kept` is the
-// nearest that's left of it, which may be a cap. Either is no_surface if there's none.
-pub spec data Layer { front: Int, kept: Int, is_cut: Bool, is_cap: Bool }
+// What one part has along one pixel's ray. `front` is its nearest surface, and so is `visible`
+// unless the part is outlined. `kept` is the nearest that's left of it, which may be a cap. Each is
+// no_surface if there's none.
+pub spec data Layer { front: Int, visible: Int, kept: Int, is_cut: Bool, is_cap: Bool }
+
+pub spec fn no_layer() -> Layer {
+  Layer { front: no_surface, visible: no_surface, kept: no_surface, is_cut: false, is_cap: false }
+}
 
 pub spec fn layer_of(strokes: [Stroke], cell: Int, role: Role, funnel: Int) -> Layer {
   front = front_of(strokes, cell)
   match role {
-    :chosen | :solid => Layer { front, kept: front, is_cut: false, is_cap: false }
-    :outlined => Layer { front, kept: no_surface, is_cut: false, is_cap: false }
+    :chosen | :solid => Layer { ..no_layer(), front, visible: front, kept: front }
+    :outlined => Layer { ..no_layer(), front }
     :cuttable => {
       behind = front_behind(strokes, cell, funnel)
       is_cap = winding_at(strokes, cell, funnel) != 0 and behind < funnel
-      Layer { front, kept: if is_cap { funnel } else { behind }, is_cut: front > funnel, is_cap }
+      kept = if is_cap { funnel } else { behind }
+      Layer { front, visible: front, kept, is_cut: front > funnel, is_cap }
     }
   }
 }
@@ -51,18 +57,28 @@ pub spec fn has_layer(after: Pixel, before: Pixel, layer: Layer, part: PartId) -
     after.shown == before.shown and after.is_cap == before.is_cap
   }
 
-  is_lost = if layer.front <= before.uncut {
-    after.lost_by == before.lost_by
-  } else if layer.kept < layer.front {
-    after.lost_by == part
+  is_outlined = if layer.front <= before.uncut {
+    after.outlined_part == before.outlined_part
+  } else if layer.visible < layer.front {
+    after.outlined_part == part
   } else {
-    after.lost_by is none
+    after.outlined_part is none
+  }
+
+  is_lost = if layer.visible <= before.visible {
+    after.cut_part == before.cut_part
+  } else if layer.kept < layer.visible {
+    after.cut_part == part
+  } else {
+    after.cut_part is none
   }
 
   is_shown
+    and is_outlined
     and is_lost
     and after.funnel == before.funnel
     and after.uncut == max(before.uncut, layer.front)
+    and after.visible == max(before.visible, layer.visible)
     and after.cut == if layer.is_cut { max(before.cut, layer.front) } else { before.cut }
 }
 

@@ -1,7 +1,7 @@
 // Renders the chosen part's depth, spreads it into a funnel, and draws the machine behind that.
 import parallel
 import vectors { vec3 }
-import ./band { Band, Layer, has_layer, layer_of }
+import ./band { Band, Layer, has_layer, layer_of, no_layer }
 import ./camera { Camera }
 import ./figure { Figure, Normal, Stroke, front_of }
 import ./funnel { Taper }
@@ -22,9 +22,12 @@ pub data Spot {
   nearness: F32 = 0.0,
   normal: Normal = Normal { x: 0, y: 0, z: 0 },
   is_opened: Bool = false,
-  is_traced: Bool = false,  // An outlined part has a line over what the pixel shows.
-  lost_by: PartId? = none,
+  is_traced: Bool = false,        // An outlined part has a line over what the pixel shows.
+  outlined_part: PartId? = none,  // It was the nearest of all here, and is now seen through.
+  cut_part: PartId? = none,       // It was the nearest that isn't outlined, and is cut away here.
 }
+
+pub fn Spot.is_lost_by(self, part: PartId) -> Bool { @outlined_part == part or @cut_part == part }
 
 // `roles` has an item for each part. `cut_parts` have a surface cut away at some pixel, even if it
 // was a hidden one.
@@ -48,7 +51,7 @@ pub fn render(
 
   claim if succeeds {
     not result.cut_parts.has(chosen) and every at, spot in result.spots.cells {
-      spot.lost_by != chosen
+      not spot.is_lost_by(chosen)
         and (spot.sight == :chosen) == is_on_silhouette(parts, chosen, camera, at)
     }
   }
@@ -74,7 +77,7 @@ pub fn render(
   scene = Scene.new(project(parts, chosen, camera), chosen, uncuttable, camera, taper)
   cutaway = scene.draw()
   prove every at, spot in cutaway.spots.cells {
-    spot.lost_by != chosen
+    not spot.is_lost_by(chosen)
       and (spot.sight == :chosen) == (scene.figures[chosen].front_at(camera, at) != no_surface)
   } by {
     silhouette_shows(scene, spot, at)

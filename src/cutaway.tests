@@ -36,7 +36,7 @@ test "a panel gets a tapered window with capped walls" {
 test "what's behind the funnel is seen through the window, and isn't cut" {
   cutaway = cut([valve(), panel(6.0, 8.0), panel(12.0, 13.0)])
   expect middle_row(cutaway) == "1111111////22####22////1111111"
-  expect cutaway.spots.cells.all(spot => spot.lost_by != 2)
+  expect cutaway.spots.cells.all(spot => not spot.is_lost_by(2))
 }
 
 test "a part that's buried in a solid is dug out" {
@@ -65,7 +65,7 @@ test "a part made of overlapping shells, or turned inside out, is capped as one 
 test "a panel that's flush with the chosen part hides none of it, and loses nothing" {
   cutaway = render([panel(10.0, 12.0), valve()], 1, [], Camera.new(straight_view()), 45.0)
   expect middle_row(cutaway) == "0000000000000####0000000000000"
-  expect cutaway.spots.cells.all(spot => spot.lost_by is none)
+  expect cutaway.spots.cells.all(spot => spot.answer().lost_by.is_empty())
 }
 
 test "a chosen part that's behind the eye, out of the picture or under a pixel is refused" {
@@ -166,7 +166,7 @@ fn Spot.answer(self) -> Answer {
     :cap => :cap(@part)
   }
 
-  lost_by = [@lost_by].filter_map(loser => loser.map(part => Int(part)))
+  lost_by = [@outlined_part, @cut_part].filter_map(loser => loser.map(part => Int(part)))
   Answer { seen, lost_by, is_opened: @is_opened }
 }
 
@@ -313,7 +313,7 @@ test "a badge that's flush with its panel loses no pixel, from a slanted view to
   badge = box("badge", point(-1.0, -1.0, 6.0), point(3.0, 2.0, 6.5))
   view = View { ..straight_view(), eye: point(1.0, -1.3, 0.0), look_at: point(0.0, 0.0, 10.0) }
   cutaway = render([valve(), panel(6.0, 8.0), badge], 0, [], Camera.new(view), 45.0)
-  expect cutaway.spots.cells.count(spot => spot.lost_by == 2) == 0
+  expect cutaway.spots.cells.count(spot => spot.is_lost_by(2)) == 0
 }
 
 table Magnitude | factor: F64 {
@@ -360,6 +360,6 @@ test "at any scale, every pixel of the silhouette shows the chosen part" (
 
   for at, spot in cutaway.spots.cells {
     expect (spot.sight == :chosen) == (alone.spots.cells[at].sight == :chosen)
-    expect spot.lost_by != 0
+    expect not spot.is_lost_by(0)
   }
 }

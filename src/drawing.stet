@@ -148,7 +148,8 @@ fn Scene.to_spot(self, pixel: Pixel, column: Int, row: Int) -> Spot {
     nearness: F32(pixel.shown.nearness),
     normal: if pixel.is_cap { @wall_normal(column, row) } else { pixel.shown.normal },
     is_opened: pixel.is_opened(),
-    lost_by: pixel.lost_by,
+    outlined_part: pixel.outlined_part,
+    cut_part: pixel.cut_part,
   }
 }
 

@@ -6,7 +6,8 @@ import ./mesh { Part }
 pub data Loss { part: Size, pixels: Int }
 
 spec fn pixels_lost(spots: [Spot], part: Int) -> Int {
-  spots.count(spot => spot.lost_by is some(loser) and loser == part)
+  spots.count(spot => spot.outlined_part is some(loser) and loser == part)
+    + spots.count(spot => spot.cut_part is some(loser) and loser == part)
 }
 
 // No part is there twice, and they're in the order that they were given.
@@ -42,13 +43,14 @@ fn tally(spots: [Spot], part_count: Size) -> List<Int> {
 
   var counts = List.filled(part_count, 0)
   for spot in spots {
-    if spot.lost_by is some(part) { counts[part] += 1 }
+    if spot.outlined_part is some(part) { counts[part] += 1 }
+    if spot.cut_part is some(part) { counts[part] += 1 }
   }
 
   counts
 }
 
-// The other parts that are cut or outlined. The uncut picture doesn't show what they lost.
+// The other parts that are cut or outlined. What they lost couldn't be seen.
 fn find_hidden(cutaway: Cutaway, visible: [Loss]) -> List<Loss> {
   claim is_in_order(result)
   claim every loss in result { loss.part < cutaway.roles.size and loss.pixels == 0 }

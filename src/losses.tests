@@ -40,14 +40,14 @@ test "a name can't add a line or a column" {
   expect list_for([lid("a\tb\rc")]) == "cut\t64\ta\u{fffd}b\u{fffd}c\n"
 }
 
-test "an outlined part is listed as that, and so is what was visible beside it" {
+test "an outlined part is listed as that, and so is what's cut beside and behind it" {
   strap = box("strap", point(-0.8, -1.6, 4.0), point(0.8, 1.6, 4.1))
-  expect list_for([lid("lid"), strap], [2]) == "cut\t32\tlid\noutlined\t32\tstrap\n"
+  expect list_for([lid("lid"), strap], [2]) == "cut\t64\tlid\noutlined\t32\tstrap\n"
 }
 
 test "of two parts that are flush, the one given first could be seen, and loses the pixels" {
   expect list_for([lid("first"), lid("second")]) == "cut\t64\tfirst\n"
-  expect list_for([lid("first"), lid("second")], [1]) == "outlined\t64\tfirst\n"
+  expect list_for([lid("first"), lid("second")], [1]) == "outlined\t64\tfirst\ncut\t64\tsecond\n"
   expect list_for([lid("first"), lid("second")], [2]) == "cut\t64\tfirst\n"
 }
 

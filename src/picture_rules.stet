@@ -17,15 +17,15 @@ spec fn hides(figure: Figure, other: Figure, camera: Camera) -> Bool {
 // Whether a pixel treats an uncuttable part as it should.
 spec fn spares(spot: Spot, part: Int, role: Role) -> Bool {
   is_shown = spot.sight != :background and spot.part == part
+  if spot.cut_part is some(cut) and cut == part { return false }
   if role == :outlined { return not is_shown }
-  not (is_shown and spot.sight == :cap) and not (spot.lost_by is some(loser) and loser == part)
+  not (is_shown and spot.sight == :cap)
+    and not (spot.outlined_part is some(outlined) and outlined == part)
 }
 
 // What a part has at a pixel of the picture, counted row by row.
 spec fn Scene.layer(self, part: Int, at: Int) -> Layer {
-  if not (0 <= part < @figures.size and 0 <= at < @funnel.cells.size) {
-    return Layer { front: no_surface, kept: no_surface, is_cut: false, is_cap: false }
-  }
+  if not (0 <= part < @figures.size and 0 <= at < @funnel.cells.size) { return no_layer() }
 
   size = band_rows * @camera.width
   strokes = @figures[part].strokes(rows_of(at / size, @camera.height), @camera.width)
@@ -41,6 +41,15 @@ spec fn Scene.showed(self, part: Int, at: Int) -> Bool {
   front = @layer(part, at).front
   front != no_surface and every other in 0..@figures.size {
     @layer(other, at).front < front or (@layer(other, at).front == front and @wins_tie(part, other))
+  }
+}
+
+// Whether the uncut picture would show this part here, with every outlined part left out.
+spec fn Scene.was_visible(self, part: Int, at: Int) -> Bool {
+  visible = @layer(part, at).visible
+  visible != no_surface and every other in 0..@figures.size {
+    @layer(other, at).visible < visible
+      or (@layer(other, at).visible == visible and @wins_tie(part, other))
   }
 }
 
@@ -62,20 +71,28 @@ spec fn Scene.is_drawn_right(self, spot: Spot, at: Int) -> Bool {
     and (spot.sight == :chosen) == (spot.part == @chosen)
 }
 
-// A part loses a pixel just if the uncut picture shows it there, and that surface is gone.
+// An outlined part loses a pixel just if the uncut picture shows it there.
+spec fn Scene.is_outlined_right(self, spot: Spot, at: Int) -> Bool {
+  if spot.outlined_part is some(part) { return @showed(part, at) and @roles[part] == :outlined }
+  every part in 0..@figures.size {
+    if @showed(part, at) { @roles[part] != :outlined }
+  }
+}
+
+// Any other part loses it just if it was visible there, and that surface is gone.
 spec fn Scene.is_lost_right(self, spot: Spot, at: Int) -> Bool {
-  if spot.lost_by is some(part) {
-    return @showed(part, at) and @layer(part, at).kept < @layer(part, at).front
+  if spot.cut_part is some(part) {
+    return @was_visible(part, at) and @layer(part, at).kept < @layer(part, at).front
   }
 
   every part in 0..@figures.size {
-    if @showed(part, at) { @layer(part, at).kept == @layer(part, at).front }
+    if @was_visible(part, at) { @layer(part, at).kept == @layer(part, at).front }
   }
 }
 
 spec fn Scene.is_right(self, spot: Spot, at: Int) -> Bool {
   opaque
-  @is_drawn_right(spot, at) and @is_lost_right(spot, at)
+  @is_drawn_right(spot, at) and @is_outlined_right(spot, at) and @is_lost_right(spot, at)
 }
 
 // Whether any of the part is cut away between these rows, even where it's hidden.

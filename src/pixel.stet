@@ -13,16 +13,19 @@ pub data Hit { nearness: Nearness, part: PartId, normal: Normal }
 
 const miss = Hit { nearness: no_surface, part: 0, normal: Normal { x: 0, y: 0, z: 0 } }
 
-// `shown` is the nearest surface that stays, `cut` the nearest that's cut away, and `uncut` the
-// nearest of all, which the uncut picture shows. Of two that are equally near, the one that was
-// added first counts. `lost_by` is the part that the uncut picture shows, if that surface is gone.
+// `shown` is the nearest surface that stays, `cut` the nearest that's cut away, `uncut` the nearest
+// of all, and `visible` the nearest that isn't outlined. Of two that are equally near, the one that
+// was added first counts. Two parts can lose the pixel: `outlined_part` has the `uncut` surface, if
+// that's outlined, and `cut_part` has the `visible` one, if that's cut away.
 pub type Pixel {
   pub readonly funnel: Nearness,
   pub readonly shown: Hit = miss,
   pub readonly is_cap: Bool = false,
   pub readonly cut: Nearness = no_surface,
   pub readonly uncut: Nearness = no_surface,
-  pub readonly lost_by: PartId? = none,
+  pub readonly visible: Nearness = no_surface,
+  pub readonly outlined_part: PartId? = none,
+  pub readonly cut_part: PartId? = none,
 }
 
 pub fn Pixel.new(funnel: Nearness) -> Pixel { Pixel { funnel } }
@@ -46,25 +49,41 @@ pub inline fn Pixel.add_surface(edit self, hit: Hit, role: Role) -> Bool {
     @shown == old @shown and @is_cap == old @is_cap
   }
 
-  // The surface that the uncut picture shows decides the loss, even if another is flush with it.
+  // The surface that could be seen decides a loss, even if another is flush with it.
   claim @uncut == max(old @uncut, hit.nearness)
   claim if hit.nearness <= old @uncut {
-    @lost_by == old @lost_by
-  } else if result or role == :outlined {
-    @lost_by == hit.part
+    @outlined_part == old @outlined_part
+  } else if role == :outlined {
+    @outlined_part == hit.part
   } else {
-    @lost_by is none
+    @outlined_part is none
   }
 
-  is_cut = role is :cuttable and hit.nearness > @funnel
-  is_gone = is_cut or role is :outlined
+  // An outlined part hides no other's loss.
+  claim @visible == if role == :outlined { old @visible } else { max(old @visible, hit.nearness) }
+  claim if role == :outlined or hit.nearness <= old @visible {
+    @cut_part == old @cut_part
+  } else if result {
+    @cut_part == hit.part
+  } else {
+    @cut_part is none
+  }
+
   if hit.nearness > @uncut {
     @uncut = hit.nearness
-    @lost_by = if is_gone { hit.part } else { none }
+    @outlined_part = if role is :outlined { hit.part } else { none }
+  }
+
+  if role is :outlined { return false }
+
+  is_cut = role is :cuttable and hit.nearness > @funnel
+  if hit.nearness > @visible {
+    @visible = hit.nearness
+    @cut_part = if is_cut { hit.part } else { none }
   }
 
   if is_cut { @cut = max(@cut, hit.nearness) }
-  if not is_gone and hit.nearness > @shown.nearness {
+  if not is_cut and hit.nearness > @shown.nearness {
     @shown = hit
     @is_cap = false
   }

@@ -67,7 +67,7 @@ assert listed == [("cut", "hood")], listed
 assert amber_pixels(picture) == silhouette
 
 listed, picture = cutaway("tractor.obj", *VIEW, "--uncuttable", "hood", "--uncuttable", "fuel-line")
-assert listed == [("outlined", "hood")], listed
+assert listed == [("outlined", "hood"), ("cut", "heat-shield"), ("cut", "air-filter")], listed
 assert amber_pixels(picture) == silhouette
 
 listed, _ = cutaway("tractor.obj", *VIEW, "--uncuttable", "fuel-line", "--list-hidden")

@@ -29,6 +29,7 @@ spec fn stroke_layer(stroke: Stroke, cell: Int, role: Role, funnel: Int) -> Laye
   is_cut = role == :cuttable and front > funnel
   Layer {
     front,
+    visible: if role == :outlined { no_surface } else { front },
     kept: if is_cut or role == :outlined { no_surface } else { front },
     is_cut,
     is_cap: false,
@@ -37,12 +38,7 @@ spec fn stroke_layer(stroke: Stroke, cell: Int, role: Role, funnel: Int) -> Laye
 
 spec fn is_capped(after: Pixel, before: Pixel, winding: Int, part: PartId) -> Bool {
   if winding == 0 { return after == before }
-  has_layer(
-    after,
-    before,
-    Layer { front: no_surface, kept: before.funnel, is_cut: false, is_cap: true },
-    part,
-  )
+  has_layer(after, before, Layer { ..no_layer(), kept: before.funnel, is_cap: true }, part)
 }
 
 // Each pixel is either waiting for its cap, or done.

@@ -23,10 +23,10 @@ spec fn Scene.showed_among(self, pixel: Pixel, at: Int, count: Int, part: Int) -
   layer = @layer(part, at)
   @is_among(part, count)
     and layer.front == pixel.uncut
-    and (if pixel.lost_by is some(loser) {
-      loser == part and layer.kept < layer.front
+    and (if pixel.outlined_part is some(loser) {
+      loser == part and layer.visible < layer.front
     } else {
-      layer.kept == layer.front
+      layer.visible == layer.front
     })
     and every other in 0..@figures.size {
       if @is_among(other, count) {
@@ -36,10 +36,28 @@ spec fn Scene.showed_among(self, pixel: Pixel, at: Int, count: Int, part: Int) -
     }
 }
 
+spec fn Scene.was_visible_among(self, pixel: Pixel, at: Int, count: Int, part: Int) -> Bool {
+  layer = @layer(part, at)
+  @is_among(part, count)
+    and layer.visible == pixel.visible
+    and (if pixel.cut_part is some(loser) {
+      loser == part and layer.kept < layer.visible
+    } else {
+      layer.kept == layer.visible
+    })
+    and every other in 0..@figures.size {
+      if @is_among(other, count) {
+        @layer(other, at).visible < pixel.visible
+          or (@layer(other, at).visible == pixel.visible and @wins_tie(part, other))
+      }
+    }
+}
+
 spec fn Scene.has_parts(self, pixel: Pixel, at: Int, count: Int) -> Bool {
   opaque
   @shows_among(pixel, at, count)
-    and any part in 0..@figures.size { @showed_among(pixel, at, count, part) }
+    and (any part in 0..@figures.size { @showed_among(pixel, at, count, part) })
+    and any part in 0..@figures.size { @was_visible_among(pixel, at, count, part) }
 }
 
 proof fn next_part(scene: Scene, pixel: Pixel, before: Pixel, at: Int, part: Int) {
@@ -55,7 +73,8 @@ proof fn next_part(scene: Scene, pixel: Pixel, before: Pixel, at: Int, part: Int
 
 spec fn Scene.is_spot_of(self, spot: Spot, pixel: Pixel) -> Bool {
   spot.part == pixel.shown.part
-    and spot.lost_by == pixel.lost_by
+    and spot.outlined_part == pixel.outlined_part
+    and spot.cut_part == pixel.cut_part
     and spot.sight
       == sight_of(pixel.shown.nearness != no_surface, pixel.is_cap, pixel.shown.part == @chosen)
 }
@@ -71,7 +90,7 @@ spec fn is_same_but_traced(a: Spot, b: Spot) -> Bool {
 
 proof fn silhouette_shows(scene: Scene, spot: Spot, at: Int) {
   require 0 <= at < scene.funnel.cells.size, scene.is_right(spot, at)
-  claim spot.lost_by != scene.chosen
+  claim not spot.is_lost_by(scene.chosen)
   claim (spot.sight == :chosen)
     == (scene.figures[scene.chosen].front_at(scene.camera, at) != no_surface)
 
