@@ -157,6 +157,22 @@ test "a part that's cut behind an outline is listed, unless a solid part hides i
   })
 }
 
+test "wrapped lines are read, and a fault in one is at its first line" with scenarios {
+  with_tool(() => {
+    write_file(
+      "lid.obj",
+      "# from C:\\models\\\no lid\nv -2 -2 \\\n  5\nv 2 -2 5 # see C:\\\nv 2 2 5\nv -2 2 5\n"
+        + "v -2 -2 5.5\nv 2 -2 5.5\nv 2 2 5.5\nv -2 2 5.5\nf 4 3 \\\r\n 2 1\r\nf 5\\\n6 \\\n7 8\n"
+        + "f 1 2 6 5\nf 2 3 7 6\nf 3 4 8 7\nf 4 1 5 8\n",
+    )
+    expect run_command("{usual} -o a.png") == CommandResult { stdout: "cut\t64\tlid\n" }
+
+    write_file("lid.obj", "v 0 0 \\\n5\nv 1 0 5\nv 0 1 5\nf 1 2 \\\n9\n")
+    expect run_command("{usual} -o a.png")
+      == refusal(1, "lid.obj: line 5: a face needs three or more of the points above it")
+  })
+}
+
 test "what can't be drawn is refused, and no picture is written" with scenarios {
   with_tool(() => {
     for (arguments, message) in [
