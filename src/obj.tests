@@ -66,6 +66,63 @@ test "a statement is passed over just if it adds no surface" {
   }
 }
 
+// What comes after a word of a `v` or an `f` line.
+table Gap   | text: Str {
+  space     | " "
+  wrap      | "\\\n"
+  wrap_crlf | "\\\r\n"
+  padded    | " \\\n\t"
+  twice     | "\\\n\\\r\n"
+}
+
+// None of these carries a statement on to the line after it.
+table Ending   | text: Str {
+  plain        | "\n"
+  crlf         | "\r\n"
+  comment      | " # C:\\\n"
+  into_blank   | "\\\n\n"
+  into_comment | " \\\r\n# C:\\\r\n"
+  comment_line | "\n#v 1 \\\n"
+  normal_line  | "\nvn 0 0 \\\n"
+  group_line   | "\ng left\\\r\n"
+  bare_line    | "\n\\\n"
+}
+
+data Layout { gaps: [Gap; 3], ending: Ending }
+
+// The solid, as an object, with each statement laid out in its own way.
+fn laid_out(layouts: [Layout; 8]) -> Text {
+  var text = "o a\n"
+  for at, line in "{corners}{solid}".trim().lines() {
+    (gaps, ending) = (layouts[at].gaps, layouts[at].ending)
+    for place, word in line.words().list() {
+      text.add(word + if place < 3 { gaps[place].text } else { ending.text })
+    }
+  }
+
+  text
+}
+
+test "however its lines are wrapped, a file has the same parts" (layouts: [Layout; 8]) {
+  expect read_parts(laid_out(layouts), "file") == read_parts("o a\n{corners}{solid}", "file")
+}
+
+test "a fault is at the line where its statement began" (layouts: [Layout; 8], gap: Gap) {
+  before = laid_out(layouts)
+  line = before.count("\n") + 1
+  expect read_parts("{before}v 1{gap.text}2\n3", "file") fails BadFile.at_line(line, :bad_point)
+  expect read_parts("{before}f 1 2{gap.text}9", "file") fails BadFile.at_line(line, :bad_face)
+}
+
+test "a backslash that ends the file is a space" {
+  expect summary("{corners}{solid.trim()}\\{each("", "\n", "\r\n", "\n\\")}") == "file=4"
+}
+
+test "a backslash continues nothing unless it ends a point's or a face's line" {
+  expect summary("o a\\\n{corners}{solid}") == "a\\=4"
+  expect read_parts("v 0 0 \\ \n0", "file") fails BadFile.at_line(1, :bad_point)
+}
+
 test "an open part and an empty file are refused" {
   expect summary("{corners}o lid\n{half}")
     == "lid isn't closed: there's a hole or a flipped face at the edge from 0,0,0 to 0,1,0"
