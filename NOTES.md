@@ -38,8 +38,11 @@ None.
   same place are joined. It may be inside out, or made of shells that overlap.
 - A face may be concave, and may reach holes by doubled edges. One that crosses itself, or has a
   corner on the middle of one of its own edges, is refused only if no split into triangles is found.
-- An OBJ with a free-form surface, or that calls another file, is refused. So is a face that's
-  continued on the next line by a backslash. Points, lines and curves are passed over.
+- An OBJ with a free-form surface, or that calls another file, is refused. Points, lines and curves
+  are passed over.
+- In an OBJ, a `v` or `f` line whose last character is a backslash goes on in the next line, if there
+  is one, as if after a space. A backslash in a comment or on any other line continues nothing. An
+  error gives the line where its statement began.
 - A name that comes again in one OBJ file continues its part. The same name in two files is refused.
 - Coordinates are from -1e38 to 1e38, the field of view from 1 to 150 degrees, and the taper from 1
   to 80 degrees.

@@ -16,7 +16,7 @@ type Model {
 // Faces that nothing names belong to a part called `file_name`.
 pub fn read_parts(text: [u8], file_name: Str) -> List<Part> {
   var model = Model {}, face = List<u32>()
-  reading.each_line(text, (edit words) => {
+  reading.each_statement(text, wrappable: ["v", "f"], (edit words) => {
     keyword = words.next()
     if keyword == "v" {
       model.points.push(words.next_point() else fail Fault.bad_point)

@@ -59,12 +59,39 @@ pub fn coordinate(word: [u8]) -> F64? {
   if is_coordinate(number) { number } else { none }
 }
 
-// Calls `read_line` for each line, and adds the line's number to a Fault that it fails with.
-pub fn each_line(text: [u8], read_line: fn(edit Words) fails Fault) {
-  var number = 0
-  for line in (text.strip_prefix("\u{feff}") else text).split('\n') {
+// Calls `read_statement` for each statement, and adds the number of its first line to a Fault that
+// it fails with. A statement is one line, unless its keyword is one of `wrappable`.
+pub fn each_statement(text: [u8], wrappable: [Str], read_statement: fn(edit Words) fails Fault) {
+  var lines = (text.strip_prefix("\u{feff}") else text).split('\n'), number = 0, joined = List<u8>()
+  while lines.next() is some(first_line) {
     number += 1
-    var words = Words { rest: line }
-    read_line(edit words) catch fault { fail BadFile.at_line(number, fault) }
+    first_number = number
+    var line = first_line
+    joined.clear()
+    if before_wrap(line) is some(start) and starts_with_any(start, wrappable) {
+      while before_wrap(line) is some(piece) {
+        joined.extend(piece)
+        joined.push(' ')
+        line = lines.next() else ""
+        number += 1
+      }
+
+      joined.extend(line)
+    }
+
+    var words = Words { rest: if joined.is_empty() { line } else { joined } }
+    read_statement(edit words) catch fault { fail BadFile.at_line(first_number, fault) }
   }
+}
+
+// What comes before the backslash that ends this line. One in a comment doesn't count.
+fn before_wrap(line: [u8]) -> [u8]? {
+  piece = try (line.strip_suffix("\r") else line).strip_suffix("\\")
+  if piece.has('#') { none } else { piece }
+}
+
+fn starts_with_any(line: [u8], keywords: [Str]) -> Bool {
+  var words = Words { rest: line }
+  first = words.next()
+  keywords.any(keyword => first == keyword)
 }
