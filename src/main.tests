@@ -4,7 +4,7 @@ import server/scenarios {
 }
 import ./mesh { Part }
 import ./png_reader
-import ./shapes { as_obj, box, point, straight_view }
+import ./shapes { as_obj, box, outline_of, point, straight_view }
 
 fn valve() -> Text {
   as_obj([box("valve", point(-2.0, -2.0, 10.0), point(2.0, 2.0, 11.0))])
@@ -170,6 +170,44 @@ test "wrapped lines are read, and a fault in one is at its first line" with scen
     write_file("lid.obj", "v 0 0 \\\n5\nv 1 0 5\nv 0 1 5\nf 1 2 \\\n9\n")
     expect run_command("{usual} -o a.png")
       == refusal(1, "lid.obj: line 5: a face needs three or more of the points above it")
+  })
+}
+
+// A plate from depth 5 to 5.5. Its front and its back are each one face, which begins at `start`.
+fn plate(outline: [(Int, Int)], start: Int) -> Text {
+  var text = "", size = outline.size
+  for depth in [5.0, 5.5] {
+    for (x, y) in outline[start..] + outline[..start] { text.add("v {x} {y} {depth}\n") }
+  }
+
+  text.add("f {List.filled_by(size, at => "{size - at}").join(" ")}\n")
+  text.add("f {List.filled_by(size, at => "{size + at + 1}").join(" ")}\n")
+  for at in 1..=size {
+    next = at % size + 1
+    text.add("f {at} {next} {size + next} {size + at}\n")
+  }
+
+  text
+}
+
+test "a plate is read if an edge to one hole passes through a corner of another" with scenarios {
+  with_tool(() => {
+    outline = outline_of(
+      "1,2 -1,2 -3,-1 -4,-1 -4,1 -3,1 -3,-1 -1,2 -1,3 -5,-5 5,-5 5,5 -5,5 -5,-5 -1,3 1,3"
+    )
+    for start in 0..outline.size {
+      write_file("plate.obj", plate(outline, start))
+      expect run_command("valve.obj plate.obj --find valve --taper 80 --eye 0,0,0 {lens} -o a.png")
+        == CommandResult { stdout: "cut\t392\tplate\n" }
+    }
+  })
+}
+
+test "a plate that crosses itself is refused" with scenarios {
+  with_tool(() => {
+    write_file("plate.obj", plate(outline_of("0,0 6,0 6,6 8,6 9,5 9,4 8,3 0,3"), 0))
+    expect run_command("{usual} plate.obj -o a.png")
+      == refusal(1, "plate.obj: line 17: the face crosses itself")
   })
 }
 

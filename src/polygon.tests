@@ -1,5 +1,5 @@
 import random
-import ./shapes { point }
+import ./shapes { outline_of, point }
 
 // The area that the triangles cover, which is too large if any of them spills outside the face.
 // The outline's numbers count `parts` to the unit.
@@ -25,14 +25,6 @@ test "a bracket is covered exactly, from any corner and either side" {
 test "a hole that's reached by a doubled edge stays open" {
   plate = [(0, 0), (6, 0), (6, 6), (0, 6), (0, 0), (2, 2), (2, 4), (4, 4), (4, 2), (2, 2)]
   expect covered_area(plate, each(0..10), each(true, false)) == 32.0
-}
-
-// Reads corners such as "0,0 4,0 0,4".
-fn outline_of(text: Str) -> List<(Int, Int)> {
-  text.words().map(word => {
-    [x, y] = word.split(',').filter_map(number => number.to_int()) else panic("it's a pair")
-    (x, y)
-  })
 }
 
 test "holes stay open where corners line up in tenths" {

@@ -78,6 +78,14 @@ pub fn straight_view() -> View {
   }
 }
 
+// Reads corners such as "0,0 4,0 0,4".
+pub fn outline_of(text: Str) -> List<(Int, Int)> {
+  text.words().map(word => {
+    [x, y] = word.split(',').filter_map(number => number.to_int()) else panic("it's a pair")
+    (x, y)
+  })
+}
+
 pub fn as_obj(parts: [Part]) -> Text {
   var text = "", first = 1
   for part in parts {
