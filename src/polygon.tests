@@ -1,3 +1,4 @@
+import arrays
 import random
 import ./shapes { outline_of, point }
 
@@ -58,19 +59,28 @@ fn sets_out_inside(ring: [Place], at: Int, toward: Place) -> Bool {
   if side(a, b, c) >= 0 { first and second } else { first or second }
 }
 
-// Whether the line from a to b crosses an edge of the ring, or passes through a corner.
-fn is_blocked(ring: [Place], a: Place, b: Place) -> Bool {
+fn edges_cross(a: Place, b: Place, c: Place, d: Place) -> Bool {
+  side(a, b, c) * side(a, b, d) < 0 and side(c, d, a) * side(c, d, b) < 0
+}
+
+// Whether the line from a to b crosses an edge of the ring. Unless it `may_touch`, a corner on the
+// way blocks it too.
+fn is_blocked(ring: [Place], a: Place, b: Place, may_touch: Bool) -> Bool {
   for at, c in ring {
-    d = ring[(at + 1) % ring.size]
-    if side(a, b, c) == 0 and (a < c < b or b < c < a) { return true }
-    if side(a, b, c) * side(a, b, d) < 0 and side(c, d, a) * side(c, d, b) < 0 { return true }
+    if not may_touch and side(a, b, c) == 0 and (a < c < b or b < c < a) { return true }
+    if edges_cross(a, b, c, ring[(at + 1) % ring.size]) { return true }
   }
 
   false
 }
 
 // Joins each hole to the outline by a doubled edge, between any two corners that see each other.
-fn join_holes(edit outline: List<Place>, take holes: List<List<Place>>, edit rng: random.Rng) {
+fn join_holes(
+  edit outline: List<Place>,
+  take holes: List<List<Place>>,
+  may_touch: Bool,
+  edit rng: random.Rng,
+) {
   while not holes.is_empty() {
     which = rng.below(holes.size)
     (from, to) = (rng.below(outline.size), rng.below(holes[which].size))
@@ -79,15 +89,17 @@ fn join_holes(edit outline: List<Place>, take holes: List<List<Place>>, edit rng
       continue
     }
 
-    if is_blocked(outline, a, b) or holes.any(hole => is_blocked(hole, a, b)) { continue }
+    if is_blocked(outline, a, b, may_touch) { continue }
+    if holes.any(hole => is_blocked(hole, a, b, may_touch)) { continue }
 
     hole = holes.remove(which)
     outline = outline[..from + 1] + hole[to..] + hole[..to + 1] + outline[from..]
   }
 }
 
-test "a plate with up to nine holes is covered exactly, in any unit" (seed: u32) {
-  var rng = random.new(seed), holes = List<List<Place>>(), area = 100.0
+// The outline of a plate with up to nine holes, and its area.
+fn random_plate(may_touch: Bool, edit rng: random.Rng) -> (List<Place>, F64) {
+  var holes = List<List<Place>>(), area = 100.0
   for cell in 0..9 {
     if rng.below(8) == 0 { continue }
     (x, y) = (1 + 3 * (cell % 3), 1 + 3 * (cell / 3))
@@ -99,10 +111,108 @@ test "a plate with up to nine holes is covered exactly, in any unit" (seed: u32)
   }
 
   var outline: List<Place> = [(0, 0), (10, 0), (10, 10), (0, 10)]
-  join_holes(edit outline, holes, edit rng)
+  join_holes(edit outline, holes, may_touch, edit rng)
+  (outline, area)
+}
+
+test "a plate with up to nine holes is covered exactly, in any unit" (seed: u32) {
+  var rng = random.new(seed)
+  (outline, area) = random_plate(may_touch: false, edit rng)
   for parts in [1.0, 10.0, 25.4, 1000.0] {
     covered = covered_area(outline, rng.below(outline.size), rng.below(2) == 0, parts)
     expect (covered * parts * parts).is_near(area, 1.0e-9)
+  }
+}
+
+// How often the outline goes counterclockwise around a place that's given in thirds.
+fn winding(outline: [Place], thirds: Place) -> Int {
+  var total = 0
+  for at, (x, y) in outline {
+    next = outline[(at + 1) % outline.size]
+    a = (3 * x, 3 * y)
+    b = (3 * next.0, 3 * next.1)
+    if a.1 <= thirds.1 < b.1 and side(a, b, thirds) > 0 { total += 1 }
+    if b.1 <= thirds.1 < a.1 and side(a, b, thirds) < 0 { total -= 1 }
+  }
+
+  total
+}
+
+// No two edges cross, and the outline goes around each place once or not at all. Its corners are
+// whole numbers below `size`, so every area between its edges has a place that's in thirds.
+fn is_sound(outline: [Place], size: Int) -> Bool {
+  for at, a in outline {
+    if is_blocked(outline, a, outline[(at + 1) % outline.size], may_touch: true) { return false }
+  }
+
+  for cell in 0..9 * size * size {
+    if winding(outline, (cell % (3 * size), cell / (3 * size))) is not (0 | 1) { return false }
+  }
+
+  true
+}
+
+// How a flat outline is put in a file. A `rounded` one is turned, and written with six decimals.
+type Placing = whole | tenths | inches | turned | rounded
+
+fn Placing.point(self, place: Place) -> Point {
+  (x, y) = (F64(place.0), F64(place.1))
+  turned = point(0.6, 0.64, 0.48) * (x / 0.7) + point(-0.8, 0.48, 0.36) * (y / 0.7) + 30.0
+  match self {
+    :whole => point(x, 7.0, y)
+    :tenths => point(x / 10.0, y / 10.0, 7.0)
+    :inches => point(7.0, x / 25.4, y / 25.4)
+    :turned => turned
+    :rounded => turned.map(number => (number * 1.0e6).round() / 1.0e6)
+  }
+}
+
+// If the triangles' edges add up to the outline, and none is turned over, then they cover each
+// place just as often as the outline goes around it. It also keeps the mesh closed.
+fn check_shape(outline: [Place], placing: Placing, start: Int, is_reversed: Bool) {
+  points = outline.map(place => placing.point(place))
+  var face = List.filled_by(points.size, at => u32((at + start) % points.size))
+  if is_reversed { face.reverse() }
+  var triangles = List<Triangle>(), uses = Map<(Place, Place), Int>()
+  triangulate(points, face, edit triangles)
+  for triangle in triangles {
+    [a, b, c] = arrays.map(triangle, index => outline[index])
+    expect if is_reversed { side(a, b, c) <= 0 } else { side(a, b, c) >= 0 }
+    for edge in [(a, b), (b, c), (c, a)] { uses.increment(edge) }
+  }
+
+  for at, index in face {
+    uses.increment((outline[face[(at + 1) % face.size]], outline[index]))
+  }
+
+  for (from, to), count in uses { expect uses.get((to, from)) == count }
+}
+
+test "a plate whose doubled edges pass through corners has just its own shape" (seed: u32) {
+  var rng = random.new(seed)
+  (outline, _) = random_plate(may_touch: true, edit rng)
+  for placing in Placing.all {
+    check_shape(outline, placing, rng.below(outline.size), rng.below(2) == 0)
+  }
+}
+
+// On so few places, an outline touches itself in every way: at corners, on the middle of edges, and
+// along edges that overlap.
+test "any outline that doesn't cross itself has just its own shape" (seed: u32) {
+  var rng = random.new(seed), outline: List<Place> = [(0, 0), (4, 0), (2, 4)]
+  for _ in 0..100 {
+    at = rng.below(outline.size)
+    added = (rng.below(5), rng.below(5))
+    changed = match rng.below(4) {
+      0 => outline[..at + 1] + [added] + outline[at..]
+      1 => outline[..at] + [added] + outline[at + 1..]
+      else => outline[..at] + [added] + outline[at..]
+    }
+
+    if not is_sound(changed, 5) { continue }
+    outline = changed
+    placing = Placing.all[rng.below(Placing.all.size)]
+    check_shape(outline, placing, rng.below(outline.size), rng.below(2) == 0)
   }
 }
 
