@@ -36,8 +36,10 @@ None.
   depth of the chosen part's far end.
 - A part is closed if each edge is used as often one way as the other, once points at exactly the
   same place are joined. It may be inside out, or made of shells that overlap.
-- A face may be concave, and may reach holes by doubled edges. One that crosses itself, or has a
-  corner on the middle of one of its own edges, is refused only if no split into triangles is found.
+- A face may be concave, may reach holes by doubled edges, and may touch itself anywhere. A corner
+  that misses an edge by a file's rounding, up to about 1/65,536 of the face's size, only touches it.
+  A face crosses itself if two edges cross away from any corner, or if it goes around some place
+  twice or the wrong way. Such a face is refused only if no split into triangles is found.
 - An OBJ with a free-form surface, or that calls another file, is refused. Points, lines and curves
   are passed over.
 - In an OBJ, a `v` or `f` line whose last character is a backslash goes on in the next line, if there

@@ -26,7 +26,7 @@ seen through an outline is visible, so with `--uncuttable hood` the heat shield 
 
 On four cores, the example takes under 0.1 s. Four million triangles take 0.6 s and 0.5 GB, and the
 largest picture, of 8192 by 8192 pixels, takes 1.5 s and 2 GB. A concave face takes time by the
-square of its corners: about a second for 20,000.
+square of its corners: about a second for 20,000, or three if it touches itself.
 
 ## What's proved
 The proofs about a picture start from the rasterizer's output: the pixels that each face covers, and
@@ -65,7 +65,8 @@ have the exact terms.
 - **Where the lines go.** The ray caster checks that each outlined part has a line all around it. The
   opening's outline is checked for gaps on random pictures. It, creases and hatching are also
   compared with small pictures that are written out in the tests.
-- **Splitting faces into triangles,** by the area that's covered, on random plates with holes.
+- **Splitting faces into triangles.** Random plates with holes, and random outlines that touch
+  themselves, are checked for having just their own shape.
 - **The rest:** reading files and options, joining points, accepting a closed mesh, refusing a view,
   shading, the PNG and the list's text.
 

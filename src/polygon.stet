@@ -1,6 +1,8 @@
 // Splits a face into triangles. A plain fan would spill outside a concave face, such as the side of
-// a bracket, so this clips ears.
+// a bracket, so this clips ears. Where that goes wrong, region.stet takes over.
 import ./mesh { Point, Triangle }
+
+part region
 
 // The face's outline crosses itself.
 pub data Tangled {}
@@ -22,9 +24,31 @@ pub fn triangulate(points: [Point], face: [u32], edit triangles: List<Triangle>)
     return
   }
 
-  var corners = flatten(points, face), at = 0
+  start = triangles.size
+  area = area_of(points, face)
+  outcome = clip_ears(flatten(points, face, area, area.net.dominant_axis()), edit triangles)
+  if outcome is :exact and not area.cancels_out() { return }
+
+  facing = if area.cancels_out() { area.spanned } else { area.net }
+  corners = flatten(points, face, area, facing.dominant_axis())
+  for slack in slacks {
+    exact = split_region(corners, slack) else continue
+    triangles.truncate(start)
+    triangles.extend(exact)
+    return
+  }
+
+  if outcome is :stuck { fail Tangled {} }
+}
+
+// The triangles' edges always add up to the outline. So unless one is `turned_over`, they cover
+// each place just as often as the outline goes around it.
+type Outcome = exact | turned_over | stuck
+
+fn clip_ears(take corners: List<Corner>, edit triangles: List<Triangle>) -> Outcome {
+  var at = 0, outcome = Outcome.exact
   while corners.size > 3 and not is_convex(corners) {
-    at = find_ear(corners, at) else fail Tangled {}
+    at = find_ear(corners, at) else return :stuck
     (before, ear, after) = around(corners, at)
     triangles.push([before.index, ear.index, after.index])
     _ = corners.remove(at)
@@ -32,20 +56,38 @@ pub fn triangulate(points: [Point], face: [u32], edit triangles: List<Triangle>)
 
   for next in 2..corners.size {
     triangles.push([corners[0].index, corners[next - 1].index, corners[next].index])
+    if turn(corners[0], corners[next - 1], corners[next]) < 0 { outcome = :turned_over }
   }
+
+  outcome
 }
 
-// Drops the axis that the face looks along the most, so that what's left runs counterclockwise.
-fn flatten(points: [Point], face: [u32]) -> List<Corner> {
+// Twice the area, as seen along each axis, of the face and of a wide triangle of its corners.
+data Area { net: Point, spanned: Point }
+
+fn area_of(points: [Point], face: [u32]) -> Area {
   origin = points[face[0]]
-  var normal = Point.zero()
+  var net = Point.zero(), spanned = Point.zero(), longest = Point.zero()
   for next in 2..face.size {
-    normal += (points[face[next - 1]] - origin).cross(points[face[next]] - origin)
+    (first, second) = (points[face[next - 1]] - origin, points[face[next]] - origin)
+    if first.dot(first) > longest.dot(longest) { longest = first }
+    net += first.cross(second)
+    spanned = spanned.max(longest.cross(second).abs())
   }
 
-  axis = normal.dominant_axis()
+  Area { net, spanned }
+}
+
+// If every edge is doubled, the net area is only rounding, and doesn't tell how the face lies.
+fn Area.cancels_out(self) -> Bool {
+  @net.max_abs_component() < @spanned.max_abs_component() / 1.0e4
+}
+
+// Drops an axis, so that what's left runs counterclockwise.
+fn flatten(points: [Point], face: [u32], area: Area, axis: Int) -> List<Corner> {
+  origin = points[face[0]]
   var across = (axis + 1) % 3, up = (axis + 2) % 3
-  if normal.component(axis) < 0.0 { swap(edit across, edit up) }
+  if area.net.component(axis) < 0.0 { swap(edit across, edit up) }
 
   // Scaling by a power of two keeps corners in line.
   var reach = 0.0
@@ -71,9 +113,13 @@ fn turn(a: Corner, b: Corner, c: Corner) -> Int {
   (b.at.x - a.at.x) * (c.at.y - a.at.y) - (b.at.y - a.at.y) * (c.at.x - a.at.x)
 }
 
+// How far c is from a in the direction of b, times the distance from a to b.
+fn advance(a: Corner, b: Corner, c: Corner) -> Int {
+  (b.at.x - a.at.x) * (c.at.x - a.at.x) + (b.at.y - a.at.y) * (c.at.y - a.at.y)
+}
+
 fn goes_straight_on(a: Corner, b: Corner, c: Corner) -> Bool {
-  turn(a, b, c) == 0
-    and (b.at.x - a.at.x) * (c.at.x - b.at.x) + (b.at.y - a.at.y) * (c.at.y - b.at.y) > 0
+  turn(a, b, c) == 0 and advance(a, b, c) > advance(a, b, b)
 }
 
 // The outline goes straight on or turns left at every corner, and never doubles back.

@@ -216,6 +216,11 @@ test "any outline that doesn't cross itself has just its own shape" (seed: u32) 
   }
 }
 
+test "a face whose every edge is doubled covers nothing" {
+  outline = outline_of(each("4,0 0,0 4,0 2,4 4,4 2,4", "0,0 4,0 1,0 2,0 1,1 2,0"))
+  check_shape(outline, each(Placing.all), each(0..6), each(false, true))
+}
+
 type Height = Int where 1 <= it <= 4
 
 test "a skyline is covered exactly" (first: Height, rest: List<Height>, start: u8, flip: Bool) {
@@ -228,4 +233,19 @@ test "a skyline is covered exactly" (first: Height, rest: List<Height>, start: u
 test "a figure of eight is refused" {
   outline = [(0, 0), (6, 0), (6, 6), (8, 6), (9, 5), (9, 4), (8, 3), (0, 3)]
   expect covered_area(outline, 0, each(true, false)) fails Tangled {}
+}
+
+test "an outline that crosses itself at a corner has no region" {
+  outline = outline_of(
+    each(
+      "0,0 4,0 2,2 1,3 3,3 2,2",          // Its loops run opposite ways.
+      "0,0 6,0 6,6 0,6 0,0 4,1 4,4 1,4",  // It goes twice around the middle.
+      "0,0 4,0 4,2 2,2 2,0 2,-1 0,-1",    // It goes through the middle of an edge.
+    )
+  )
+  corners = List.filled_by(outline.size, at => {
+    Corner { index: u32(at), at: Position { x: outline[at].0, y: outline[at].1 } }
+  })
+
+  expect split_region(corners, 0) is none
 }
