@@ -26,8 +26,14 @@ None.
 - The opening's outline goes around the pixels where the front surface was cut away, but never over
   the chosen part. Where the opening ends at that part's edge, the outline goes just outside it. An
   outlined part's faint lines do cross the chosen part.
-- An outlined part's border is drawn whole: over any part that's in front of it, and along the
-  picture's edge where it runs out of view. Its creases are hidden by what's in front of them.
+- An outlined part's border goes over any part that's in front of it, and along the picture's edge
+  where it runs out of view. It's dashed where the picture shows a nearer surface or wall, and
+  unbroken elsewhere, as over a flush surface or another outlined part. Its creases are hidden by
+  what's in front of them.
+- Dashes and gaps are each about 6 pixels along the line, or 8 on a diagonal, at any size of picture.
+  Borders that touch share their dashes, and one may be shorter or longer where they meet.
+- If no pixel of an outlined part's border would show, the chosen part is shaded where that part is
+  in front of it.
 - Where two cut parts overlap, the wall belongs to the one that was given first.
 - Where two surfaces are exactly flush, the part that was given first is the visible one, so it's
   the one that can lose the pixel. If a file's rounding leaves one a hair in front, that one is.
