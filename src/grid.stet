@@ -21,6 +21,12 @@ pub fn Grid.at<T>(self, column: Int, row: Int) -> read T {
   @cells[row * @width + column]
 }
 
+pub fn Grid.set<T>(edit self, column: Int, row: Int, take value: T) {
+  require 0 <= column < @width
+
+  @cells[row * @width + column] = value
+}
+
 // Beyond the picture's edge, this repeats the cell at the edge.
 pub inline fn Grid.nearest<T>(self, column: Int, row: Int) -> read T {
   @at(column.clamp(0, @width - 1), row.clamp(0, @height - 1))
