@@ -10,7 +10,8 @@ It writes a PNG, and prints the parts that lost visible pixels.
       --eye 2.6,-4.2,2.5 --look-at 0.3,0,1.05 -o tmp/valve.png
 
 In the picture, the chosen part is amber, cut walls are hatched in red, and the opening has a red
-outline. An uncuttable part is a faint outline if it blocks the view, and solid if it doesn't.
+outline. An uncuttable part is a faint outline if it blocks the view, and solid if it doesn't. Its
+border is dashed where it's behind what the picture shows.
 
 The list has a line for each part, with tabs between `cut` or `outlined`, the pixels that it lost,
 and its name. Here only the hood could be seen before, so the list is `cut 46250 hood`. Add
@@ -62,8 +63,9 @@ have the exact terms.
   Curved parts are only tried on the sample tractor.
 - **That the window is as wide as `--taper` asks.** The funnel is compared with true cones. Its radius
   may be up to 0.5% short.
-- **Where the lines go.** The ray caster checks that each outlined part has a line all around it. The
-  opening's outline is checked for gaps on random pictures. It, creases and hatching are also
+- **Where the lines go.** The ray caster checks that each outlined part has a border all around it,
+  and where that's hidden. Dashes are measured on rings, on lines at every degree and on the sample.
+  The opening's outline is checked for gaps on random pictures. It, creases and hatching are also
   compared with small pictures that are written out in the tests.
 - **Splitting faces into triangles.** Random plates with holes, and random outlines that touch
   themselves, are checked for having just their own shape.

@@ -3,6 +3,7 @@ import parallel
 import vectors { vec3 }
 import ./band { Band, Layer, has_layer, layer_of, no_layer }
 import ./camera { Camera }
+import ./dashes { Dot }
 import ./figure { Figure, Normal, Stroke, front_of }
 import ./funnel { Taper }
 import ./grid { Grid, band_rows, rows_of }

@@ -2,8 +2,8 @@ import random
 import ./camera { View }
 import ./losses
 import ./mesh { Mesh, Point }
-import ./ray_model { Answer, Block, Form, Seen }
-import ./shapes { as_part, box, box_corners, box_triangles, point, straight_view }
+import ./ray_model { Answer, Answers, Block, Form, Seen }
+import ./shapes { as_lines, as_part, box, box_corners, box_triangles, point, straight_view }
 
 // It covers the middle 4 by 4 pixels.
 fn valve() -> Part { box("valve", point(-2.0, -2.0, 10.0), point(2.0, 2.0, 11.0)) }
@@ -77,10 +77,18 @@ test "an eye inside a part is refused" {
   expect cut([valve(), panel(-1.0, 1.0)]) fails Unseen.eye_touches("panel")
 }
 
-fn traced_columns(cutaway: Cutaway) -> List<Int> {
+// The columns that have a line in any of so many rows, from the middle one down.
+fn traced_columns(cutaway: Cutaway, rows: Int = 1) -> List<Int> {
+  top = cutaway.spots.height / 2
+  lines =
+    cutaway.spots.band(Interval { start: top, end: top + rows }).chunks(cutaway.spots.width).list()
   List
     .filled_by(cutaway.spots.width, column => column)
-    .filter(column => cutaway.spots.at(column, cutaway.spots.height / 2).is_traced)
+    .filter(column => lines.any(line => line[column].is_traced))
+}
+
+fn traced(cutaway: Cutaway) -> Text {
+  as_lines(cutaway.spots.cells.map(spot => if spot.is_traced { "+" } else { "." }))
 }
 
 test "an uncuttable part in the way is an outline, even behind another one" {
@@ -98,12 +106,70 @@ test "a solid part hides an outlined part's inner lines, but not its border" {
   rod = Part { name: "rod with a tag", mesh: Mesh.new(points, triangles) }
   camera = Camera.new(View { ..straight_view(), width: 300, height: 200 })
   expect traced_columns(render([valve(), rod], 0, [1], camera, 45.0)) == [30, 50, 69, 159]
-  expect traced_columns(render([valve(), rod, panel(6.0, 8.0)], 0, [1], camera, 45.0)) == [30, 159]
+  covered = render([valve(), rod, panel(6.0, 8.0)], 0, [1], camera, 45.0)
+  expect traced_columns(covered, rows: 8) == [30, 159]
 }
 
-test "an uncuttable shield is an outline, even if a panel covers all of its edges" {
+test "an uncuttable shield is dashed if a panel covers its edges, unless that's outlined too" {
   shield = box("shield", point(-9.0, -7.2, 9.0), point(9.0, 7.2, 9.1))
-  expect traced_columns(cut([valve(), shield, panel(7.0, 8.0)], [1])) == [5, 24]
+  expect traced(cut([valve(), shield, panel(7.0, 8.0)], [1])) == """
+    ..............................
+    ..............................
+    .....++++......+++++++........
+    .....+........................
+    .....+........................
+    .....+........................
+    ..............................
+    ..............................
+    ........................+.....
+    ........................+.....
+    ........................+.....
+    ........................+.....
+    .....+..................+.....
+    .....+..................+.....
+    .....+........................
+    .....+........................
+    .....+........................
+    .....+++.......++++++.........
+    ..............................
+    ..............................
+    """
+  expect traced(cut([valve(), shield, panel(7.0, 8.0)], [1, 2])).count("+") == 96 + 68
+}
+
+test "a border is dashed behind a wall, and unbroken in front of one or flush with a surface" {
+  bar = box("bar", point(-8.4, -0.6, 6.0), point(8.4, 0.6, 6.001))
+  for block in [panel(6.0, 20.0), panel(6.5, 20.0)] {
+    expect traced_columns(cut([valve(), bar, block], [1])).size == 28
+  }
+
+  // The wall is nearer than the bar in the six columns at each end.
+  expect traced(cut([valve(), bar, panel(1.0, 20.0)], [1])).lines()[10]
+    == ".++++..++++++++++++++++..++++."
+}
+
+// The speck's tip is in front of the valve at one pixel, and the rest of it is sunk in the valve.
+// The wire is sunk there too, but for its end, and passes just beside the speck.
+test "however small an outlined part is, it leaves a mark, even beside another's dashes" {
+  wall = box("valve", point(-20.0, -20.0, 10.0), point(20.0, 20.0, 11.0))
+  wire = pinned("wire", point(-13.0, -2.0, 10.1), point(13.0, -1.0, 10.2), point(-13.0, -2.0, 9.9))
+  x = F64(each(-8..8))
+  speck = pinned("speck", point(x - 1.0, -1.0, 10.1), point(x + 2.0, 2.0, 10.2), point(x, 0.0, 9.9))
+  cutaway = if each(false, true) {
+    cut([wall, wire, speck], [1, 2])
+  } else {
+    cut([wall, speck], [1])
+  }
+
+  expect cutaway.roles[1..].all(role => role is :outlined)
+  expect cutaway.spots.band(Interval { start: 9, end: 12 }).any(spot => spot.is_traced)
+}
+
+// A box with a pin on it, which is one unit wide and has its lowest corner at `pin`.
+fn pinned(name: Str, low: Point, high: Point, pin: Point) -> Part {
+  points = box_corners(low, high) + box_corners(pin, pin + point(1.0, 1.0, 0.25))
+  triangles = box_triangles + box_triangles.map(t => [t[0] + 8, t[1] + 8, t[2] + 8])
+  Part { name, mesh: Mesh.new(points, triangles) }
 }
 
 test "an uncuttable panel that fills the view is outlined along the picture's edge" {
@@ -182,27 +248,53 @@ fn plain_list(pixels: [Answer], outlined: [Int], hidden: [Int], part_count: Int)
   visible + behind
 }
 
-// Each part in the way has a line all around what it covers, and no line is anywhere else but on
-// it.
-fn check_outlines(spots: Grid<Spot>, silhouettes: [List<Bool>]) {
+// Each part in the way has a border all around what it covers. That's drawn wherever it's in view,
+// and is never far from a dash where it's hidden. No line is anywhere else but on such a part.
+fn check_outlines(scene: Scene, spots: Grid<Spot>, exact: Answers, steeper: Answers) {
+  var scratch = copy spots.cells, border_size = 0
+  dots = Set.of(scene.trace_band(Interval { start: 0, end: spots.height }, edit scratch))
   for at, spot in spots.cells {
     (column, row) = (at % spots.width, at / spots.width)
-    is_inland = 0 < column < spots.width - 1 and 0 < row < spots.height - 1
-    is_edge = silhouettes.any(covers => {
-      covers[at]
-        and not (is_inland and [1, -1, spots.width, -spots.width].all(step => covers[at + step]))
-    })
+    if spot.is_traced {
+      expect exact.silhouettes.any(covers => covers[at] != :absent)
+    }
 
-    if is_edge { expect spot.is_traced }
-    if spot.is_traced { expect silhouettes.any(covers => covers[at]) }
+    is_inland = 0 < column < spots.width - 1 and 0 < row < spots.height - 1
+    for which, covers in exact.silhouettes {
+      if covers[at] is :absent { continue }
+      if is_inland
+          and [1, -1, spots.width, -spots.width].all(step => covers[at + step] != :absent) {
+        continue
+      }
+
+      border_size += 1
+      part = u32(exact.outlined[which])
+      dot = Dot { column: u16(column), row: u16(row), part, is_hidden: covers[at] is :hidden }
+      expect dots.has(dot) or covers[at] != steeper.silhouettes[which][at]
+      expect spot.is_traced
+        or (dots.has(Dot { ..dot, is_hidden: true }) and is_near_line(spots, column, row))
+    }
   }
+
+  expect dots.size == border_size
+}
+
+fn is_near_line(spots: Grid<Spot>, column: Int, row: Int) -> Bool {
+  for down in -6..=6 {
+    for across in -6..=6 {
+      if spots.nearest(column + across, row + down).is_traced { return true }
+    }
+  }
+
+  false
 }
 
 fn compare_with_rays(blocks: [Block], chosen: Int, view: View, taper: F64) {
   ids = List.filled_by(blocks.size, part => part)
   parts = ids.map(part => as_part("{part}", blocks[part]))
   uncuttable = ids.filter(part => blocks[part].is_uncuttable).map(part => u32(part))
-  cutaway = render(parts, u32(chosen), uncuttable, Camera.new(view), taper)
+  camera = Camera.new(view)
+  cutaway = render(parts, u32(chosen), uncuttable, camera, taper)
 
   // The funnel lies between the true one and one that's 0.5% steeper.
   exact = ray_model.answers(blocks, chosen, view, taper, 1.0)
@@ -215,7 +307,8 @@ fn compare_with_rays(blocks: [Block], chosen: Int, view: View, taper: F64) {
   cut_parts = ids.filter(part => cutaway.cut_parts.has(u32(part)))
   expect steeper.cut.all(part => cut_parts.has(part)) and cut_parts.all(part => exact.cut.has(part))
   expect ids.filter(part => cutaway.roles[part] is :outlined) == exact.outlined
-  check_outlines(cutaway.spots, exact.silhouettes)
+  scene = Scene.new(project(parts, u32(chosen), camera), u32(chosen), uncuttable, camera, taper)
+  check_outlines(scene, cutaway.spots, exact, steeper)
   expect losses.report(cutaway, parts, false) == plain_list(pixels, exact.outlined, [], parts.size)
   expect losses.report(cutaway, parts, true)
     == plain_list(pixels, exact.outlined, exact.outlined + cut_parts, parts.size)

@@ -33,6 +33,7 @@ fn Scene.draw(self) -> Cutaway {
     cut_parts.extend(cut)
   }
 
+  @trace_outlines(edit spots)
   Cutaway { spots, roles: @roles, cut_parts }
 }
 
@@ -63,7 +64,6 @@ fn Scene.draw_band(self, rows: Interval, edit spots: [Spot]) -> List<PartId> {
     all_parts_make_it_right(self, band.pixels[at], spot, rows.start * width + at)
   }
 
-  @trace_outlines(rows, edit spots)
   cut_parts
 }
 
@@ -125,20 +125,61 @@ fn Scene.add_part(self, edit band: Band, rows: Interval, part: PartId) -> Bool {
   not strokes.is_empty() and band.add_part(strokes, part, @roles[part])
 }
 
-fn Scene.trace_outlines(self, rows: Interval, edit spots: [Spot]) {
-  claim every at, spot in spots { is_same_but_traced(spot, (old spots)[at]) }
+fn Scene.trace_outlines(self, edit spots: Grid<Spot>) {
+  claim spots.width == (old spots).width and spots.height == (old spots).height
+  claim are_same_but_traced(spots.cells, (old spots).cells)
 
+  var borders = spots.map_bands((rows, edit band) => @trace_band(rows, edit band)).join([])
+  dashes.remove_gaps(edit borders, spots.width, spots.height)
+
+  var has_mark = List.filled(@figures.size, false)
+  for dot in borders {
+    spots.cells[Int(dot.row) * spots.width + dot.column].is_traced = true
+    has_mark[dot.part] = true
+  }
+
+  // A tiny part's border may be all in a gap of another's.
+  for part, figure in @figures {
+    if @roles[part] is :outlined and not has_mark[part] { shade_blocked(figure, edit spots) }
+  }
+}
+
+// Draws the outlined parts' inner lines in these rows, and returns their borders.
+fn Scene.trace_band(self, rows: Interval, edit spots: [Spot]) -> List<Dot> {
+  claim are_same_but_traced(spots, old spots)
+
+  var borders = List<Dot>()
   for part, figure in @figures {
     if @roles[part] != :outlined or figure.rows.overlap(rows).is_empty() { continue }
-    outline.trace(figure, @camera, rows, (column, row, line) => {
+    outline.trace(figure, @camera, rows, (column, row, line, nearness) => {
       edit spot = spots[(row - rows.start) * @camera.width + column]
       match line {
-        // Other parts may cover all of the border, and it's the only sign that the part is there.
-        :border => spot.is_traced = true
-        :inner(nearness) => if nearness > spot.nearness { spot.is_traced = true }
+        :border => {
+          is_hidden = spot.nearness > nearness
+          borders.push(Dot { column: u16(column), row: u16(row), part: u32(part), is_hidden })
+        }
+        :inner => if nearness > spot.nearness { spot.is_traced = true }
       }
     })
   }
+
+  borders
+}
+
+// Shades the chosen part where the figure is in front of it, which an outlined one is somewhere.
+// As F32s, the two may be equally near there.
+fn shade_blocked(figure: Figure, edit spots: Grid<Spot>) {
+  claim spots.width == (old spots).width and spots.height == (old spots).height
+  claim are_same_but_traced(spots.cells, (old spots).cells)
+
+  width = spots.width
+  figure.each_span(figure.rows, (span, _) => {
+    for at, edit spot in spots.cells[span.row * width..][span.columns.start..span.columns.end] {
+      if spot.sight is :chosen and F32(span.nearness_at(at)) >= spot.nearness {
+        spot.is_traced = true
+      }
+    }
+  })
 }
 
 fn Scene.to_spot(self, pixel: Pixel, column: Int, row: Int) -> Spot {

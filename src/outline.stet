@@ -10,28 +10,29 @@ const nothing_there = Sample { nearness: 0.0, normal: Normal { x: 0, y: 0, z: 0 
 
 // A `border` goes around all that the figure covers. An `inner` line is a crease, or a place where
 // the figure passes in front of itself.
-pub type Line = border | inner(nearness: F32)
+pub type Line = border | inner
 
 // Along the picture's edge, a thin line would be overlooked. So there it's a pixel thick for each
 // this many of the picture's shorter side.
 const side_per_thickness = 300
 
 // Calls `visit` with the column and row of each pixel in these rows that's on one of the figure's
-// lines.
-pub fn trace(figure: Figure, camera: Camera, rows: Interval, visit: fn(Int, Int, Line)) {
+// lines, and with the figure's nearness there.
+pub fn trace(figure: Figure, camera: Camera, rows: Interval, visit: fn(Int, Int, Line, F32)) {
   around = Interval { start: max(rows.start - 1, 0), end: min(rows.end + 1, camera.height) }
   samples = render_alone(figure, camera, around)
   thickness = max(min(camera.width, camera.height) / side_per_thickness, 1)
   for row in rows.start..rows.end {
     for column in 0..camera.width {
-      if samples.at(column, row - around.start).nearness == 0.0 { continue }
+      nearness = samples.at(column, row - around.start).nearness
+      if nearness == 0.0 { continue }
 
       inset = min(min(column, camera.width - 1 - column), min(row, camera.height - 1 - row))
       if inset < thickness {
-        visit(column, row, :border)
+        visit(column, row, :border, nearness)
       } else if line_at(samples, column, row - around.start, F32(camera.focal_length))
           is some(line) {
-        visit(column, row, line)
+        visit(column, row, line, nearness)
       }
     }
   }
@@ -58,5 +59,5 @@ fn line_at(samples: Grid<Sample>, column: Int, row: Int, focal_length: F32) -> L
   here = samples.at(column, row)
   is_inner = lines.is_line(left, here, right, focal_length)
     or lines.is_line(above, here, below, focal_length)
-  if is_inner { :inner(here.nearness) } else { none }
+  if is_inner { :inner } else { none }
 }

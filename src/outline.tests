@@ -8,7 +8,7 @@ fn traced(mesh: Mesh, seam: Int) -> Text {
   figure = Figure.new(mesh, camera, 1.0e6)
   var letters = List.filled<Str>(30 * 10, ".")
   for rows in [Interval { start: 0, end: seam }, Interval { start: seam, end: 10 }] {
-    trace(figure, camera, rows, (column, row, _) => { letters[row * 30 + column] = "+" })
+    trace(figure, camera, rows, (column, row, _, _) => { letters[row * 30 + column] = "+" })
   }
 
   as_lines(letters)
@@ -54,7 +54,7 @@ test "the line along a large picture's edge is thicker" {
   figure =
     Figure.new(box("wall", point(-50.0, -50.0, 8.0), point(50.0, 50.0, 9.0)).mesh, camera, 1.0e9)
   var counts = [0; 8]
-  trace(figure, camera, Interval { start: 1192, end: 1200 }, (_, row, _) => {
+  trace(figure, camera, Interval { start: 1192, end: 1200 }, (_, row, _, _) => {
     counts[row - 1192] += 1
   })
 

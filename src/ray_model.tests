@@ -40,12 +40,15 @@ pub type Seen = nothing | surface(Int) | cap(Int)
 // `lost_by` has the parts that lose the pixel, nearest first.
 pub data Answer { seen: Seen, lost_by: List<Int>, is_opened: Bool }
 
+// An outlined part is `hidden` where the picture shows something nearer.
+pub type Cover = absent | in_view | hidden
+
 // `cut` has the parts that reach in front of the funnel, whether or not that could be seen.
 // `silhouettes` has the pixels that each of the `outlined` parts covers.
 pub data Answers {
   pixels: List<Answer>,
   outlined: List<Int>,
-  silhouettes: List<List<Bool>>,
+  silhouettes: List<List<Cover>>,
   cut: List<Int>,
 }
 
@@ -120,17 +123,26 @@ pub fn answers(blocks: [Block], chosen: Int, view: View, taper: F64, steepness: 
     }
   }
 
-  pixels = List.filled_by(rays.size, at => {
+  shown = List.filled_by(rays.size, at => {
     answer(blocks, chosen, outlined, rays[at], tips.get(at), funnels[at])
   })
 
-  silhouettes = outlined.map(part => rays.map(ray => not ray[part].is_empty()))
-  Answers { pixels, outlined, silhouettes, cut }
+  silhouettes = outlined.map(part => {
+    List.filled_by(rays.size, at => cover(rays[at][part], shown[at].1))
+  })
+
+  Answers { pixels: shown.map(pixel => pixel.0), outlined, silhouettes, cut }
+}
+
+fn cover(pieces: [Passage], shown_depth: F64) -> Cover {
+  front = pieces.first() else return :absent
+  if shown_depth < front.enter { :hidden } else { :in_view }
 }
 
 fn starts_before(pieces: [Passage], depth: F64) -> Bool { pieces.any(piece => piece.enter < depth) }
 
-// Of surfaces at the same depth, the part that was given first is the one that's seen.
+// Of surfaces at the same depth, the part that was given first is the one that's seen. Also
+// returns the depth of what's seen.
 fn answer(
   blocks: [Block],
   chosen: Int,
@@ -138,7 +150,7 @@ fn answer(
   ray: [List<Passage>],
   tip: F64?,
   funnel: F64,
-) -> Answer {
+) -> (Answer, F64) {
   var before = List<(F64, Int)>(), after = List<(F64, Seen)>(), first_cut = F64.infinity()
   if tip is some(depth) {
     before.push((depth, chosen))
@@ -173,5 +185,5 @@ fn answer(
     if depth != old_depth or seen != :surface(part) { lost_by.push(part) }
   }
 
-  Answer { seen, lost_by, is_opened: first_cut < depth }
+  (Answer { seen, lost_by, is_opened: first_cut < depth }, depth)
 }

@@ -1,5 +1,6 @@
 #!/usr/bin/env python3
 """Runs the built program, $PROGRAM, on the sample tractor, and reads its PNGs with Python's zlib."""
+import itertools
 import os
 import struct
 import subprocess
@@ -65,6 +66,15 @@ assert listed == [] and len(silhouette) > 4000, (listed, len(silhouette))
 listed, picture = cutaway("tractor.obj", *VIEW)
 assert listed == [("cut", "hood")], listed
 assert amber_pixels(picture) == silhouette
+
+# Left of the window, the fuel line is under the hood, and its upper border runs down to the right.
+_, outlined = cutaway("tractor.obj", *VIEW, "--uncuttable", "fuel-line")
+is_drawn = []
+for column in range(680, 800):
+    row, red = round(571 + (column - 665) * 0.155), 3 * column
+    is_drawn.append(any(outlined[near][red] != picture[near][red] for near in range(row - 4, row + 5)))
+runs = [len(list(run)) for _, run in itertools.groupby(is_drawn)][1:-1]
+assert len(runs) >= 8 and all(4 <= run <= 12 for run in runs), runs
 
 listed, picture = cutaway("tractor.obj", *VIEW, "--uncuttable", "hood", "--uncuttable", "fuel-line")
 assert listed == [("outlined", "hood"), ("cut", "heat-shield"), ("cut", "air-filter")], listed

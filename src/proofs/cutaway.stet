@@ -84,8 +84,10 @@ proof fn all_parts_make_it_right(scene: Scene, pixel: Pixel, spot: Spot, at: Int
   claim scene.is_right(spot, at)
 }
 
-spec fn is_same_but_traced(a: Spot, b: Spot) -> Bool {
-  identical(a, Spot { ..b, is_traced: a.is_traced })
+spec fn are_same_but_traced(after: [Spot], before: [Spot]) -> Bool {
+  after.size == before.size and every at, spot in after {
+    identical(spot, Spot { ..before[at], is_traced: spot.is_traced })
+  }
 }
 
 proof fn silhouette_shows(scene: Scene, spot: Spot, at: Int) {
