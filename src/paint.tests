@@ -123,6 +123,12 @@ test "a part in the way is a faint line on all four sides, which crosses the cho
     """
 }
 
+test "an uncuttable liner leaves a mark, even if its border is on its panel's edge" {
+  panel = box("panel", point(-9.0, -7.2, 9.0), point(9.0, 7.2, 9.01))
+  liner = box("liner", point(-9.0, -7.2, 9.01), point(9.0, 7.2, 9.02))
+  expect picture_of([panel, liner], [2]) != picture_of([panel])
+}
+
 test "walls are hatched in clear diagonal lines, which slant the other way on the next part" {
   part = each(u32(0), 1)
   wall = Spot { sight: :cap, part, nearness: 1.0, normal: Normal { x: 0, y: 0, z: -127 } }
