@@ -129,6 +129,25 @@ test "an uncuttable liner leaves a mark, even if its border is on its panel's ed
   expect picture_of([panel, liner], [2]) != picture_of([panel])
 }
 
+// A thin sheet in front of the valve. It has few sizes in the picture, so edges often coincide.
+type Reach = Int where 0 <= it <= 2
+data Sheet { across: Reach, down: Reach, depth: Reach }
+
+fn Sheet.part(self) -> Part {
+  z = 9.0 + 0.3 * F64(@depth)
+  (x, y) = (F64(1 + 4 * @across) * z / 10.0, F64(1 + 4 * @down) * z / 10.0)
+  box("sheet", point(-x, -y, z), point(x, y, z + 0.001))
+}
+
+test "an uncuttable part in the way always darkens the picture" (
+  shield: Sheet,
+  others: [Sheet; 2],
+) {
+  covers = others.map(sheet => sheet.part())
+  with_shield = picture_of(covers + [shield.part()], [3]).cells.sum(color => light_in(color))
+  expect with_shield < picture_of(covers).cells.sum(color => light_in(color))
+}
+
 test "walls are hatched in clear diagonal lines, which slant the other way on the next part" {
   part = each(u32(0), 1)
   wall = Spot { sight: :cap, part, nearness: 1.0, normal: Normal { x: 0, y: 0, z: -127 } }
