@@ -32,8 +32,8 @@ None.
   what's in front of them.
 - Dashes and gaps are each about 6 pixels along the line, or 8 on a diagonal, at any size of picture.
   Borders that touch share their dashes, and one may be shorter or longer where they meet.
-- If no pixel of an outlined part's border would show, the chosen part is shaded where that part is
-  in front of it.
+- If no pixel of an outlined part's border would show, because it's all on black lines or in a gap,
+  the chosen part is shaded where that part is in front of it.
 - Where two cut parts overlap, the wall belongs to the one that was given first.
 - Where two surfaces are exactly flush, the part that was given first is the visible one, so it's
   the one that can lose the pixel. If a file's rounding leaves one a hair in front, that one is.

@@ -44,7 +44,7 @@ have the exact terms.
   deeper than the true cones from the silhouette's pixels, given their slope.
 - **An uncuttable part** is never cut or capped. If it's in front of the chosen part at any pixel,
   it counts as outlined, and no pixel shows its surface. If not, it's solid and loses no pixel. That
-  its outline is drawn is only tested, and so is that `--uncuttable` marks the right parts.
+  it then leaves a mark is only tested, and so is that `--uncuttable` marks the right parts.
 - **Lines show.** The color that's picked for an outlined part's line is clearly darker than what's
   under it, unless that's ink, and is at least half as bright. Hatching's is darker than its wall's.
 - **The list** that's worked out has exactly the parts that lost a pixel, once each, in the order

@@ -9,6 +9,7 @@ import ./funnel { Taper }
 import ./grid { Grid, band_rows, rows_of }
 import ./mesh { Part }
 import ./outline
+import ./paint
 import ./pixel { PartId, Pixel, Role }
 import ./raster { Interval, Nearness, max_side, no_surface }
 

@@ -135,10 +135,12 @@ fn Scene.trace_outlines(self, edit spots: Grid<Spot>) {
   var has_mark = List.filled(@figures.size, false)
   for dot in borders {
     spots.cells[Int(dot.row) * spots.width + dot.column].is_traced = true
-    has_mark[dot.part] = true
+    if not has_mark[dot.part] {
+      has_mark[dot.part] = not paint.is_inked(spots, dot.column, dot.row, @camera.focal_length)
+    }
   }
 
-  // A tiny part's border may be all in a gap of another's.
+  // A part's border may be all on another's inked edge, or if it's tiny, in a gap between dashes.
   for part, figure in @figures {
     if @roles[part] is :outlined and not has_mark[part] { shade_blocked(figure, edit spots) }
   }

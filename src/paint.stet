@@ -46,6 +46,11 @@ pub fn paint(spots: Grid<Spot>, focal_length: F64) -> Grid<Color> {
   picture
 }
 
+// Whether the pixel is painted in ink, on which an outlined part's line doesn't show.
+pub fn is_inked(spots: Grid<Spot>, column: Int, row: Int, focal_length: F64) -> Bool {
+  solid_color(spots.at(column, row), marks_at(spots, column, row, F32(focal_length))) == ink
+}
+
 // What's drawn over a pixel, which depends on its place and on its neighbors.
 data Marks { is_line: Bool, is_hatch: Bool, is_opening: Bool }
 
