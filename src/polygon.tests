@@ -235,6 +235,10 @@ test "a figure of eight is refused" {
   expect covered_area(outline, 0, each(true, false)) fails Tangled {}
 }
 
+test "a twisted quad, which crosses itself, is still split in two" {
+  expect covered_area(outline_of("0,0 4,0 1,2 3,2"), each(0..4), each(false, true)) > 0.0
+}
+
 test "an outline that crosses itself at a corner has no region" {
   outline = outline_of(
     each(
