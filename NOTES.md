@@ -1,7 +1,9 @@
 # Notes
 
 ## Open questions about the spec
-None.
+- **What mark should an outlined part leave if none of its border shows?** A thin liner that's just
+  as large as its panel has its border on the panel's black edge. We shade the chosen part where the
+  liner is in front of it, which may be all of it. That's a mark, but it isn't an outline.
 
 ## Rules that must always hold
 1. The part I asked for is never cut, and every pixel of its silhouette shows it.

@@ -26,8 +26,9 @@ seen through an outline is visible, so with `--uncuttable hood` the heat shield 
   can't be read, and 3 if the output can't be written. A closed pipe ends it by SIGPIPE.
 
 On four cores, the example takes under 0.1 s. Four million triangles take 0.6 s and 0.5 GB, and the
-largest picture, of 8192 by 8192 pixels, takes 1.5 s and 2 GB. A concave face takes time by the
-square of its corners: about a second for 20,000, or three if it touches itself.
+largest picture, of 8192 by 8192 pixels, takes 1.5 to 3 s and 2.1 GB, or 7 s and 3.3 GB if an
+outlined grille fills it. A concave face takes time by the square of its corners: about a second for
+20,000, or three if it touches itself.
 
 ## What's proved
 The proofs about a picture start from the rasterizer's output: the pixels that each face covers, and
@@ -44,13 +45,14 @@ have the exact terms.
   deeper than the true cones from the silhouette's pixels, given their slope.
 - **An uncuttable part** is never cut or capped. If it's in front of the chosen part at any pixel,
   it counts as outlined, and no pixel shows its surface. If not, it's solid and loses no pixel. That
-  it then leaves a mark is only tested, and so is that `--uncuttable` marks the right parts.
+  an outlined one leaves a mark is only tested, and so is that `--uncuttable` marks the right parts.
 - **Lines show.** The color that's picked for an outlined part's line is clearly darker than what's
   under it, unless that's ink, and is at least half as bright. Hatching's is darker than its wall's.
 - **The list** that's worked out has exactly the parts that lost a pixel, once each, in the order
   given and with the right counts. An outlined part loses a pixel just if the uncut picture shows it
   there. Any other loses it just if the uncut picture would show it there with the outlined parts
-  left out, and that surface is gone. The hidden parts are exactly the others that are cut or outlined.
+  left out, and that surface is gone. The hidden parts are exactly the others that are cut or
+  outlined.
 - **Every mesh** that's drawn is closed: each edge between its joined points is used as often one way
   as the other.
 - **No file is written** but the picture, and that only after the system has said of each mesh that
