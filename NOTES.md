@@ -22,7 +22,8 @@
   it is then an outline. Otherwise it's solid, even inside the funnel.
 - The list goes to standard output, even if the picture is sent there too. No legend is drawn.
 - The chosen part counts as 1/64 of a pixel's width nearer than it is, and at least a four-millionth
-  of its depth, so a part that only touches it is never in front of it.
+  of its depth, so a part that only touches it is never in front of it. To dash a border, it has to
+  be that much nearer than the border.
 - The funnel starts at the chosen part's front surface. Its taper is measured from the deepest point
   of that surface, as if that were in the middle of the picture. It's wider from nearer points.
 - The opening's outline goes around the pixels where the front surface was cut away, but never over

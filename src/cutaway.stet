@@ -108,18 +108,15 @@ const contact_margin = 1.0 / 64.0
 // of nearness for each pixel across the picture.
 const least_margin = F64(2 * max_side) / chosen_nearness
 
+fn chosen_margin(camera: Camera) -> F64 { max(contact_margin / camera.focal_length, least_margin) }
+
 fn project(parts: [Part], chosen: PartId, camera: Camera) -> List<Figure> {
   var farthest = 0.0
   for point in parts[chosen].mesh.points { farthest = max(farthest, camera.locate(point).z) }
   if farthest == 0.0 { fail Unseen.out_of_view }
 
   parallel.filled_by(parts.size, part => {
-    margin = if part == chosen {
-      max(contact_margin / camera.focal_length, least_margin)
-    } else {
-      0.0
-    }
-
+    margin = if part == chosen { chosen_margin(camera) } else { 0.0 }
     Figure.new(parts[part].mesh, camera, chosen_nearness * farthest * (1.0 + margin)) catch _ {
       fail Unseen.eye_touches(parts[part].name)
     }

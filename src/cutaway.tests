@@ -148,6 +148,17 @@ test "a border is dashed behind a wall, and unbroken in front of one or flush wi
     == ".++++..++++++++++++++++..++++."
 }
 
+test "a border that's flush with the chosen part is unbroken, from any side" (x: i8, y: i8) {
+  wall = box("valve", point(-20.0, -20.0, 10.0), point(20.0, 20.0, 11.0))
+  inlay = pinned("inlay", point(-6.1, -6.1, 10.0), point(6.1, 6.1, 10.0), point(0.0, 0.0, 9.9))
+  eye = point(F64(x) / 50.0, F64(y) / 50.0, 0.0)
+  camera = Camera.new(View { ..straight_view(), eye, look_at: point(0.0, 0.0, 10.0), height: 40 })
+  scene = Scene.new(project([wall, inlay], 0, camera), 0, [1], camera, 45.0)
+  var spots = scene.draw().spots
+  borders = scene.trace_band(Interval { start: 0, end: 40 }, edit spots.cells)
+  expect borders.size > 50 and borders.count(dot => dot.is_hidden) == 0
+}
+
 // The speck's tip is in front of the valve at one pixel, and the rest of it is sunk in the valve.
 // The wire is sunk there too, but for its end, and passes just beside the speck.
 test "however small an outlined part is, it leaves a mark, even beside another's dashes" {

@@ -157,7 +157,7 @@ fn Scene.trace_band(self, rows: Interval, edit spots: [Spot]) -> List<Dot> {
       edit spot = spots[(row - rows.start) * @camera.width + column]
       match line {
         :border => {
-          is_hidden = spot.nearness > nearness
+          is_hidden = @is_nearer(spot, nearness)
           borders.push(Dot { column: u16(column), row: u16(row), part: u32(part), is_hidden })
         }
         :inner => if nearness > spot.nearness { spot.is_traced = true }
@@ -166,6 +166,13 @@ fn Scene.trace_band(self, rows: Interval, edit spots: [Spot]) -> List<Dot> {
   }
 
   borders
+}
+
+// The chosen part was brought forward, so this takes it back as far the other way. Then it doesn't
+// hide a border that only touches it.
+fn Scene.is_nearer(self, spot: Spot, nearness: F32) -> Bool {
+  margin = if spot.sight is :chosen { 2.0 * chosen_margin(@camera) } else { 0.0 }
+  F64(spot.nearness) > F64(nearness) * (1.0 + margin)
 }
 
 // Shades the chosen part where the figure is in front of it, which an outlined one is somewhere.

@@ -127,8 +127,11 @@ pub fn answers(blocks: [Block], chosen: Int, view: View, taper: F64, steepness: 
     answer(blocks, chosen, outlined, rays[at], tips.get(at), funnels[at])
   })
 
+  // To hide a border, the chosen part counts as 1/64 of a pixel farther than it is.
   silhouettes = outlined.map(part => {
-    List.filled_by(rays.size, at => cover(rays[at][part], shown[at].1))
+    List.filled_by(rays.size, at => {
+      cover(rays[at][part], shown[at].1 * if tips.has(at) { 1.0 + 2.0 / 64.0 / focal } else { 1.0 })
+    })
   })
 
   Answers { pixels: shown.map(pixel => pixel.0), outlined, silhouettes, cut }
