@@ -1,4 +1,3 @@
-import arrays
 import random
 import ./shapes { outline_of, point }
 
@@ -176,7 +175,7 @@ fn check_shape(outline: [Place], placing: Placing, start: Int, is_reversed: Bool
   var triangles = List<Triangle>(), uses = Map<(Place, Place), Int>()
   triangulate(points, face, edit triangles)
   for triangle in triangles {
-    [a, b, c] = arrays.map(triangle, index => outline[index])
+    (a, b, c) = (outline[triangle[0]], outline[triangle[1]], outline[triangle[2]])
     expect if is_reversed { side(a, b, c) <= 0 } else { side(a, b, c) >= 0 }
     for edge in [(a, b), (b, c), (c, a)] { uses.increment(edge) }
   }
