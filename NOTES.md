@@ -1,9 +1,8 @@
 # Notes
 
 ## Open questions about the spec
-- **What mark should an outlined part leave if none of its border shows?** A thin liner that's just
-  as large as its panel has its border on the panel's black edge. We shade the chosen part where the
-  liner is in front of it, which may be all of it. That's a mark, but it isn't an outline.
+- **How far from the opening may a balloon be?** We allow 15 times a digit's height, which is 300
+  pixels at the default size. Beyond that there's "no room", even if the picture's corners are empty.
 
 ## Rules that must always hold
 1. The part I asked for is never cut, and every pixel of its silhouette shows it.
@@ -16,14 +15,17 @@
 6. A mesh that's open or can't be parsed is refused with a reason, and not drawn.
 7. The picture never overwrites one of my meshes.
 8. A face that doesn't cross itself is drawn with just the shape that the file gives.
+9. The steps name exactly the parts that hide the chosen one, once each.
+10. No part comes off before one that covers it. Parts that cover each other share a step.
+11. A balloon never hides the chosen part, and an unbroken line never points at the wrong part.
 
 ## Other rules that a user would notice
 - An uncuttable part blocks the view if it's in front of the chosen part at one pixel or more. All of
   it is then an outline. Otherwise it's solid, even inside the funnel.
-- The list goes to standard output, even if the picture is sent there too. No legend is drawn.
+- The list goes to standard output, even if the picture is sent there too. So do the steps.
 - The chosen part counts as 1/64 of a pixel's width nearer than it is, and at least a four-millionth
   of its depth, so a part that only touches it is never in front of it. To dash a border, it has to
-  be that much nearer than the border.
+  be that much nearer than the border. To cover a part, another has to be that much nearer too.
 - The funnel starts at the chosen part's front surface. Its taper is measured from the deepest point
   of that surface, as if that were in the middle of the picture. It's wider from nearer points.
 - The opening's outline goes around the pixels where the front surface was cut away, but never over
@@ -57,3 +59,10 @@
 - A name that comes again in one OBJ file continues its part. The same name in two files is refused.
 - Coordinates are from -1e38 to 1e38, the field of view from 1 to 150 degrees, and the taper from 1
   to 80 degrees.
+- Balloons are placed in the order of the `step` lines. The first part with no room, and all after
+  it, go without, so a shared step may have only some of its balloons.
+- For placing balloons, the chosen part counts as part of the opening, even if nothing is cut.
+- A line ends clear of black lines, the opening's outline and other parts' faint lines if it can. If
+  an outlined part's only mark is the shading, its line ends there, and is unbroken.
+- A dashed line ends on a pixel of the chosen part that its own part hid. It always shows a gap.
+- Lines cross each other only where the picture is crowded.
