@@ -108,9 +108,11 @@ const contact_margin = 1.0 / 64.0
 // of nearness for each pixel across the picture.
 const least_margin = F64(2 * max_side) / chosen_nearness
 
-fn chosen_margin(camera: Camera) -> F64 { max(contact_margin / camera.focal_length, least_margin) }
+pub fn chosen_margin(camera: Camera) -> F64 {
+  max(contact_margin / camera.focal_length, least_margin)
+}
 
-fn project(parts: [Part], chosen: PartId, camera: Camera) -> List<Figure> {
+pub fn project(parts: [Part], chosen: PartId, camera: Camera) -> List<Figure> {
   var farthest = 0.0
   for point in parts[chosen].mesh.points { farthest = max(farthest, camera.locate(point).z) }
   if farthest == 0.0 { fail Unseen.out_of_view }
@@ -123,7 +125,7 @@ fn project(parts: [Part], chosen: PartId, camera: Camera) -> List<Figure> {
   })
 }
 
-fn render_depth(figure: Figure, camera: Camera) -> Grid<Nearness> {
+pub fn render_depth(figure: Figure, camera: Camera) -> Grid<Nearness> {
   claim result.width == camera.width and result.height == camera.height
   claim every at, cell in result.cells { cell == figure.front_at(camera, at) }
 
@@ -143,7 +145,7 @@ fn render_depth(figure: Figure, camera: Camera) -> Grid<Nearness> {
   depth
 }
 
-fn add_depth(edit cells: [Nearness], strokes: [Stroke]) {
+pub fn add_depth(edit cells: [Nearness], strokes: [Stroke]) {
   claim every at, cell in cells { cell == max((old cells)[at], front_of(strokes, at)) }
 
   for stroke in strokes {
@@ -161,7 +163,7 @@ table role_of(is_chosen: Bool, is_uncuttable: Bool, is_blocking: Bool) -> Role {
 }
 
 // Whether the figure is in front of the depth image's surface at any pixel.
-fn blocks_view(figure: Figure, depth: Grid<Nearness>, camera: Camera) -> Bool {
+pub fn blocks_view(figure: Figure, depth: Grid<Nearness>, camera: Camera) -> Bool {
   proved require depth.width == camera.width and depth.height == camera.height
   claim result
     == any at, cell in depth.cells { cell != no_surface and figure.front_at(camera, at) > cell }

@@ -8,7 +8,7 @@ pub spec fn is_on_silhouette(parts: [Part], chosen: PartId, camera: Camera, at: 
 }
 
 // Whether one figure is in front of another at any pixel.
-spec fn hides(figure: Figure, other: Figure, camera: Camera) -> Bool {
+pub spec fn hides(figure: Figure, other: Figure, camera: Camera) -> Bool {
   any at in 0..camera.width * camera.height {
     no_surface < other.front_at(camera, at) < figure.front_at(camera, at)
   }
