@@ -1,9 +1,12 @@
 import random
 import ./camera { View }
+import ./lineup { Lineup }
 import ./losses
 import ./mesh { Mesh, Point }
 import ./ray_model { Answer, Answers, Block, Form, Seen }
 import ./shapes { as_lines, as_part, box, box_corners, box_triangles, point, straight_view }
+import ./step_model
+import ./steps
 
 // It covers the middle 4 by 4 pixels.
 fn valve() -> Part { box("valve", point(-2.0, -2.0, 10.0), point(2.0, 2.0, 11.0)) }
@@ -323,6 +326,10 @@ fn compare_with_rays(blocks: [Block], chosen: Int, view: View, taper: F64) {
   expect losses.report(cutaway, parts, false) == plain_list(pixels, exact.outlined, [], parts.size)
   expect losses.report(cutaway, parts, true)
     == plain_list(pixels, exact.outlined, exact.outlined + cut_parts, parts.size)
+
+  plan = steps.plan(Lineup.new(parts, u32(chosen), camera))
+  expect steps.report(plan, parts, u32(chosen))
+    == step_model.plain_text(exact.hiders, chosen, 1.0 / 64.0 / camera.focal_length)
 }
 
 // The seeds are fixed, because once in a great while a ray passes so close to an edge that rounding

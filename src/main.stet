@@ -6,6 +6,7 @@ import vectors { vec3 }
 import ./camera { Camera, FieldOfView, View }
 import ./cutaway
 import ./funnel { Taper }
+import ./lineup { Lineup }
 import ./losses
 import ./machine { Machine, RepeatedName }
 import ./mesh { Point }
@@ -14,6 +15,7 @@ import ./pixel { PartId }
 import ./png
 import ./raster { Side }
 import ./reading { BadFile, coordinate }
+import ./steps
 
 // Cuts a tapered window through a machine to show one part, and lists the parts that lost pixels.
 data Options {
@@ -23,6 +25,7 @@ data Options {
   out: cli.File,  // where to write the picture, as a PNG
   uncuttable: List<Text>,  // never cut this part (may be repeated)
   list_hidden: Bool,  // also list the parts that are cut or outlined behind others
+  steps: Bool,  // also say what has to come off, in order
   look_at: Triple?,  // the point in the middle of the picture, if not the part's center
   up: Triple = Triple { point: vec3(0.0, 0.0, 1.0) },  // the direction that's up
   fov: FieldOfView = 40.0,  // the angle from the top of the picture to the bottom
@@ -120,10 +123,13 @@ fn draw(machine: Machine, options: Options) -> Drawing {
     })
   }
 
-  Drawing {
-    picture: png.encode(paint.paint(cut.spots, camera.focal_length)),
-    list: losses.report(cut, machine.parts, options.list_hidden),
+  var list = losses.report(cut, machine.parts, options.list_hidden)
+  if options.steps {
+    lineup = Lineup.new(machine.parts, chosen, camera) catch _ { panic("this view was just drawn") }
+    list.add(steps.report(steps.plan(lineup), machine.parts, chosen))
   }
+
+  Drawing { picture: png.encode(paint.paint(cut.spots, camera.focal_length)), list }
 }
 
 fn run(options: Options) {

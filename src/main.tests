@@ -157,6 +157,149 @@ test "a part that's cut behind an outline is listed, unless a solid part hides i
   })
 }
 
+// The lines that --steps prints, with spaces for tabs, for a valve of 6 by 6 pixels and these
+// parts.
+fn steps_for(others: [Part], options: Str = "--steps") -> List<Text> {
+  printed = list_for([slab("valve", 3.0, 3.0, 10.0, 11.0)] + others, options)
+  expect printed.ends_with("\n") and not printed.contains(" ")
+  printed.lines().map(line => line.replace("\t", " "))
+}
+
+test "the steps name what hides the part, and not what's only cut or is behind it" with scenarios {
+  with_tool(() => {
+    parts = [
+      box("engine", point(-7.2, -7.2, 12.0), point(7.2, 7.2, 13.0)),
+      box("shield", point(-3.5, -3.5, 7.0), point(0.7, 3.5, 7.1)),
+      box("hood", point(-4.5, -4.0, 5.0), point(4.5, 4.0, 5.1)),
+      box("tire", point(1.8, -1.2, 3.0), point(3.3, 1.2, 3.1)),
+    ]
+
+    expect steps_for(parts) == [
+      "cut 176 hood",
+      "cut 40 tire",
+      "sight 36 0 valve",
+      "step 1 36 33 hood",
+      "step 2 24 100 shield",
+    ]
+    expect steps_for(parts, "") == ["cut 176 hood", "cut 40 tire"]
+  })
+}
+
+test "the steps are the same whatever is uncuttable, and at any taper" with scenarios {
+  with_tool(() => {
+    parts = [
+      box("fuel-line", point(-8.0, 0.0, 8.0), point(8.0, 0.8, 8.1)),
+      box("cable", point(-7.0, 2.8, 7.0), point(7.0, 3.5, 7.1)),
+      box("shield", point(-3.0, -3.0, 6.0), point(3.0, 3.0, 6.1)),
+      box("hood", point(-4.8, -3.2, 4.0), point(4.8, 3.2, 4.1)),
+    ]
+
+    uncuttable = "--uncuttable fuel-line --uncuttable cable --uncuttable hood"
+    lines = steps_for(parts, "--steps --list-hidden {uncuttable} --taper 40")
+    expect lines == [
+      "cut 100 shield",
+      "outlined 384 hood",
+      "outlined 0 fuel-line",
+      "sight 36 0 valve",
+      "step 1 36 0 hood",
+      "step 2 36 83 shield",
+      "step 3 6 100 fuel-line",
+    ]
+    expect steps_for(parts)[1..] == lines[3..]
+  })
+}
+
+test "two parts that cover each other share a step" with scenarios {
+  with_tool(() => {
+    parts = [
+      box("guard", point(-3.6, 0.9, 9.0), point(3.6, 3.6, 9.1)),
+      box("hose", point(-2.4, -0.6, 6.0), point(0.0, 1.2, 6.1)),
+      box("hose", point(0.0, -0.8, 8.0), point(3.2, 1.6, 8.1)),
+      box("bracket", point(-1.4, -2.8, 7.0), point(1.4, 2.8, 7.1)),
+      box("hood", point(-4.8, -3.2, 4.0), point(4.8, 3.2, 4.1)),
+    ]
+
+    expect steps_for(parts) == [
+      "cut 276 hood",
+      "sight 36 0 valve",
+      "step 1 36 11 hood",
+      "step 2 18 66 hose",
+      "step 2 24 66 bracket",
+      "step 3 12 100 guard",
+    ]
+  })
+}
+
+test "so does a ring of three, and only a part's nearest surface can be covered" with scenarios {
+  with_tool(() => {
+    parts = [
+      box("hood", point(-4.8, -3.2, 4.0), point(4.8, 3.2, 4.1)),
+      box("a", point(-1.8, -1.8, 6.0), point(-0.6, -0.6, 6.1)),
+      box("a", point(0.8, 0.8, 8.0), point(2.4, 2.4, 8.1)),
+      box("b", point(-2.4, -2.4, 8.0), point(-0.8, -0.8, 8.1)),
+      box("b", point(0.6, -1.8, 6.0), point(1.8, -0.6, 6.1)),
+      box("c", point(0.8, -2.4, 8.0), point(2.4, -0.8, 8.1)),
+      box("c", point(0.6, 0.6, 6.0), point(1.8, 1.8, 6.1)),
+      box("pipe", point(-2.1, 0.0, 7.0), point(-0.7, 2.1, 7.1)),
+      box("clamp", point(-1.8, 0.6, 6.0), point(-0.6, 1.2, 6.1)),
+      box("clamp", point(-2.4, 0.8, 8.0), point(-0.8, 1.6, 8.1)),
+    ]
+
+    expect steps_for(parts) == [
+      "cut 276 hood", "sight 36 0 valve", "step 1 36 50 hood", "step 2 8 83 a", "step 2 8 83 b",
+      "step 2 8 83 c", "step 3 2 83 clamp", "step 4 6 100 pipe",
+    ]
+  })
+}
+
+test "of the steps that could go next, the one that hides most goes first" with scenarios {
+  with_tool(() => {
+    parts = [
+      box("right", point(1.2, -1.8, 6.0), point(3.6, 1.8, 6.1)),
+      box("left", point(-3.0, -1.5, 5.0), point(-1.0, 1.5, 5.1)),
+      box("cover", point(-1.6, -2.4, 8.0), point(0.8, 2.4, 8.1)),
+      box("cover", point(-4.8, 3.2, 8.0), point(4.8, 4.8, 8.1)),
+      box("strap", point(0.5, -1.5, 5.0), point(1.0, 1.5, 5.1)),
+      box("strap", point(-3.0, 2.0, 5.0), point(3.0, 3.0, 5.1)),
+      box("hood", point(-4.8, -3.2, 4.0), point(4.8, 3.2, 4.1)),
+      box("bolt", point(-1.35, 0.0, 4.5), point(-0.9, 0.45, 4.6)),
+    ]
+
+    expect steps_for(parts) == [
+      "cut 276 hood", "sight 36 0 valve", "step 1 36 0 hood", "step 2 18 50 cover",
+      "step 3 6 66 right", "step 4 6 83 strap", "step 5 1 83 bolt", "step 6 6 100 left",
+    ]
+  })
+}
+
+test "flush parts don't cover each other, and one that's flush with the valve isn't in the way"
+    with scenarios {
+  with_tool(() => {
+    parts = [
+      box("label", point(-0.6, -0.6, 6.0), point(0.6, 0.6, 6.1)),
+      box("panel", point(-2.4, -2.4, 6.0), point(2.4, 1.2, 6.5)),
+      box("gasket", point(-4.0, -4.0, 10.0), point(4.0, 4.0, 10.5)),
+      box("hood", point(-4.8, -3.2, 4.0), point(4.8, 3.2, 4.1)),
+    ]
+
+    expect steps_for(parts) == [
+      "cut 276 hood", "sight 36 0 valve", "step 1 36 16 hood", "step 2 30 88 panel",
+      "step 3 4 100 label",
+    ]
+  })
+}
+
+test "with nothing in the way, there's just the sight line" with scenarios {
+  with_tool(() => {
+    parts = [
+      box("engine", point(-7.2, -7.2, 12.0), point(7.2, 7.2, 13.0)),
+      box("tire", point(1.8, -1.2, 3.0), point(3.3, 1.2, 3.1)),
+    ]
+
+    expect steps_for(parts) == ["cut 40 tire", "sight 36 100 valve"]
+  })
+}
+
 test "wrapped lines are read, and a fault in one is at its first line" with scenarios {
   with_tool(() => {
     write_file(

@@ -44,12 +44,14 @@ pub data Answer { seen: Seen, lost_by: List<Int>, is_opened: Bool }
 pub type Cover = absent | in_view | hidden
 
 // `cut` has the parts that reach in front of the funnel, whether or not that could be seen.
-// `silhouettes` has the pixels that each of the `outlined` parts covers.
+// `silhouettes` has the pixels that each of the `outlined` parts covers. `hiders` has an item
+// for each pixel of the chosen part: the parts in front of it, and the depth where each begins.
 pub data Answers {
   pixels: List<Answer>,
   outlined: List<Int>,
   silhouettes: List<List<Cover>>,
   cut: List<Int>,
+  hiders: List<Map<Int, F64>>,
 }
 
 // The depths between which a ray is inside something.
@@ -134,7 +136,17 @@ pub fn answers(blocks: [Block], chosen: Int, view: View, taper: F64, steepness: 
     })
   })
 
-  Answers { pixels: shown.map(pixel => pixel.0), outlined, silhouettes, cut }
+  hiders = tips.map((at, tip) => hiders_of(rays[at], tip))
+  Answers { pixels: shown.map(pixel => pixel.0), outlined, silhouettes, cut, hiders }
+}
+
+fn hiders_of(ray: [List<Passage>], tip: F64) -> Map<Int, F64> {
+  var hiders = Map<Int, F64>()
+  for part, pieces in ray {
+    if starts_before(pieces, tip) { hiders[part] = pieces[0].enter }
+  }
+
+  hiders
 }
 
 fn cover(pieces: [Passage], shown_depth: F64) -> Cover {

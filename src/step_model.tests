@@ -1,4 +1,4 @@
-// The order of the steps, done the slow way from the ticket's words.
+// The steps, done the slow way from the ticket's words.
 
 // `covers[a][b]` says whether a covers b. This adds each part itself, and all that it leads to.
 pub fn closure(covers: [List<Bool>]) -> List<List<Bool>> {
@@ -32,4 +32,29 @@ pub fn plain_steps(hidden: [Int], covers: [List<Bool>]) -> List<Int> {
   }
 
   steps
+}
+
+// The text for parts that are named by their positions. `hiders` is the ray caster's.
+pub fn plain_text(hiders: [Map<Int, F64>], chosen: Int, margin: F64) -> Text {
+  parts = Set.of(hiders.flat_map(pixel => pixel.keys())).keys().sorted()
+  hidden = parts.map(part => hiders.count(pixel => pixel.has(part)))
+  covers = parts.map(a => parts.map(b => hiders.any(pixel => {
+    pixel.get(a) is some(near) and pixel.get(b) is some(far) and near * (1.0 + margin) < far
+  })))
+
+  steps = plain_steps(hidden, covers)
+  var text = "sight\t{hiders.size}\t{percent_in_sight(hiders, [])}\t{chosen}\n", gone = List<Int>()
+  for step in 1..=parts.size {
+    members = List.filled_by(parts.size, at => at).filter(at => steps[at] == step)
+    gone += members.map(at => parts[at])
+    for at in members {
+      text.add("step\t{step}\t{hidden[at]}\t{percent_in_sight(hiders, gone)}\t{parts[at]}\n")
+    }
+  }
+
+  text
+}
+
+fn percent_in_sight(hiders: [Map<Int, F64>], gone: [Int]) -> Int {
+  100 * hiders.count(pixel => pixel.all((part, _) => gone.has(part))) / hiders.size
 }
