@@ -31,6 +31,9 @@ pub data Spot {
 
 pub fn Spot.is_lost_by(self, part: PartId) -> Bool { @outlined_part == part or @cut_part == part }
 
+// Whether the pixel shows the surface or the wall of this part, which isn't the chosen one.
+pub fn Spot.shows(self, part: PartId) -> Bool { @sight is :surface | :cap and @part == part }
+
 // `roles` has an item for each part. `cut_parts` have a surface cut away at some pixel, even if it
 // was a hidden one.
 pub data Cutaway { spots: Grid<Spot>, roles: List<Role>, cut_parts: Set<PartId> }

@@ -7,11 +7,11 @@ import ./lines { Sample }
 import ./png { Color }
 
 const paper = Color { red: 250, green: 250, blue: 250 }
-const ink = Color { red: 24, green: 28, blue: 36 }
+pub const ink = Color { red: 24, green: 28, blue: 36 }
 const amber = Color { red: 255, green: 196, blue: 0 }
 const bronze = Color { red: 150, green: 70, blue: 0 }
 const wall_red = Color { red: 240, green: 130, blue: 130 }
-const opening_red = Color { red: 190, green: 16, blue: 32 }
+pub const opening_red = Color { red: 190, green: 16, blue: 32 }
 
 // The other parts take these in turn.
 const part_colors: [Color; 6] = [

@@ -1,0 +1,190 @@
+// Finds the pixels at which the line from a part's balloon may end.
+import parallel
+import ./cutaway { Cutaway, Spot }
+import ./grid { Grid, rows_of }
+import ./lineup { Lineup }
+import ./outline
+import ./paint
+import ./pixel { PartId }
+import ./png { Color }
+import ./raster { no_surface }
+import ./steps { Removal }
+
+// `cost` is how much longer a line we'd draw to avoid this end, in thousandths of the picture's
+// height.
+pub data End { column: Int, row: Int, cost: Int }
+
+// A part that the picture doesn't show has its ends where it was. The cheapest end is first.
+pub data Target { part: PartId, step: Int, is_shown: Bool, ends: List<End> }
+
+// The cost of an end that's on a line which isn't the part's alone.
+const unclear_cost = 10_000
+
+// The cost of one that's at the very edge of its surface, or on an outline with the chosen part or
+// another numbered one behind it.
+const doubtful_cost = 150
+
+// Returns a target for each removal. `picture` is the painted cutaway.
+pub fn find(
+  removals: [Removal],
+  cut: Cutaway,
+  picture: Grid<Color>,
+  lineup: Lineup,
+) -> List<Target> {
+  var choices = Choices.new(removals, cut)
+  choices.add_surfaces(cut.spots, picture)
+  choices.add_outlines(cut, picture, lineup)
+  parallel.map(removals, removal => {
+    visible = choices.ends_of(removal.part)
+    var ends = if visible.is_empty() { hidden_ends(removal.part, lineup) } else { visible }
+    ends.sort_by_int(end => end.cost)
+
+    // If none of an outlined part's lines show, the pixels that it hides are shaded.
+    is_shown = not visible.is_empty() or cut.roles[removal.part] is :outlined
+    Target { part: removal.part, step: removal.step, is_shown, ends }
+  })
+}
+
+const directions = 16
+
+// Each part in the way has its best end so far in each direction from the middle of the chosen
+// part. Other parts have no list.
+type Choices { best: List<List<End?>>, column: Int, row: Int, height: Int }
+
+fn Choices.new(removals: [Removal], cut: Cutaway) -> Choices {
+  var best = List.filled(cut.roles.size, List<End?>())
+  for removal in removals { best[removal.part] = List.filled<End?>(directions, none) }
+
+  var columns = 0, rows = 0, count = 0
+  for at, spot in cut.spots.cells {
+    if spot.sight is not :chosen { continue }
+    columns += at % cut.spots.width
+    rows += at / cut.spots.width
+    count += 1
+  }
+
+  Choices { best, column: columns / count, row: rows / count, height: cut.spots.height }
+}
+
+fn Choices.wants(self, part: PartId) -> Bool { not @best[part].is_empty() }
+
+fn Choices.ends_of(self, part: PartId) -> List<End> { @best[part].filter_map(end => end) }
+
+fn Choices.direction(self, end: End) -> Int {
+  (across, down) = ((end.column - @column).abs(), (end.row - @row).abs())
+  (if end.column < @column { 8 } else { 0 })
+    + (if end.row < @row { 4 } else { 0 })
+    + (if across < down { 2 } else { 0 })
+    + (if 2 * min(across, down) < max(across, down) { 1 } else { 0 })
+}
+
+fn Choices.total_cost(self, end: End) -> F64 {
+  (across, down) = (end.column - @column, end.row - @row)
+  1000.0 * F64(across * across + down * down).sqrt() + F64(end.cost * @height)
+}
+
+fn Choices.is_better(self, part: PartId, end: End) -> Bool {
+  rival = @best[part][@direction(end)] else return true
+  @total_cost(end) < @total_cost(rival)
+}
+
+fn Choices.offer(edit self, part: PartId, end: End) {
+  if @is_better(part, end) { @best[part][@direction(end)] = end }
+}
+
+fn Choices.add_surfaces(edit self, spots: Grid<Spot>, picture: Grid<Color>) {
+  for row in 0..spots.height {
+    for column in 0..spots.width {
+      part = spots.at(column, row).part
+      if not @wants(part) or not spots.at(column, row).shows(part) { continue }
+      if @is_better(part, End { column, row, cost: 0 }) {
+        @offer(part, End { column, row, cost: surface_cost(spots, picture, column, row) })
+      }
+    }
+  }
+}
+
+// An end is best with this share of the picture's height around it that's plainly the same part's.
+const height_per_clearance = 250
+
+fn surface_cost(spots: Grid<Spot>, picture: Grid<Color>, column: Int, row: Int) -> Int {
+  part = spots.at(column, row).part
+  wanted = 1 + spots.height / height_per_clearance
+  for distance in 0..=wanted {
+    for down in [-distance, 0, distance] {
+      for across in [-distance, 0, distance] {
+        spot = spots.nearest(column + across, row + down)
+        is_line = [paint.ink, paint.opening_red].has(picture.nearest(column + across, row + down))
+        if spot.shows(part) and not spot.is_traced and not is_line { continue }
+        if distance == 0 { return unclear_cost }
+        return doubtful_cost * (wanted + 1 - distance) / wanted
+      }
+    }
+  }
+
+  0
+}
+
+fn Choices.add_outlines(edit self, cut: Cutaway, picture: Grid<Color>, lineup: Lineup) {
+  bands =
+    parallel.filled_by(picture.band_count(), band => @outline_ends(band, cut, picture, lineup))
+  for band in bands {
+    for (part, end) in band { @offer(part, end) }
+  }
+}
+
+// The pixels of a band at which an outlined part's own line can be seen.
+fn Choices.outline_ends(
+  self,
+  band: Int,
+  cut: Cutaway,
+  picture: Grid<Color>,
+  lineup: Lineup,
+) -> List<(PartId, End)> {
+  rows = rows_of(band, picture.height)
+  var ends = List<(PartId, End)>(), lines = Grid.filled(picture.width, rows.end - rows.start, 0)
+  for part, figure in lineup.figures {
+    if cut.roles[part] is not :outlined or figure.rows.overlap(rows).is_empty() { continue }
+    outline.trace(figure, lineup.camera, rows, (column, row, line, nearness) => {
+      spot = cut.spots.at(column, row)
+      is_drawn = spot.is_traced and (line is :border or nearness > spot.nearness)
+      if not is_drawn or picture.at(column, row) == paint.ink { return }
+
+      is_doubtful = spot.sight is :chosen or (spot.shows(spot.part) and @wants(spot.part))
+      ends.push((u32(part), End { column, row, cost: if is_doubtful { doubtful_cost } else { 0 } }))
+      lines.set(column, row - rows.start, lines.at(column, row - rows.start) + 1)
+    })
+  }
+
+  for edit found in ends {
+    if lines.at(found.1.column, found.1.row - rows.start) > 1 { found.1.cost = unclear_cost }
+  }
+
+  ends
+}
+
+// A few of the chosen part's pixels that this part hides. Those toward their middle cost less.
+fn hidden_ends(part: PartId, lineup: Lineup) -> List<End> {
+  var all = List<End>()
+  lineup.figures[part].each_span(lineup.figures[lineup.chosen].rows, (span, _) => {
+    depth =
+      lineup.depth.cells[span.row * lineup.depth.width..][span.columns.start..span.columns.end]
+    var run = 0
+    for at in 0..=depth.size {
+      if at < depth.size and no_surface < depth[at] < span.nearness_at(at) {
+        run += 1
+      } else if run > 0 {
+        all.push(End { column: span.columns.start + at - 1 - run / 2, row: span.row, cost: 0 })
+        run = 0
+      }
+    }
+  })
+
+  (column, row) = (all.sum(end => end.column) / all.size, all.sum(end => end.row) / all.size)
+  count = min(all.size, directions)
+  List.filled_by(count, at => {
+    end = all[(2 * at + 1) * all.size / (2 * count)]
+    distance = (end.column - column).abs() + (end.row - row).abs()
+    End { ..end, cost: 2000 * distance / lineup.depth.height }
+  })
+}
