@@ -3,9 +3,11 @@ import cli
 import io
 import system
 import vectors { vec3 }
+import ./balloon
 import ./camera { Camera, FieldOfView, View }
 import ./cutaway
 import ./funnel { Taper }
+import ./layout
 import ./lineup { Lineup }
 import ./losses
 import ./machine { Machine, RepeatedName }
@@ -16,6 +18,7 @@ import ./png
 import ./raster { Side }
 import ./reading { BadFile, coordinate }
 import ./steps
+import ./targets
 
 // Cuts a tapered window through a machine to show one part, and lists the parts that lost pixels.
 data Options {
@@ -25,7 +28,7 @@ data Options {
   out: cli.File,  // where to write the picture, as a PNG
   uncuttable: List<Text>,  // never cut this part (may be repeated)
   list_hidden: Bool,  // also list the parts that are cut or outlined behind others
-  steps: Bool,  // also say what has to come off, in order
+  steps: Bool,  // also say what has to come off, in order, and number it in the picture
   look_at: Triple?,  // the point in the middle of the picture, if not the part's center
   up: Triple = Triple { point: vec3(0.0, 0.0, 1.0) },  // the direction that's up
   fov: FieldOfView = 40.0,  // the angle from the top of the picture to the bottom
@@ -90,7 +93,8 @@ fn find_part(machine: Machine, name: Str) -> PartId {
     else fail Failure.cannot_draw("no part is named {name}. Try {machine.suggest(name)}")
 }
 
-data Drawing { picture: List<u8>, list: Text }
+// `unnumbered` counts the parts in the way whose balloons there was no room for.
+data Drawing { picture: List<u8>, list: Text, unnumbered: Int }
 
 fn draw(machine: Machine, options: Options) -> Drawing {
   // The picture is amber at just the pixels of the silhouette of the part that was asked for.
@@ -123,13 +127,19 @@ fn draw(machine: Machine, options: Options) -> Drawing {
     })
   }
 
-  var list = losses.report(cut, machine.parts, options.list_hidden)
+  var picture = paint.paint(cut.spots, camera.focal_length)
+  var list = losses.report(cut, machine.parts, options.list_hidden), unnumbered = 0
   if options.steps {
     lineup = Lineup.new(machine.parts, chosen, camera) catch _ { panic("this view was just drawn") }
-    list.add(steps.report(steps.plan(lineup), machine.parts, chosen))
+    plan = steps.plan(lineup)
+    list.add(steps.report(plan, machine.parts, chosen))
+
+    balloons = layout.place(targets.find(plan.removals, cut, picture, lineup), cut.spots)
+    balloon.draw(edit picture, balloons, cut.spots)
+    unnumbered = plan.removals.size - balloons.size
   }
 
-  Drawing { picture: png.encode(paint.paint(cut.spots, camera.focal_length)), list }
+  Drawing { picture: png.encode(picture), list, unnumbered }
 }
 
 fn run(options: Options) {
@@ -159,6 +169,11 @@ fn run(options: Options) {
 
   io.with_stdout(add => add(drawing.list)) catch e {
     fail Failure.cannot_write("the list is incomplete: {e.text()}")
+  }
+
+  if drawing.unnumbered > 0 {
+    parts_have = if drawing.unnumbered == 1 { "part has" } else { "parts have" }
+    io.print_error("cutaway: {drawing.unnumbered} {parts_have} no balloon, for lack of room")
   }
 }
 

@@ -300,6 +300,40 @@ test "with nothing in the way, there's just the sight line" with scenarios {
   })
 }
 
+test "a part with no room for its balloon is counted on standard error, and still has its step"
+    with scenarios {
+  with_tool(() => {
+    expect run_command("{usual} --steps -o a.png") == CommandResult {
+      stdout: "cut\t64\tlid\nsight\t16\t0\tvalve\nstep\t1\t16\t100\tlid\n",
+      stderr: "cutaway: 1 part has no balloon, for lack of room\n",
+    }
+
+    write_file("shim.obj", as_obj([slab("shim", 1.0, 1.0, 7.0, 8.0)]))
+    expect run_command("{usual} shim.obj --steps -o a.png").stderr
+      == "cutaway: 2 parts have no balloon, for lack of room\n"
+  })
+}
+
+test "--steps adds a balloon to the picture, and leaves the list and the amber as they were"
+    with scenarios {
+  with_tool(() => {
+    command =
+      "valve.obj lid.obj --find valve --eye 0,0,0 --up 0,-1,0 --fov 90 --width 90 --height 60"
+    (plain, numbered) =
+      (run_command("{command} -o a.png"), run_command("{command} --steps -o b.png"))
+    expect numbered
+      == CommandResult { stdout: "{plain.stdout}sight\t144\t0\tvalve\nstep\t1\t144\t100\tlid\n" }
+
+    [before, after] = ["a.png", "b.png"].map(name => {
+      png_reader.decode(read_file_bytes(name) else panic("there's no picture")).cells
+    }) else panic("there are two")
+
+    expect before.count(color => color.blue == 255) == 0
+    expect 120 < after.count(color => color.blue == 255) < 200
+    expect before.map(color => color.blue < 30) == after.map(color => color.blue < 30)
+  })
+}
+
 test "wrapped lines are read, and a fault in one is at its first line" with scenarios {
   with_tool(() => {
     write_file(
