@@ -90,15 +90,19 @@ pub fn draw(edit picture: Grid<Color>, balloons: [Balloon], spots: Grid<Spot>) {
   for balloon in balloons { draw_number(edit picture, spots, balloon, scale) }
 }
 
-// On a surface or a wall, the line ends in a dot, which doesn't spill onto other parts.
+// An unbroken line ends in a dot. That's trimmed to the part's surface or wall, and is a smaller
+// one on an outline.
 fn draw_line(edit picture: Grid<Color>, spots: Grid<Spot>, balloon: Balloon, scale: Int) {
   balloon.each_on_line(scale, (place, is_gap) => {
     if not is_gap { put(edit picture, spots, place, ink) }
   })
 
-  each_in_disc(balloon.end, dot_radius(scale), place => {
-    is_inside = 0 <= place.column < spots.width and 0 <= place.row < spots.height
-    if is_inside and spots.at(place.column, place.row).shows(balloon.part) {
+  if balloon.is_dashed { return }
+
+  is_outline = not spots.at(balloon.end.column, balloon.end.row).shows(balloon.part)
+  each_in_disc(balloon.end, if is_outline { scale } else { dot_radius(scale) }, place => {
+    if not (0 <= place.column < spots.width and 0 <= place.row < spots.height) { return }
+    if is_outline or spots.at(place.column, place.row).shows(balloon.part) {
       put(edit picture, spots, place, ink)
     }
   })

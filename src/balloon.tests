@@ -102,3 +102,17 @@ test "a number of any length has white all around it" {
     }
   })
 }
+
+test "on an outline, a line ends in a dot that's centered on it" {
+  var spots = Grid.filled(30, 19, Spot { sight: :surface, part: 2 })
+  for row in 0..19 {
+    spots.set(25, row, Spot { sight: :surface, part: 2, is_traced: true })
+  }
+
+  picture =
+    drawn(balloon_at(Place { column: 9, row: 9 }, Place { column: 25, row: 9 }, false), spots)
+  expect List.filled_by(
+    5,
+    row => picture.cells[(7 + row) * 30 + 22..][..6].map(color => letter(color)).join(""),
+  ) == ["......", "..###.", "#####.", "..###.", "......"]
+}

@@ -20,8 +20,8 @@ pub data Target { part: PartId, step: Int, is_shown: Bool, ends: List<End> }
 // The cost of an end that's on a line which isn't the part's alone.
 const unclear_cost = 10_000
 
-// The cost of one that's at the very edge of its surface, or on an outline with the chosen part or
-// another numbered one behind it.
+// The cost of one that's right beside something else that it could be taken for, and also of one on
+// an outline that has another numbered part behind it.
 const doubtful_cost = 150
 
 // Returns a target for each removal. `picture` is the painted cutaway.
@@ -104,20 +104,35 @@ fn Choices.add_surfaces(edit self, spots: Grid<Spot>, picture: Grid<Color>) {
   }
 }
 
-// An end is best with this share of the picture's height around it that's plainly the same part's.
-const height_per_clearance = 250
-
 fn surface_cost(spots: Grid<Spot>, picture: Grid<Color>, column: Int, row: Int) -> Int {
   part = spots.at(column, row).part
+  if not is_plain(part, spots.at(column, row), picture.at(column, row)) { return unclear_cost }
+  crowding_cost(spots, picture, column, row, (spot, color) => is_plain(part, spot, color))
+}
+
+fn is_plain(part: PartId, spot: Spot, color: Color) -> Bool {
+  spot.shows(part) and not spot.is_traced and not is_line(color)
+}
+
+fn is_line(color: Color) -> Bool { color == paint.ink or color == paint.opening_red }
+
+// An end is best with this share of the picture's height clear all around it.
+const height_per_clearance = 250
+
+fn crowding_cost(
+  spots: Grid<Spot>,
+  picture: Grid<Color>,
+  column: Int,
+  row: Int,
+  is_clear: fn(Spot, Color) -> Bool,
+) -> Int {
   wanted = 1 + spots.height / height_per_clearance
-  for distance in 0..=wanted {
-    for down in [-distance, 0, distance] {
-      for across in [-distance, 0, distance] {
-        spot = spots.nearest(column + across, row + down)
-        is_line = [paint.ink, paint.opening_red].has(picture.nearest(column + across, row + down))
-        if spot.shows(part) and not spot.is_traced and not is_line { continue }
-        if distance == 0 { return unclear_cost }
-        return doubtful_cost * (wanted + 1 - distance) / wanted
+  for distance in 1..=wanted {
+    for y in [row - distance, row, row + distance] {
+      for x in [column - distance, column, column + distance] {
+        if not is_clear(spots.nearest(x, y), picture.nearest(x, y)) {
+          return doubtful_cost * (wanted + 1 - distance) / wanted
+        }
       }
     }
   }
@@ -129,7 +144,14 @@ fn Choices.add_outlines(edit self, cut: Cutaway, picture: Grid<Color>, lineup: L
   bands =
     parallel.filled_by(picture.band_count(), band => @outline_ends(band, cut, picture, lineup))
   for band in bands {
-    for (part, end) in band { @offer(part, end) }
+    for (part, end) in band {
+      if not @is_better(part, end) { continue }
+      crowding = crowding_cost(cut.spots, picture, end.column, end.row, (spot, color) => {
+        spot.sight != :chosen and not is_line(color)
+      })
+
+      @offer(part, End { ..end, cost: end.cost + crowding })
+    }
   }
 }
 
@@ -150,7 +172,7 @@ fn Choices.outline_ends(
       is_drawn = spot.is_traced and (line is :border or nearness > spot.nearness)
       if not is_drawn or picture.at(column, row) == paint.ink { return }
 
-      is_doubtful = spot.sight is :chosen or (spot.shows(spot.part) and @wants(spot.part))
+      is_doubtful = spot.shows(spot.part) and @wants(spot.part)
       ends.push((u32(part), End { column, row, cost: if is_doubtful { doubtful_cost } else { 0 } }))
       lines.set(column, row - rows.start, lines.at(column, row - rows.start) + 1)
     })

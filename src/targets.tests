@@ -71,3 +71,13 @@ test "an outlined part whose border is all on ink has its ends on the shading" {
     expect spot.sight is :chosen and spot.is_traced
   }
 }
+
+test "an outline is best pointed at away from the chosen part, and from the parts that it crosses" {
+  wire = box("wire", point(-50.0, 0.0, 7.0), point(50.0, 0.07, 7.001))
+  found = found_for([panel(), wire], [2])
+  best = found.targets[1].ends[0]
+  expect best.cost == 0 and best.row == 100
+  for column in best.column - 1..=best.column + 1 {
+    expect found.spots.at(column, 100).sight == :background
+  }
+}
