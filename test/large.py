@@ -19,3 +19,8 @@ pixels = zlib.decompress(open("out.png", "rb").read()[41:-16])
 assert len(pixels) == 8192 * stride
 red, green, blue = pixels[4096 * stride + 1 + 3 * 4096:][:3]
 assert red > green > blue + 30, "the middle of the picture isn't the valve's amber"
+
+ended = subprocess.run(command + ["--steps"], capture_output=True, text=True, check=True)
+names = [line.split("\t")[-1] for line in ended.stdout.splitlines()]
+assert names == ["hood", "valve", "hood", "heat-shield", "fuel-line", "oil-pipes"], ended
+assert ended.stderr == "", ended

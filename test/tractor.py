@@ -1,6 +1,7 @@
 #!/usr/bin/env python3
 """Runs the built program, $PROGRAM, on the sample tractor, and reads its PNGs with Python's zlib."""
 import itertools
+import math
 import os
 import struct
 import subprocess
@@ -57,6 +58,32 @@ def keep_faces_of(name, source, target):
                 file.write(line)
 
 
+def marks(before, after):
+    """Groups the pixels that differ into pieces that touch, or all but touch."""
+    changed = {
+        (column, row)
+        for row, (old, new) in enumerate(zip(before, after)) if old != new
+        for column in range(len(old) // 3) if old[3 * column:][:3] != new[3 * column:][:3]
+    }
+    pieces = []
+    while changed:
+        piece = [changed.pop()]
+        for column, row in piece:
+            near = changed & set(itertools.product(range(column - 3, column + 4), range(row - 3, row + 4)))
+            changed -= near
+            piece += near
+        pieces.append(piece)
+    return pieces
+
+
+def run_steps(*arguments):
+    """Returns the lines that --steps adds, as lists of fields. Every part has to get its balloon."""
+    command = [os.environ["PROGRAM"], "tractor.obj", *arguments, "--steps", "-o", "out.png"]
+    ended = subprocess.run(command, capture_output=True, text=True, check=True)
+    assert ended.stderr == "", ended
+    return [line.split("\t") for line in ended.stdout.splitlines() if line.startswith(("sight", "step"))]
+
+
 make_tractor("tractor.obj", 48)
 keep_faces_of("valve", "tractor.obj", "valve.obj")
 listed, alone = cutaway("valve.obj", *VIEW)
@@ -83,6 +110,32 @@ assert amber_pixels(picture) == silhouette
 listed, _ = cutaway("tractor.obj", *VIEW, "--uncuttable", "fuel-line", "--list-hidden")
 in_the_way = [("cut", name) for name in ("hood", "heat-shield", "air-filter", "oil-pipes")]
 assert listed == in_the_way + [("outlined", "fuel-line")], listed
+
+# README.md's example has four balloons with their lines, none of which touches another.
+lines = run_steps(*VIEW, "--uncuttable", "fuel-line")
+assert lines[0] == ["sight", str(len(silhouette)), "0", "valve"], lines
+expected = [("1", "0", "hood"), ("2", "75", "heat-shield"), ("3", "97", "fuel-line"), ("4", "100", "oil-pipes")]
+assert [(step, percent, name) for _, step, _, percent, name in lines[1:]] == expected, lines
+numbered = read_png("out.png")
+assert amber_pixels(numbered) == silhouette
+pieces = marks(outlined, numbered)
+assert len(pieces) == 4, [len(piece) for piece in pieces]
+for piece in pieces:
+    white = [(column, row) for column, row in piece if numbered[row][3 * column:][:3] == b"\xff\xff\xff"]
+    assert 500 < len(white) < 800 and all(math.dist(pixel, (950, 620)) < 220 for pixel in white)
+assert run_steps(*VIEW, "--uncuttable", "hood", "--taper", "60") == lines
+
+# From the far side, the engine is in the way and the tires aren't.
+names = [line[-1] for line in run_steps("--find", "valve", "--eye", "2.6,4.2,2.5")]
+assert "engine" in names and "tires" not in names, names
+
+# At that example's distance, every part gets its balloon from any side.
+for turn in range(30):
+    height = 1 - (2 * turn + 1) / 30
+    across, angle = math.sqrt(1 - height * height), turn * 2.39996
+    eye = (0.3 + 5 * across * math.cos(angle), 5 * across * math.sin(angle), 1.05 + 5 * height)
+    uncuttable = ["--uncuttable", ("fuel-line", "hood", "valve")[turn % 3]]
+    run_steps("--find", "valve", "--eye", "%f,%f,%f" % eye, "--look-at", "0.3,0,1.05", *uncuttable)
 
 # A list that doesn't fit on the disk is reported. Not every system has this device.
 if os.path.exists("/dev/full"):
