@@ -73,8 +73,20 @@ const white = Color { red: 255, green: 255, blue: 255 }
 // A line is this color where it crosses the chosen part.
 const dark_amber = Color { red: 96, green: 48, blue: 0 }
 
+spec fn is_amber_on_chosen(picture: Grid<Color>, spots: Grid<Spot>) -> Bool {
+  picture.width == spots.width
+    and picture.height == spots.height
+    and every at, spot in spots.cells {
+      paint.is_amber(picture.cells[at]) == (spot.sight == :chosen)
+    }
+}
+
 // Draws the balloons over the picture that was painted from `spots`.
 pub fn draw(edit picture: Grid<Color>, balloons: [Balloon], spots: Grid<Spot>) {
+  // The picture stays amber at just the pixels that show the chosen part.
+  proved require is_amber_on_chosen(picture, spots)
+  claim is_amber_on_chosen(picture, spots)
+
   scale = scale_for(picture.height)
 
   // A dashed line that ran along a black edge would look unbroken.
@@ -93,6 +105,9 @@ pub fn draw(edit picture: Grid<Color>, balloons: [Balloon], spots: Grid<Spot>) {
 // An unbroken line ends in a dot. That's trimmed to the part's surface or wall, and is a smaller
 // one on an outline.
 fn draw_line(edit picture: Grid<Color>, spots: Grid<Spot>, balloon: Balloon, scale: Int) {
+  proved require is_amber_on_chosen(picture, spots)
+  claim is_amber_on_chosen(picture, spots)
+
   balloon.each_on_line(scale, (place, is_gap) => {
     if not is_gap { put(edit picture, spots, place, ink) }
   })
@@ -111,6 +126,9 @@ fn draw_line(edit picture: Grid<Color>, spots: Grid<Spot>, balloon: Balloon, sca
 pub fn dot_radius(scale: Int) -> Int { 3 * scale / 2 }
 
 fn draw_number(edit picture: Grid<Color>, spots: Grid<Spot>, balloon: Balloon, scale: Int) {
+  proved require is_amber_on_chosen(picture, spots)
+  claim is_amber_on_chosen(picture, spots)
+
   each_in_disc(balloon.center, balloon.radius, place => put(edit picture, spots, place, ink))
   each_in_disc(
     balloon.center,
@@ -141,6 +159,9 @@ fn each_in_disc(center: Place, radius: Int, visit: fn(Place)) {
 
 // Only a line ever reaches the chosen part, which stays amber under it.
 fn put(edit picture: Grid<Color>, spots: Grid<Spot>, place: Place, color: Color) {
+  proved require is_amber_on_chosen(picture, spots) and not paint.is_amber(color)
+  claim is_amber_on_chosen(picture, spots)
+
   is_chosen = spots.at(place.column, place.row).sight is :chosen
   picture.set(place.column, place.row, if is_chosen { dark_amber } else { color })
 }

@@ -18,6 +18,12 @@ pub data Removal { part: PartId, step: Int, pixels: Int }
 pub data Plan { removals: List<Removal>, in_sight: List<Int> }
 
 pub fn plan(lineup: Lineup) -> Plan {
+  // The steps name exactly the parts that hide the chosen one, once each.
+  claim every part: PartId {
+    result.removals.count(removal => removal.part == part)
+      == if lineup.is_in_the_way(part) { 1 } else { 0 }
+  }
+
   parts = lineup.in_the_way()
   found = covers.find(lineup, parts)
   steps = order.number_steps(found.hidden, found.covered)
