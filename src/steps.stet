@@ -3,13 +3,15 @@ import parallel
 import printf
 import ./covers
 import ./cutaway
-import ./figure { Stroke }
-import ./grid { rows_of }
+import ./figure { Stroke, front_of }
+import ./grid { band_rows, rows_of }
 import ./lineup { Lineup }
 import ./mesh { Part }
 import ./order
 import ./pixel { PartId }
 import ./raster { Nearness, max_nearness, no_surface }
+
+part proofs/steps
 
 // A part in the way, and how many of the chosen part's pixels it hides.
 pub data Removal { part: PartId, step: Int, pixels: Int }
@@ -17,12 +19,25 @@ pub data Removal { part: PartId, step: Int, pixels: Int }
 // `in_sight` has the chosen part's pixels that can be seen after each number of steps, from none.
 pub data Plan { removals: List<Removal>, in_sight: List<Int> }
 
+// Whether no part comes off before one that covers it at this pixel.
+spec fn is_in_order_at(lineup: Lineup, removals: [Removal], at: Int) -> Bool {
+  every upper in removals {
+    every lower in removals {
+      if lineup.covers_at(upper.part, lower.part, at) { upper.step <= lower.step }
+    }
+  }
+}
+
 pub fn plan(lineup: Lineup) -> Plan {
   // The steps name exactly the parts that hide the chosen one, once each.
   claim every part: PartId {
     result.removals.count(removal => removal.part == part)
       == if lineup.is_in_the_way(part) { 1 } else { 0 }
   }
+
+  // This holds because `rehearse` checks it, on every call.
+  claim every at in 0..lineup.depth.cells.size { is_in_order_at(lineup, result.removals, at) }
+  claim is_by_step(result.removals)
 
   parts = lineup.in_the_way()
   found = covers.find(lineup, parts)
@@ -43,11 +58,19 @@ data OutOfOrder {}
 
 // Takes the parts off in this order, and returns the pixels in sight after each number of steps.
 fn rehearse(lineup: Lineup, removals: [Removal]) -> List<Int> {
-  bands = lineup.bands()
+  proved require is_by_step(removals)
+  proved require every removal in removals { removal.part < lineup.figures.size }
+  claim if succeeds {
+    every at in 0..lineup.depth.cells.size { is_in_order_at(lineup, removals, at) }
+  }
+
   step_count = removals.last()?.step else 0
-  revealed = parallel.filled_by(bands.end - bands.start, band => {
-    rehearse_band(lineup, removals, bands.start + band, step_count)
+  revealed = parallel.filled_by(lineup.depth.band_count(), band => {
+    rehearse_band(lineup, removals, band, step_count)
   })
+
+  prove every band in 0..revealed.size { is_in_order_in(lineup, removals, band) }
+  proof bands_make_the_picture(lineup, removals, revealed.size)
 
   var in_sight = List<Int>(), total = 0
   for step in 0..=step_count {
@@ -76,17 +99,38 @@ fn Progress.take_off(edit self, front: Nearness, flush_limit: Nearness, step: In
 
 // Returns how many of the band's pixels each step brings into sight. Step 0 removes nothing.
 fn rehearse_band(lineup: Lineup, removals: [Removal], band: Int, step_count: Int) -> List<Int> {
+  proved require 0 <= band and band * band_rows < lineup.camera.height and is_by_step(removals)
+  proved require every removal in removals { removal.part < lineup.figures.size }
+  spec first = band * band_rows * lineup.camera.width
+  claim if succeeds { is_in_order_in(lineup, removals, band) }
+
   rows = rows_of(band, lineup.camera.height)
   depth = lineup.depth.band(rows)
+  var revealed = List.filled(step_count + 1, 0)
+  if depth.all(cell => cell == no_surface) { return revealed }
+
   var pixels = List.filled(depth.size, Progress {})
   var fronts = List.filled<Nearness>(depth.size, no_surface)
-  for removal in removals {
+  for done, removal in removals {
+    invariant every front in fronts { front == no_surface }
+    invariant every at, pixel in pixels { has_removals(pixel, lineup, removals, done, first + at) }
+
     strokes = lineup.figures[removal.part].strokes(rows, lineup.camera.width)
     cutaway.add_depth(edit fronts, strokes)
+    spec before = pixels
+    spec nearest = fronts
+    prove every at, front in nearest {
+      front == lineup.figures[removal.part].front_at(lineup.camera, first + at)
+    }
+
     take_off(edit pixels, edit fronts, strokes, depth, lineup, removal.step)
+    prove every at, pixel in pixels {
+      has_removals(pixel, lineup, removals, done + 1, first + at)
+    } by {
+      next_removal(pixel, before[at], nearest[at], lineup, removals, done, first + at)
+    }
   }
 
-  var revealed = List.filled(step_count + 1, 0)
   for at, pixel in pixels {
     if depth[at] != no_surface { revealed[pixel.step] += 1 }
   }
@@ -103,8 +147,38 @@ fn take_off(
   lineup: Lineup,
   step: Int,
 ) {
-  for stroke in strokes {
+  proved require fronts.size == pixels.size and depth.size == pixels.size
+  proved require every at, front in fronts { front == front_of(strokes, at) }
+  claim if succeeds {
+    every at, front in old fronts {
+      fronts[at] == no_surface
+        and is_next(pixels[at], (old pixels)[at], front, depth[at], lineup, step)
+    }
+  }
+
+  for done, stroke in strokes {
+    invariant every cell, front in old fronts {
+      if fronts[cell] == no_surface {
+        is_next(pixels[cell], (old pixels)[cell], front, depth[cell], lineup, step)
+      } else {
+        fronts[cell] == front
+          and pixels[cell] == (old pixels)[cell]
+          and front_of(strokes[..done], cell) == no_surface
+      }
+    }
+
     for at in stroke.cells.start..stroke.cells.end {
+      invariant every cell, front in old fronts {
+        if fronts[cell] == no_surface {
+          is_next(pixels[cell], (old pixels)[cell], front, depth[cell], lineup, step)
+        } else {
+          fronts[cell] == front
+            and pixels[cell] == (old pixels)[cell]
+            and front_of(strokes[..done], cell) == no_surface
+            and not (stroke.cells.start <= cell < at)
+        }
+      }
+
       front = replace(edit fronts[at], no_surface)
       if no_surface < depth[at] < front {
         pixels[at].take_off(front, lineup.flush_limit(front), step)
