@@ -10,8 +10,26 @@ import ./targets { Target }
 // A balloon's center is less than this many digits' heights from the opening.
 const reach = 15
 
+spec fn points_at(balloon: Balloon, target: Target) -> Bool {
+  balloon.part == target.part
+    and balloon.step == target.step
+    and balloon.is_dashed == not target.is_shown
+    and any end in target.ends {
+      balloon.end.column == end.column and balloon.end.row == end.row
+    }
+}
+
+// Whether the first targets have a balloon each, with the right number and a line to one of its
+// ends.
+spec fn are_for(balloons: [Balloon], targets: [Target]) -> Bool {
+  balloons.size <= targets.size
+    and every at, balloon in balloons { points_at(balloon, targets[at]) }
+}
+
 // Returns a balloon for each target, up to the first that there's no room for.
 pub fn place(targets: [Target], spots: Grid<Spot>) -> List<Balloon> {
+  claim are_for(result, targets)
+
   if targets.is_empty() { return [] }
 
   scale = scale_for(spots.height)
@@ -30,6 +48,9 @@ pub fn place(targets: [Target], spots: Grid<Spot>) -> List<Balloon> {
 type Layout { scale: Int, sites: List<Site>, best_length: F64, balloons: List<Balloon> = [] }
 
 fn Layout.fill(take self, targets: [Target], spots: Grid<Spot>) -> List<Balloon> {
+  proved require @balloons.is_empty()
+  claim are_for(result, targets)
+
   for at, target in targets { @add(@choose(target, targets[at + 1..], spots) else break) }
   @balloons
 }
@@ -37,6 +58,8 @@ fn Layout.fill(take self, targets: [Target], spots: Grid<Spot>) -> List<Balloon>
 // A site takes longer to try as balloons are added, so fewer are compared at a time. But all are
 // tried before the balloon goes inside the opening, or is given up.
 fn Layout.choose(self, target: Target, later: [Target], spots: Grid<Spot>) -> Balloon? {
+  claim if result is some(balloon) { points_at(balloon, target) }
+
   radius = F64(radius_for(target.step, @scale))
   batches = 1 + @balloons.size / 2
   for is_outside in [true, false] {
@@ -76,6 +99,8 @@ fn Layout.cheapest(
   later: [Target],
   spots: Grid<Spot>,
 ) -> Balloon? {
+  claim if result is some(balloon) { points_at(balloon, target) }
+
   radius = radius_for(target.step, @scale)
   wanted = later.first_items(targets_foreseen).map(next => place_of(next.ends[0]).point())
   var best: Balloon? = none, least = F64.infinity()

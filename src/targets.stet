@@ -24,6 +24,13 @@ const unclear_cost = 10_000
 // an outline that has another numbered part behind it.
 const doubtful_cost = 150
 
+spec fn is_on(end: End, part: Int, spots: Grid<Spot>) -> Bool {
+  spots.cells.get(end.row * spots.width + end.column) is some(spot)
+    and 0 <= end.column < spots.width
+    and spot.sight is :surface | :cap
+    and spot.part == part
+}
+
 // Returns a target for each removal. `picture` is the painted cutaway.
 pub fn find(
   removals: [Removal],
@@ -31,8 +38,17 @@ pub fn find(
   picture: Grid<Color>,
   lineup: Lineup,
 ) -> List<Target> {
+  // Unless a part is outlined, an unbroken line can only end on its surface or its wall.
+  claim result.size == removals.size and every at, target in result {
+    target.part == removals[at].part
+      and target.step == removals[at].step
+      and if target.is_shown and cut.roles[target.part] != :outlined {
+        every end in target.ends { is_on(end, target.part, cut.spots) }
+      }
+  }
+
   var choices = Choices.new(removals, cut)
-  choices.add_surfaces(cut.spots, picture)
+  choices.add_surfaces(cut, picture)
   choices.add_outlines(cut, picture, lineup)
   parallel.map(removals, removal => {
     visible = choices.ends_of(removal.part)
@@ -51,7 +67,17 @@ const directions = 16
 // part. Other parts have no list.
 type Choices { best: List<List<End?>>, column: Int, row: Int, height: Int }
 
+spec fn Choices.are_on_their_parts(self, cut: Cutaway) -> Bool {
+  @best.size == cut.roles.size and every part, ends in @best {
+    cut.roles[part] == :outlined or every best in ends {
+      if best is some(end) { is_on(end, part, cut.spots) }
+    }
+  }
+}
+
 fn Choices.new(removals: [Removal], cut: Cutaway) -> Choices {
+  claim result.are_on_their_parts(cut)
+
   var best = List.filled(cut.roles.size, List<End?>())
   for removal in removals { best[removal.part] = List.filled<End?>(directions, none) }
 
@@ -92,7 +118,11 @@ fn Choices.offer(edit self, part: PartId, end: End) {
   if @is_better(part, end) { @best[part][@direction(end)] = end }
 }
 
-fn Choices.add_surfaces(edit self, spots: Grid<Spot>, picture: Grid<Color>) {
+fn Choices.add_surfaces(edit self, cut: Cutaway, picture: Grid<Color>) {
+  proved require @are_on_their_parts(cut)
+  claim @are_on_their_parts(cut)
+
+  spots = cut.spots
   for row in 0..spots.height {
     for column in 0..spots.width {
       part = spots.at(column, row).part
@@ -141,6 +171,9 @@ fn crowding_cost(
 }
 
 fn Choices.add_outlines(edit self, cut: Cutaway, picture: Grid<Color>, lineup: Lineup) {
+  proved require @are_on_their_parts(cut)
+  claim @are_on_their_parts(cut)
+
   bands =
     parallel.filled_by(picture.band_count(), band => @outline_ends(band, cut, picture, lineup))
   for band in bands {
@@ -163,6 +196,8 @@ fn Choices.outline_ends(
   picture: Grid<Color>,
   lineup: Lineup,
 ) -> List<(PartId, End)> {
+  claim every found in result { cut.roles.get(found.0) == :outlined }
+
   rows = rows_of(band, picture.height)
   var ends = List<(PartId, End)>(), lines = Grid.filled(picture.width, rows.end - rows.start, 0)
   for part, figure in lineup.figures {
