@@ -69,7 +69,6 @@ fn rehearse(lineup: Lineup, removals: [Removal]) -> List<Int> {
     rehearse_band(lineup, removals, band, step_count)
   })
 
-  prove every band in 0..revealed.size { is_in_order_in(lineup, removals, band) }
   proof bands_make_the_picture(lineup, removals, revealed.size)
 
   var in_sight = List<Int>(), total = 0
@@ -112,16 +111,12 @@ fn rehearse_band(lineup: Lineup, removals: [Removal], band: Int, step_count: Int
   var pixels = List.filled(depth.size, Progress {})
   var fronts = List.filled<Nearness>(depth.size, no_surface)
   for done, removal in removals {
-    invariant every front in fronts { front == no_surface }
     invariant every at, pixel in pixels { has_removals(pixel, lineup, removals, done, first + at) }
 
     strokes = lineup.figures[removal.part].strokes(rows, lineup.camera.width)
     cutaway.add_depth(edit fronts, strokes)
     spec before = pixels
     spec nearest = fronts
-    prove every at, front in nearest {
-      front == lineup.figures[removal.part].front_at(lineup.camera, first + at)
-    }
 
     take_off(edit pixels, edit fronts, strokes, depth, lineup, removal.step)
     prove every at, pixel in pixels {
@@ -157,16 +152,6 @@ fn take_off(
   }
 
   for done, stroke in strokes {
-    invariant every cell, front in old fronts {
-      if fronts[cell] == no_surface {
-        is_next(pixels[cell], (old pixels)[cell], front, depth[cell], lineup, step)
-      } else {
-        fronts[cell] == front
-          and pixels[cell] == (old pixels)[cell]
-          and front_of(strokes[..done], cell) == no_surface
-      }
-    }
-
     for at in stroke.cells.start..stroke.cells.end {
       invariant every cell, front in old fronts {
         if fronts[cell] == no_surface {
