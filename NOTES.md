@@ -65,4 +65,4 @@
 - A line ends clear of black lines, the opening's outline and other parts' faint lines if it can. If
   an outlined part's only mark is the shading, its line ends there, and is unbroken.
 - A dashed line ends on a pixel of the chosen part that its own part hid. It always shows a gap.
-- Lines cross each other only where the picture is crowded.
+- An unbroken line ends in a dot. Lines may cross each other, but seldom do unless it's crowded.

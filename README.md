@@ -2,7 +2,8 @@
 
 Shows where a buried part sits, by cutting a tapered window through the parts in front of it. It
 renders that part's depth, spreads it into a funnel, and drops whatever lies in front of the funnel.
-It writes a PNG, and prints the parts that lost visible pixels.
+It writes a PNG, and prints the parts that lost visible pixels. With `--steps`, it also says what has
+to come off, in order, and numbers those parts in the picture.
 
     stet build -o tmp/cutaway
     python3 examples/tractor.py > tmp/tractor.obj
@@ -30,13 +31,41 @@ largest picture, of 8192 by 8192 pixels, takes 1.5 to 3 s and 2.1 GB, or 7 s and
 outlined grille fills it. A concave face takes time by the square of its corners: about a second for
 20,000, or three if it touches itself.
 
+## What has to come off
+With `--steps`, the example prints these after its list, with tabs between the fields:
+
+    sight  6962  0     valve
+    step   1     6962  0    hood
+    step   2     6962  75   heat-shield
+    step   3     1519  97   fuel-line
+    step   4     169   100  oil-pipes
+
+`sight` has the pixels of the chosen part, and the percent of them in sight with nothing removed.
+Each part in front of it has a `step` line, with its step, the pixels that it hides, and the percent
+in sight once that whole step is done. Percents are rounded down.
+
+**The steps go by line of sight, within the picture, and know nothing of fasteners.** `--uncuttable`
+and `--taper` never change them. A part comes off before any that it covers, which it does if it's
+clearly nearer at a pixel that both hide. Parts that cover each other, even around a ring, share a
+step. Of the steps that could go next, the one with the part that hides the most goes first, or on a
+tie, the one with the part that was given first.
+
+Each of those parts gets a balloon with its step's number, near the opening and outside it if there's
+room. Its line ends on the part's surface, wall or faint outline. If the picture doesn't show the
+part, the line is dashed, and ends where the part was. If there's no room for all the balloons, later
+steps go without, a line on standard error says how many parts have none, and the exit code is 0.
+
+`--steps` adds about 0.1 s to the example, and 1.5 s to the largest picture. Beyond that, it takes
+time by the pixels that the parts hide, added up. A run with 4,000 scattered parts takes 2 s. With
+5,000 sheets that each hide 170,000 pixels it takes 7 s, or 15 s with 3,000 that all cross each other.
+
 ## What's proved
 The proofs about a picture start from the rasterizer's output: the pixels that each face covers, and
 its depth at each. That's what "silhouette" and "in front" mean here. They cover every picture that's
 drawn, and don't say when a view is refused. src/picture_rules.stet and `layer_of` in src/band.stet
 have the exact terms.
 - **The chosen part** is never cut. The picture that goes to the PNG writer is amber at every pixel
-  of its silhouette and nowhere else, whatever lines are drawn over it.
+  of its silhouette and nowhere else, whatever lines or balloons are drawn.
 - **The cut** drops just those surfaces of cuttable parts that are in front of the funnel. Each pixel
   shows the nearest of what's left, or the background if nothing is.
 - **A wall** is capped just where the funnel is inside a cuttable part, counting the faces by which
@@ -53,6 +82,13 @@ have the exact terms.
   there. Any other loses it just if the uncut picture would show it there with the outlined parts
   left out, and that surface is gone. The hidden parts are exactly the others that are cut or
   outlined.
+- **The steps** that are worked out name exactly the parts that hide the chosen one, once each, and
+  are in order of their numbers. That no part comes off before one that covers it is checked at every
+  pixel on every run, and it's proved that the check lets no such order by. The size of the margin is
+  only tested.
+- **Balloons** go to the first of those parts, each with its own step's number. Unless its part is
+  outlined, an unbroken line is aimed at a pixel that shows that part's surface or wall. Drawing it
+  is only tested, and so are the lines to outlines and the dashed ones.
 - **Every mesh** that's drawn is closed: each edge between its joined points is used as often one way
   as the other.
 - **No file is written** but the picture, and that only after the system has said of each mesh that
@@ -69,6 +105,12 @@ have the exact terms.
   and where that's hidden. Dashes are measured on rings, on lines at every degree and on the sample.
   The opening's outline is checked for gaps on random pictures. It, creases and hatching are also
   compared with small pictures that are written out in the tests.
+- **The rest of the steps:** which share a number, which goes next, the counts and the percents. The
+  text is compared with the ray caster's on the same machines, and what covers what with a test of
+  every pair, on stacks of tiles that are nearly flush.
+- **Where balloons go.** On random machines, they're inside the picture, off the chosen part, each
+  other and each other's lines, and point at the right parts. The sample gets all of its balloons
+  from 30 sides. They're placed one at a time, so a cleverer layout might sometimes fit more.
 - **Splitting faces into triangles.** Random plates with holes, and random outlines that touch
   themselves, are checked for having just their own shape.
 - **The rest:** reading files and options, joining points, accepting a closed mesh, refusing a view,
