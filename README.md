@@ -34,11 +34,11 @@ outlined grille fills it. A concave face takes time by the square of its corners
 ## What has to come off
 With `--steps`, the example prints these after its list, with tabs between the fields:
 
-    sight  6962  0     valve
-    step   1     6962  0    hood
-    step   2     6962  75   heat-shield
-    step   3     1519  97   fuel-line
-    step   4     169   100  oil-pipes
+    sight    6962    0  valve
+    step  1  6962    0  hood
+    step  2  6962   75  heat-shield
+    step  3  1519   97  fuel-line
+    step  4   169  100  oil-pipes
 
 `sight` has the pixels of the chosen part, and the percent of them in sight with nothing removed.
 Each part in front of it has a `step` line, with its step, the pixels that it hides, and the percent
@@ -88,7 +88,7 @@ have the exact terms.
   only tested.
 - **Balloons** go to the first of those parts, each with its own step's number. Unless its part is
   outlined, an unbroken line is aimed at a pixel that shows that part's surface or wall. Drawing it
-  is only tested, and so are the lines to outlines and the dashed ones.
+  is only tested, and so are the lines to outlines, the dashed ones, and how many parts get a balloon.
 - **Every mesh** that's drawn is closed: each edge between its joined points is used as often one way
   as the other.
 - **No file is written** but the picture, and that only after the system has said of each mesh that
