@@ -1,8 +1,9 @@
 # Notes
 
 ## Open questions about the spec
-- **How far from the opening may a balloon be?** We allow 15 times a digit's height, which is 300
-  pixels at the default size. Beyond that there's "no room", even if the picture's corners are empty.
+- **What if a `--without` pattern matches the part to find,** as in `--find bolt-7 --without 'bolt-*'`?
+  The ticket leaves out every part that matches, but rule 1 says that the part I asked for shows. We
+  keep rule 1: that part stays, with no message, and the others that match go. It could be refused.
 
 ## Rules that must always hold
 1. The part I asked for is never cut, and every pixel of its silhouette shows it.
@@ -18,6 +19,8 @@
 9. The steps name exactly the parts that hide the chosen one, once each.
 10. No part comes off before one that covers it. Parts that cover each other share a step.
 11. A balloon never hides the chosen part, and an unbroken line never points at the wrong part.
+12. A part that's left out leaves no trace in the picture, the list or the steps.
+13. A part that no pattern matches is never left out.
 
 ## Other rules that a user would notice
 - An uncuttable part blocks the view if it's in front of the chosen part at one pixel or more. All of
@@ -61,8 +64,12 @@
   to 80 degrees.
 - Balloons are placed in the order of the `step` lines. The first part with no room, and all after
   it, go without, so a shared step may have only some of its balloons.
+- A balloon is at most 15 times a digit's height from the opening, which is 300 pixels at the default
+  size. Beyond that there's "no room", even if the picture's corners are empty.
 - For placing balloons, the chosen part counts as part of the opening, even if nothing is cut.
 - A line ends clear of black lines, the opening's outline and other parts' faint lines if it can. If
   an outlined part's only mark is the shading, its line ends there, and is unbroken.
 - A dashed line ends on a pixel of the chosen part that its own part hid. It always shows a gap.
 - An unbroken line ends in a dot. Lines may cross each other, but seldom do unless it's crowded.
+- A pattern that matches only the part to find isn't a typo. Of several patterns that match no part,
+  the message names the first.
