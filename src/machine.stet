@@ -1,6 +1,7 @@
 // The parts from all of the files, which the user picks by name.
-import ./mesh { Part }
+import ./mesh { Mesh, Part }
 import ./obj
+import ./pattern { Pattern }
 import ./pixel { PartId }
 import ./stl
 
@@ -28,6 +29,21 @@ pub fn Machine.add_file(edit self, path: Str, contents: [u8]) {
 }
 
 pub fn Machine.find(self, name: Str) -> PartId? { @ids.get(name) }
+
+pub data NoMatch { pattern: Text }
+
+// Leaves out each part whose name matches a pattern, unless it's the chosen one. Such a part only
+// loses its mesh, and keeps its place in the list, which the later parts' colors and hatching go
+// by.
+pub fn Machine.leave_out(edit self, patterns: [Text], chosen: PartId) {
+  for text in patterns {
+    pattern = Pattern.new(text)
+    if not @parts.any(part => pattern.matches(part.name)) { fail NoMatch { pattern: text } }
+    for id, edit part in @parts {
+      if id != chosen and pattern.matches(part.name) { part.mesh = Mesh.empty() }
+    }
+  }
+}
 
 const most_suggestions = 20
 

@@ -27,6 +27,7 @@ data Options {
   eye: Triple,  // where the viewer is
   out: cli.File,  // where to write the picture, as a PNG
   uncuttable: List<Text>,  // never cut this part (may be repeated)
+  without: List<Text>,  // leave out the parts whose names match, where * is any text
   list_hidden: Bool,  // also list the parts that are cut or outlined behind others
   steps: Bool,  // also say what has to come off, in order, and number it in the picture
   look_at: Triple?,  // the point in the middle of the picture, if not the part's center
@@ -43,6 +44,7 @@ Options is cli.Cli {
   eye as "--eye X,Y,Z",
   out as "-o --out FILE",
   uncuttable as "--uncuttable PART",
+  without as "--without PATTERN",
   look_at as "--look-at X,Y,Z",
   up as "--up X,Y,Z",
   fov as "--fov DEGREES",
@@ -91,6 +93,16 @@ fn read_machine(meshes: [cli.File]) -> Machine {
 fn find_part(machine: Machine, name: Str) -> PartId {
   machine.find(name)
     else fail Failure.cannot_draw("no part is named {name}. Try {machine.suggest(name)}")
+}
+
+fn read_remaining(options: Options) -> Machine {
+  var machine = read_machine(options.meshes)
+  chosen = find_part(machine, options.find)
+  machine.leave_out(options.without, chosen) catch e {
+    fail Failure.cannot_draw("no part matches --without '{e.pattern}'")
+  }
+
+  machine
 }
 
 // `unnumbered` counts the parts in the way whose balloons there was no room for.
@@ -162,7 +174,7 @@ fn run(options: Options) {
     }
   }
 
-  drawing = draw(read_machine(options.meshes), options)
+  drawing = draw(read_remaining(options), options)
   io.save_or_print(options.out.path(), add => add(drawing.picture)) catch e {
     fail Failure.cannot_write("the picture wasn't written: {e.unquoted()}")
   }

@@ -334,6 +334,137 @@ test "--steps adds a balloon to the picture, and leaves the list and the amber a
   })
 }
 
+// As `steps_for`, with a valve of 6 by 4 pixels that's given last.
+fn lines_for(others: [Part], options: Str) -> List<Text> {
+  printed = list_for(others + [slab("valve", 3.0, 2.0, 10.0, 11.0)], options)
+  printed.lines().map(line => line.replace("\t", " "))
+}
+
+// The three parts in front of that valve, from the outside in.
+fn layers() -> List<Part> {
+  [
+    slab("hood", 3.0, 2.4, 6.0, 6.1),
+    box("heat-shield", point(-3.2, -2.4, 8.0), point(0.8, 2.4, 8.1)),
+    box("fuel-line", point(-5.4, 0.0, 9.0), point(5.4, 0.9, 9.1)),
+  ]
+}
+
+fn bolts() -> List<Part> {
+  [
+    box("bolt-1", point(-2.1, -1.4, 7.0), point(-1.4, -0.7, 7.1)),
+    box("bolt-22", point(-0.7, -1.4, 7.0), point(0.0, -0.7, 7.1)),
+    box("bolt-", point(0.7, -1.4, 7.0), point(1.4, -0.7, 7.1)),
+    box("eye-bolt-3", point(-2.1, 0.7, 7.0), point(-0.7, 1.4, 7.1)),
+    box("Bolt-4", point(0.0, 0.7, 7.0), point(2.1, 1.4, 7.1)),
+  ]
+}
+
+test "--without gives the list and the steps of what remains, from step 1" with scenarios {
+  with_tool(() => {
+    expect lines_for(layers(), "--steps --without hood") == [
+      "cut 28 heat-shield",
+      "cut 2 fuel-line",
+      "sight 24 25 valve",
+      "step 1 16 75 heat-shield",
+      "step 2 6 100 fuel-line",
+    ]
+  })
+}
+
+test "a pattern has to match the whole name, in the same case" with scenarios {
+  with_tool(() => {
+    expect lines_for(bolts(), "--steps --without bolt-*") == [
+      "cut 2 eye-bolt-3",
+      "cut 3 Bolt-4",
+      "sight 24 79 valve",
+      "step 1 3 91 Bolt-4",
+      "step 2 2 100 eye-bolt-3",
+    ]
+  })
+}
+
+test "patterns may overlap" with scenarios {
+  with_tool(() => {
+    parts = [layers()[0], Part { ..layers()[2], name: "oil-pipe-to-pipe" }, layers()[1]]
+    expect lines_for(parts, "--steps --without h*d --without hood --without oil*pipe")
+      == ["sight 24 100 valve"]
+  })
+}
+
+test "an uncuttable part may be left out, and then isn't outlined" with scenarios {
+  with_tool(() => {
+    options = "--steps --list-hidden --uncuttable fuel-line --uncuttable hood --without fuel-line"
+    expect lines_for(layers(), options) == [
+      "outlined 80 hood",
+      "cut 28 heat-shield",
+      "sight 24 0 valve",
+      "step 1 24 33 hood",
+      "step 2 16 100 heat-shield",
+    ]
+  })
+}
+
+test "a ring of three no longer shares a step once one is left out" with scenarios {
+  with_tool(() => {
+    parts = [
+      box("a", point(-2.1, -1.4, 7.0), point(-1.4, 1.4, 7.1)),
+      box("a", point(1.6, -1.6, 8.0), point(2.4, 1.6, 8.1)),
+      box("b", point(-2.4, -1.6, 8.0), point(0.0, 1.6, 8.1)),
+      box("c", point(-0.9, -1.8, 9.0), point(0.0, 1.8, 9.1)),
+      box("c", point(0.7, -1.4, 7.0), point(2.1, 1.4, 7.1)),
+    ]
+
+    expect lines_for(parts, "--steps --without b")
+      == ["cut 4 a", "cut 12 c", "sight 24 33 valve", "step 1 12 66 c", "step 2 8 100 a"]
+  })
+}
+
+test "the eye may be inside a part that's left out" with scenarios {
+  with_tool(() => {
+    parts = [slab("cab", 2.0, 2.0, -2.0, 2.0), layers()[0]]
+    expect lines_for(parts, "--without cab") == ["cut 80 hood"]
+  })
+}
+
+test "the part to find is shown even if a pattern matches it" with scenarios {
+  with_tool(() => {
+    expect lines_for(layers(), "--steps --without *") == ["sight 24 100 valve"]
+    picture = png_reader.decode(read_file_bytes("a.png") else panic("there's no picture"))
+    expect picture.cells.count(color => color.blue < 30) == 24
+    expect lines_for(layers(), "--steps --without valve") == lines_for(layers(), "--steps")
+  })
+}
+
+test "a pattern that matches no part is refused, and no picture is written" with scenarios {
+  with_tool(() => {
+    write_file("hood.obj", as_obj(layers()[..1]))
+    for typo in ["hoo?", "Hood", "hoo", "*.obj", "nut-*"] {
+      expect run_command("{usual} hood.obj --steps --without lid --without {typo} -o a.png")
+        == refusal(1, "no part matches --without '{typo}'")
+      expect read_file_bytes("a.png") is none
+    }
+  })
+}
+
+test "a part that's left out is still read and checked" with scenarios {
+  with_tool(() => {
+    write_file("hood.obj", as_obj(layers()[..1]).lines()[..19].join("\n"))
+    for (arguments, exit_code, reason) in [
+      ("hood.obj --without hood", 1, "hood.obj: hood isn't closed"),
+      ("bad.obj --without bad", 1, "bad.obj: line 2"),
+      ("lid.obj --without lid", 1, "an earlier file has a part named lid too"),
+      ("x.obj --without x", 2, "x.obj: no such file"),
+    ] {
+      ran = run_command("{usual} --steps {arguments} -o a.png")
+      expect ran.exit_code == exit_code and ran.stdout == "" and ran.stderr.contains(reason)
+      expect read_file_bytes("a.png") is none
+    }
+
+    expect run_command("{usual} --without lid -o lid.obj")
+      == refusal(2, "the picture would overwrite lid.obj")
+  })
+}
+
 test "wrapped lines are read, and a fault in one is at its first line" with scenarios {
   with_tool(() => {
     write_file(

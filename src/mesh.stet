@@ -52,6 +52,8 @@ pub fn Mesh.new(points: [Point], triangles: [Triangle]) -> Mesh {
   Mesh { points: places, triangles: welded }
 }
 
+pub fn Mesh.empty() -> Mesh { Mesh { points: [], triangles: [] } }
+
 // The middle of the box around the mesh, or none if the mesh is empty.
 pub fn Mesh.center(self) -> Point? {
   var low = try @points.first(), high = low
