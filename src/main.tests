@@ -1,4 +1,5 @@
 // These tests run the real main on a simulated machine.
+import random
 import server/scenarios {
   CommandResult, check_all_or_nothing, read_file, read_file_bytes, run_command, write_file,
 }
@@ -462,6 +463,59 @@ test "a part that's left out is still read and checked" with scenarios {
 
     expect run_command("{usual} --without lid -o lid.obj")
       == refusal(2, "the picture would overwrite lid.obj")
+  })
+}
+
+// What's printed and what's drawn, in a picture that has room for a few balloons.
+fn outcome(parts: [Part], options: Str) -> (CommandResult, List<u8>) {
+  write_file("machine.obj", as_obj(parts))
+  view = "--eye 0,0,0 --up 0,-1,0 --fov 90 --width 90 --height 60"
+  ran = run_command("machine.obj --find valve {options} {view} -o a.png")
+  expect ran.exit_code == 0
+  (ran, read_file_bytes("a.png") else panic("there's no picture"))
+}
+
+test "the parts that remain keep their colors and hatching" with scenarios {
+  with_tool(() => {
+    // The shim is wholly cut away, so the picture is the same with it or without it.
+    (shim, block) = (slab("shim", 0.5, 0.5, 4.0, 4.1), slab("block", 7.0, 5.0, 6.0, 20.0))
+    inside = slab("valve", 2.0, 2.0, 10.0, 11.0)
+    picture = outcome([shim, block, inside], "--without shim").1
+    expect picture == outcome([shim, block, inside], "").1
+    expect picture != outcome([block, inside], "").1
+  })
+}
+
+fn random_box(edit rng: random.Rng, name: Str) -> Part {
+  low = point(4.0 * rng.float() - 4.0, 3.0 * rng.float() - 3.0, F64(5 + rng.below(7)))
+  box(name, low, low + point(1.0 + 4.0 * rng.float(), 1.0 + 3.0 * rng.float(), 2.0 * rng.float()))
+}
+
+// Deleting a part from the file gives the same text, but changes the later parts' colors. Moving it
+// behind the eye gives the same picture too.
+test "leaving parts out is like deleting them, or moving them out of sight" with scenarios {
+  var rng = random.new(each(0..40)), options = "--steps --list-hidden", uncuttable_off = ""
+  var parts = List.filled_by(8, at => {
+    random_box(edit rng, if at == 0 or rng.below(3) == 0 { "off{at}" } else { "on{at}" })
+  })
+
+  for part in parts {
+    if rng.below(3) != 0 { continue }
+    edit listed = if part.name.starts_with("off") { uncuttable_off } else { options }
+    listed.add(" --uncuttable {part.name}")
+  }
+
+  parts.push(slab("valve", 2.0, 2.0, 10.0, 11.0))
+  rng.shuffle(edit parts)
+  deleted = parts.filter(part => not part.name.starts_with("off"))
+  moved = parts.map(part => {
+    if part.name.starts_with("off") { slab(part.name, 1.0, 1.0, -9.0, -8.0) } else { part }
+  })
+
+  with_tool(() => {
+    left_out = outcome(parts, "{options}{uncuttable_off} --without off*")
+    expect left_out.0 == outcome(deleted, options).0
+    expect left_out == outcome(moved, options)
   })
 }
 

@@ -24,3 +24,8 @@ ended = subprocess.run(command + ["--steps"], capture_output=True, text=True, ch
 names = [line.split("\t")[-1] for line in ended.stdout.splitlines()]
 assert names == ["hood", "valve", "hood", "heat-shield", "fuel-line", "oil-pipes"], ended
 assert ended.stderr == "", ended
+
+ended = subprocess.run(command + ["--steps", "--without", "hood"], capture_output=True, text=True, check=True)
+names = [line.split("\t")[-1] for line in ended.stdout.splitlines()]
+assert names[-4:] == ["valve", "heat-shield", "fuel-line", "oil-pipes"] and "hood" not in names, ended
+assert ended.stderr == "", ended

@@ -125,6 +125,13 @@ for piece in pieces:
     assert 500 < len(white) < 800 and all(math.dist(pixel, (950, 620)) < 220 for pixel in white)
 assert run_steps(*VIEW, "--uncuttable", "hood", "--taper", "60") == lines
 
+# With the hood off, the steps start again from 1.
+lines = run_steps(*VIEW, "--uncuttable", "fuel-line", "--without", "hood")
+expected = [("1", "75", "heat-shield"), ("2", "97", "fuel-line"), ("3", "100", "oil-pipes")]
+assert [(step, percent, name) for _, step, _, percent, name in lines[1:]] == expected, lines
+assert amber_pixels(read_png("out.png")) == silhouette
+assert cutaway("tractor.obj", *VIEW, "--without", "*") == ([], alone)
+
 # From the far side, the engine is in the way and the tires aren't.
 names = [line[-1] for line in run_steps("--find", "valve", "--eye", "2.6,4.2,2.5")]
 assert "engine" in names and "tires" not in names, names
