@@ -32,10 +32,30 @@ pub fn Machine.find(self, name: Str) -> PartId? { @ids.get(name) }
 
 pub data NoMatch { pattern: Text }
 
+spec fn is_matched(name: Str, patterns: [Text]) -> Bool {
+  any text in patterns { Pattern.new(text).matches(name) }
+}
+
 // Leaves out each part whose name matches a pattern, unless it's the chosen one. Such a part only
 // loses its mesh, and keeps its place in the list, which the later parts' colors and hatching go
 // by.
 pub fn Machine.leave_out(edit self, patterns: [Text], chosen: PartId) {
+  claim @parts.size == (old @parts).size and identical(@ids, old @ids)
+  claim fails == any text in patterns {
+    every part in old @parts { not Pattern.new(text).matches(part.name) }
+  }
+
+  // The chosen part, and any that no pattern matches, stay just as they were.
+  claim every id, part in old @parts {
+    if id == chosen or not is_matched(part.name, patterns) { identical(@parts[id], part) }
+  }
+
+  claim if succeeds {
+    every id, part in old @parts {
+      if id != chosen and is_matched(part.name, patterns) { @parts[id].is_left_out() }
+    }
+  }
+
   for text in patterns {
     pattern = Pattern.new(text)
     if not @parts.any(part => pattern.matches(part.name)) { fail NoMatch { pattern: text } }

@@ -30,6 +30,8 @@ pub spec fn uses_in(triangle: Triangle, sides: Int, from: Int, to: Int) -> Int {
 
 pub data Part { name: Text, mesh: Mesh }
 
+pub spec fn Part.is_left_out(self) -> Bool { @mesh.triangles.is_empty() }
+
 // More triangles run along this edge one way than the other: there's a hole or a flipped face.
 pub data OpenEdge { from: Point, to: Point }
 
