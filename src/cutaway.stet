@@ -74,6 +74,13 @@ pub fn render(
     }
   }
 
+  // A part that's left out isn't cut or outlined, and no pixel shows it or is lost by it.
+  claim if succeeds {
+    every id, part in parts {
+      if id != chosen and part.is_left_out() { result.has_no_trace_of(id) }
+    }
+  }
+
   // Every pixel, and the set of parts that are cut, are as the spec functions of Scene say.
   claim if succeeds {
     Scene.new(project(parts, chosen, camera), chosen, uncuttable, camera, taper).is_drawn_as(result)
@@ -96,6 +103,12 @@ pub fn render(
     uncuttable_is_spared(scene, cutaway, part)
   }
 
+  prove every id, part in parts {
+    if id != chosen and part.is_left_out() { cutaway.has_no_trace_of(id) }
+  } by {
+    blank_leaves_no_trace(scene, cutaway, id)
+  }
+
   cutaway
 }
 
@@ -116,6 +129,12 @@ pub fn chosen_margin(camera: Camera) -> F64 {
 }
 
 pub fn project(parts: [Part], chosen: PartId, camera: Camera) -> List<Figure> {
+  claim if succeeds {
+    result.size == parts.size and every id, part in parts {
+      if part.is_left_out() { result[id].rows.is_empty() }
+    }
+  }
+
   var farthest = 0.0
   for point in parts[chosen].mesh.points { farthest = max(farthest, camera.locate(point).z) }
   if farthest == 0.0 { fail Unseen.out_of_view }

@@ -19,6 +19,8 @@ pub data TouchesEye {}
 
 // A surface's nearness is `unit_nearness` divided by its depth.
 pub fn Figure.new(mesh: Mesh, camera: Camera, unit_nearness: F64) -> Figure {
+  claim if mesh.triangles.is_empty() { succeeds and result.rows.is_empty() }
+
   figure = sort_into_bands(project(mesh, camera, unit_nearness))
   if figure.surrounds_eye() { fail TouchesEye {} }
   figure
@@ -73,6 +75,8 @@ pub spec fn Figure.front_at(self, camera: Camera, at: Int) -> Int {
 
 // The figure's spans in these rows of a picture that's `width` wide.
 pub fn Figure.strokes(self, rows: Interval, width: Int) -> List<Stroke> {
+  claim if @rows.is_empty() { result.is_empty() }
+
   var strokes = List<Stroke>()
   @each_span(rows, (span, face) => {
     row = span.row - rows.start

@@ -40,6 +40,13 @@ pub fn Lineup.new(parts: [Part], chosen: PartId, camera: Camera) -> Lineup {
       and identical(result.camera, camera)
   }
 
+  // A part that's left out isn't in the way, so it gets no step.
+  claim if succeeds {
+    every id, part in parts {
+      if part.is_left_out() { not result.is_in_the_way(id) }
+    }
+  }
+
   figures = cutaway.project(parts, chosen, camera)
   depth = cutaway.render_depth(figures[chosen], camera)
   Lineup { figures, chosen, camera, depth, margin: cutaway.chosen_margin(camera) }

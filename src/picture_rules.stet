@@ -23,6 +23,17 @@ spec fn spares(spot: Spot, part: Int, role: Role) -> Bool {
     and not (spot.outlined_part is some(outlined) and outlined == part)
 }
 
+spec fn Cutaway.has_no_trace_of(self, part: Int) -> Bool {
+  0 <= part < @roles.size
+    and @roles[part] != :outlined
+    and (every cut in @cut_parts { cut != part })
+    and every spot in @spots.cells {
+      (spot.sight == :background or spot.part != part)
+        and not (spot.cut_part is some(cut) and cut == part)
+        and not (spot.outlined_part is some(outlined) and outlined == part)
+    }
+}
+
 // What a part has at a pixel of the picture, counted row by row.
 spec fn Scene.layer(self, part: Int, at: Int) -> Layer {
   if not (0 <= part < @figures.size and 0 <= at < @funnel.cells.size) { return no_layer() }

@@ -109,3 +109,11 @@ proof fn uncuttable_is_spared(scene: Scene, cutaway: Cutaway, part: Int) {
     scene.roles[part] is :solid | :outlined
   claim every spot in cutaway.spots.cells { spares(spot, part, scene.roles[part]) }
 }
+
+proof fn blank_leaves_no_trace(scene: Scene, cutaway: Cutaway, part: Int) {
+  require scene.is_drawn_as(cutaway),
+    0 <= part < scene.roles.size,
+    scene.figures[part].rows.is_empty(),
+    scene.roles[part] != :outlined
+  claim cutaway.has_no_trace_of(part)
+}
