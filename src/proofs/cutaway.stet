@@ -97,12 +97,13 @@ proof fn silhouette_shows(scene: Scene, spot: Spot, at: Int) {
     == (scene.figures[scene.chosen].front_at(scene.camera, at) != no_surface)
 
   spec front = scene.figures[scene.chosen].front_at(scene.camera, at)
-  prove scene.layer(scene.chosen, at).kept == front
   prove every part in 0..scene.figures.size {
     front == no_surface or scene.layer(part, at).kept <= front
   }
 }
 
+// A solid part keeps all of its layer and an outlined one keeps none, so neither has a cut or a
+// cap.
 proof fn uncuttable_is_spared(scene: Scene, cutaway: Cutaway, part: Int) {
   require scene.is_drawn_as(cutaway),
     0 <= part < scene.roles.size,
