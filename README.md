@@ -23,8 +23,8 @@ seen through an outline is visible, so with `--uncuttable hood` the heat shield 
   names its parts by `o` lines, or by `g` lines if it has none. An STL is one part, named for its file.
 - **The view** is from `--eye`, toward the part unless you give `--look-at`. z is up unless you give
   `--up`. `--help` has the field of view, the funnel's taper and the picture's size.
-- **Exit codes:** 1 if a mesh, a name or the view can't be used, 2 for a wrong option or a file that
-  can't be read, and 3 if the output can't be written. A closed pipe ends it by SIGPIPE.
+- **Exit codes:** 1 if a mesh, a name, a pattern or the view can't be used, 2 for a wrong option or a
+  file that can't be read, and 3 if the output can't be written. A closed pipe ends it by SIGPIPE.
 
 On four cores, the example takes under 0.1 s. Four million triangles take 0.6 s and 0.5 GB, and the
 largest picture, of 8192 by 8192 pixels, takes 1.5 to 3 s and 2.1 GB, or 7 s and 3.3 GB if an
@@ -59,6 +59,25 @@ steps go without, a line on standard error says how many parts have none, and th
 time by the pixels that the parts hide, added up. A run with 4,000 scattered parts takes 2 s. With
 5,000 sheets that each hide 170,000 pixels it takes 7 s, or 15 s with 3,000 that all cross each other.
 
+## Parts that are already off
+`--without PATTERN` leaves out every part whose name matches, and may be repeated. The picture, the
+list, the steps and the balloons are then those of the machine that remains. With
+`--steps --without hood`, the example prints these after its list:
+
+    sight    6962    0  valve
+    step  1  6962   75  heat-shield
+    step  2  1519   97  fuel-line
+    step  3   169  100  oil-pipes
+
+In a pattern, `*` stands for any run of characters, or none. Every other character stands for itself,
+case matters, and the whole name has to match. **A `*` needs quotes in a shell:** `--without 'bolt-*'`
+leaves out bolt-1, and not eye-bolt-3. A pattern that matches no part is refused, with exit code 1.
+
+- The part to find always stays, so `--find bolt-7 --without 'bolt-*'` leaves out the other bolts.
+- The parts that remain keep their order, colors and hatching.
+- The eye may be inside a part that's left out, and `--uncuttable` may name one, which does nothing.
+- A part that's left out is still read and checked, so it has to be closed.
+
 ## What's proved
 The proofs about a picture start from the rasterizer's output: the pixels that each face covers, and
 its depth at each. That's what "silhouette" and "in front" mean here. They cover every picture that's
@@ -89,6 +108,10 @@ have the exact terms.
 - **Balloons** go to the first of those parts, each with its own step's number. Unless its part is
   outlined, an unbroken line is aimed at a pixel that shows that part's surface or wall. Drawing it
   is only tested, and so are the lines to outlines, the dashed ones, and how many parts get a balloon.
+- **Leaving parts out** empties just the parts that a pattern matches, and never the chosen one. The
+  rest keep their meshes and their places, and it's refused just if a pattern matches no part. An
+  emptied part isn't cut, outlined or in the way, and no pixel shows it or is lost by it. Which names
+  a pattern matches is only tested, and so is that the command passes on the right patterns and part.
 - **Every mesh** that's drawn is closed: each edge between its joined points is used as often one way
   as the other.
 - **No file is written** but the picture, and that only after the system has said of each mesh that
@@ -111,6 +134,9 @@ have the exact terms.
 - **Where balloons go.** On random machines, they're inside the picture, off the chosen part, each
   other and each other's lines, and point at the right parts. The sample gets all of its balloons
   from 30 sides. They're placed one at a time, so a cleverer layout might sometimes fit more.
+- **The rest of `--without`.** Matching is compared with a plain search, on every short pattern and
+  name from a few characters. On 40 random machines, the text is the same as with those parts deleted
+  from the file, and the PNG is the same as with them moved behind the eye.
 - **Splitting faces into triangles.** Random plates with holes, and random outlines that touch
   themselves, are checked for having just their own shape.
 - **The rest:** reading files and options, joining points, accepting a closed mesh, refusing a view,
