@@ -37,8 +37,7 @@ spec fn is_matched(name: Str, patterns: [Text]) -> Bool {
 }
 
 // Leaves out each part whose name matches a pattern, unless it's the chosen one. Such a part only
-// loses its mesh, and keeps its place in the list, which the later parts' colors and hatching go
-// by.
+// loses its mesh, and keeps its place in the list, since colors and hatching go by place.
 pub fn Machine.leave_out(edit self, patterns: [Text], chosen: PartId) {
   claim @parts.size == (old @parts).size and identical(@ids, old @ids)
   claim fails == any text in patterns {

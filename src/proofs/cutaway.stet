@@ -102,8 +102,7 @@ proof fn silhouette_shows(scene: Scene, spot: Spot, at: Int) {
   }
 }
 
-// A solid part keeps all of its layer and an outlined one keeps none, so neither has a cut or a
-// cap.
+// A solid part keeps all of its layer and an outlined one keeps none, so neither is cut or capped.
 proof fn uncuttable_is_spared(scene: Scene, cutaway: Cutaway, part: Int) {
   require scene.is_drawn_as(cutaway),
     0 <= part < scene.roles.size,
