@@ -79,43 +79,47 @@ leaves out bolt-1, and not eye-bolt-3. A pattern that matches no part is refused
 - A part that's left out is still read and checked, so it has to be closed.
 
 ## What's proved
-The proofs about a picture start from the rasterizer's output: the pixels that each face covers, and
-its depth at each. That's what "silhouette" and "in front" mean here. They cover every picture that's
-drawn, and don't say when a view is refused. src/picture_rules.stet and `layer_of` in src/band.stet
-have the exact terms.
-- **The chosen part** is never cut. The picture that goes to the PNG writer is amber at every pixel
-  of its silhouette and nowhere else, whatever lines or balloons are drawn.
+The proofs start from the pixels that each face covers, and its depth at each, with the chosen part
+moved a hair nearer. That's what "silhouette" and "in front" mean here. They end once it's worked out
+what each pixel shows, and what's in the list, the steps and the balloons. **Turning that into colors,
+lines and text is only tested,** except where a color is named below. Passing on the right options,
+and refusing a view, are only tested too.
+- **The chosen part** is never cut. The picture is a shade of amber at every pixel of its silhouette,
+  and nowhere else. The dark brown of a line that crosses it counts as such a shade. That balloons
+  stay off it is only tested.
 - **The cut** drops just those surfaces of cuttable parts that are in front of the funnel. Each pixel
   shows the nearest of what's left, or the background if nothing is.
-- **A wall** is capped just where the funnel is inside a cuttable part, counting the faces by which
-  the ray has entered and left it.
-- **The funnel** is never in front of the silhouette, or behind its deepest point. Nor is it anywhere
-  deeper than the true cones from the silhouette's pixels, given their slope.
+- **A wall** is capped just where the funnel is inside a cuttable part. "Inside" goes by which way the
+  faces point, so there's no wall where a shell overlaps an inside-out one of the same part.
+- **The funnel** is deep enough to uncover all of the chosen part, and never goes behind the deepest
+  point that's seen of it. Nor does it go outside the cones that spread from that part's pixels. That
+  the window widens at all, and as `--taper` asks, is only tested.
 - **An uncuttable part** is never cut or capped. If it's in front of the chosen part at any pixel,
   it counts as outlined, and no pixel shows its surface. If not, it's solid and loses no pixel. That
-  an outlined one leaves a mark is only tested, and so is that `--uncuttable` marks the right parts.
-- **Lines show.** The color that's picked for an outlined part's line is clearly darker than what's
-  under it, unless that's ink, and is at least half as bright. Hatching's is darker than its wall's.
-- **The list** that's worked out has exactly the parts that lost a pixel, once each, in the order
-  given and with the right counts. An outlined part loses a pixel just if the uncut picture shows it
-  there. Any other loses it just if the uncut picture would show it there with the outlined parts
-  left out, and that surface is gone. The hidden parts are exactly the others that are cut or
-  outlined.
-- **The steps** that are worked out name exactly the parts that hide the chosen one, once each, and
-  are in order of their numbers. That no part comes off before one that covers it is checked at every
-  pixel on every run, and it's proved that the check lets no such order by. The size of the margin is
-  only tested.
-- **Balloons** go to the first of those parts, each with its own step's number. Unless its part is
-  outlined, an unbroken line is aimed at a pixel that shows that part's surface or wall. Drawing it
-  is only tested, and so are the lines to outlines, the dashed ones, and how many parts get a balloon.
-- **Leaving parts out** empties just the parts that a pattern matches, and never the chosen one. The
-  rest keep their meshes and their places, and it's refused just if a pattern matches no part. An
-  emptied part isn't cut, outlined or in the way, and no pixel shows it or is lost by it. Which names
-  a pattern matches is only tested, and so is that the command passes on the right patterns and part.
-- **Every mesh** that's drawn is closed: each edge between its joined points is used as often one way
-  as the other.
-- **No file is written** but the picture, and that only after the system has said of each mesh that
-  it's a different file. That doesn't cover a file that another program moves in the meantime.
+  an outlined one leaves a mark is only tested.
+- **The color for an outlined part's line** is clearly darker than what's under it, unless that's a
+  black line, and is at least half as bright. The color for hatching is darker than its wall's.
+- **The list** has exactly the parts that lost a pixel, once each, in the order given and with the
+  right counts. An outlined part loses the pixels where it was the nearest part. A cut part loses
+  those where it could be seen, even through an outlined part, and that surface is gone. The hidden
+  parts are exactly the others that are cut or outlined.
+- **The steps** name exactly the parts that hide the chosen one in the picture, once each, in order of
+  their numbers. That no part comes off before one that covers it is checked at every pixel on every
+  run, and the check is proved to miss nothing. Which parts share a step is only tested, and so is
+  how much nearer a part has to be to cover another.
+- **Balloons** go to the parts in the order of the steps, and only the last parts go without. Each
+  has its own step's number. An unbroken line to a part that isn't outlined is aimed at that part's
+  surface or wall. Where the other lines end, and how many parts get a balloon, is only tested.
+- **`--without`** leaves out just the parts that a pattern matches, and never the chosen one. The rest
+  keep their shapes and their order. A part that's left out isn't shown, cut, outlined or in the way,
+  and loses no pixel. A pattern is refused just if it matches no part. Which names a pattern matches
+  is only tested.
+- **Every mesh** that's drawn is closed: each edge is used as often one way as the other. That it's
+  the mesh that the file gives is only tested.
+- **No file is written** but the picture, and that's never one of the meshes given as input, unless
+  another program moves files during the run. Any other file that `-o` names is replaced, even a mesh.
+
+src/picture_rules.stet and `layer_of` in src/band.stet have the exact terms.
 
 ## What's only tested
 - **Projecting, clipping and rasterizing.** The rasterizer is compared with a test of each pixel. The
