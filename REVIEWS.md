@@ -62,3 +62,67 @@ None of these is counted as a bug, but each could hurt a user. "The example" is 
 - Both kinds of STL cut short at every byte, doubled and padded. The same mesh twice, a mesh from a
   pipe, the output linked to a mesh, a full disk, and a PNG as a mesh.
 - Scales from 1e-100 to 1e37, 100,000 parts (2.5 s), and 2,000 outlined parts at 8192 by 8192 (4 s).
+
+## 2027-01-09, at 811222a
+This looked where the review above didn't, mostly at thin parts. One bug was found.
+
+### Bug: an uncuttable sheet that hides the whole valve is drawn as one pixel
+The input is a 2 mm panel with a 2 mm shield of the same size behind it, in meters. Save this as
+tmp/shield.py:
+
+    def box(name, x, y0, y1, z):
+        print("o", name)
+        for h in -z, z:
+            for u, v in (-x, y0), (x, y0), (x, y1), (-x, y1): print("v", u, v, h)
+        for face in "5678", "4321", "8734", "7623", "6512", "5841": print("f -" + " -".join(face))
+    box("valve", .1, .3, .5, .1)
+    box("panel", .5, 0, .002, .4)
+    box("shield", .5, .002, .004, .4)
+
+Then run these:
+
+    python3 tmp/shield.py > tmp/shield.obj
+    tmp/cutaway tmp/shield.obj --find valve --eye -2,-8,0 --uncuttable shield -o tmp/with.png
+    tmp/cutaway tmp/shield.obj --find valve --eye -2,-8,0 --without shield -o tmp/without.png
+
+- **The right answer** is a first picture in which a technician can see that the shield is in the
+  way, since it hides all 1,748 of the valve's pixels. SPEC.md asks for a faint outline. NOTES.md has
+  the valve shaded where that can't show, as it is from `--eye 0,-8,0`.
+- **The program** drew neither. The two pictures differ in one pixel, at column 771 of row 520, which
+  touches the panel's black edge. Both lists are just `cut 13326 panel`. So the user is shown a clear
+  way to the valve, through a part that mustn't be cut. One pixel meets the letter of NOTES.md's
+  "leaves a mark", but nobody could see it.
+- **How often:** of 245 views from the front, at 3 to 10 m, the mark was 10 pixels or fewer in 12. A
+  thin uncuttable cover on the outside of a housing came down to 2 pixels.
+
+### For the owner to decide
+None of these is counted as a bug, but each could hurt a user.
+1. **An unbroken line can point at a part that can't be seen.** Run shield.obj from that eye with just
+   `--steps`. Balloon 2 has an unbroken line to the red outline of the panel's opening. The shield is
+   wholly under that outline: with no `--steps`, the PNG is the same if it's left out. README.md
+   promises a dashed line "if the picture doesn't show the part", but NOTES.md lets a line end there.
+2. **A cable that's thinner than a pixel can vanish.** Replace the shield by `box("cable", 1, .1, .102,
+   .001)`, and use `--eye 0,-5,0 --uncuttable cable --steps --list-hidden`. The 2 mm cable runs right
+   across the valve, but is in neither the picture nor the text, and the panel alone reaches 100%. It's
+   step 2 with `--height 2400`, or from `--eye 0,-5,1`. NOTES.md does go by pixels. Should there be a
+   warning when a part is in the picture's frame and covers none?
+3. **A face that crosses itself can be drawn with a false shape,** with no warning. In fin.py above,
+   give the fin the ring `[(-1, -1), (1, .8), (1, -.8), (-1, 1)]`. `--steps` has 0% of the valve in
+   sight, where the same bow tie as two triangles has 44%. NOTES.md allows this.
+4. **Joining OBJ files can merge parts,** with no warning. In the sample, put a byte order mark before
+   `o fuel-line`, as at the start of a joined file, or make that line `g fuel-line`. The fuel line
+   becomes more of oil-pipes, and gets no step. README.md gives the rule for `g`, but not for the mark.
+
+### What was tried, with nothing found
+- 12,000 machines of boxes on a lattice, with walls up to two million wide, and the eye among them and
+  in line with their faces. No eye inside a part was accepted, and none outside was called inside.
+  About 9,000 were compared with a separate ray caster, and the hidden pixels agreed but for rays
+  that graze an edge.
+- 3,000 views of the sample, and 3,000 machines with up to 9 sheets, rods and bolts before a small
+  valve. Every part in the way got its balloon.
+- The sample mirrored, moved by 1e9, on floors up to 1e15, given twice, two-sided, with repeated
+  corners, and with other spellings of numbers and other orders of lines. The text never changed.
+- `-o` reaching a mesh by /dev/stdin, /dev/stdout or /dev/fd/3, and `-o` to a named pipe. Six runs onto
+  one picture at once, and 1 to 4 cores, gave the same bytes.
+- Speed: 20,000 parts in the way (0.6 s), pictures of 8192 by 600 and 600 by 8192, 200 tall uncuttable
+  tubes at the largest size (6.5 s), and thin rings of 20,000 corners to a face (0.7 s).
