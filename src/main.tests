@@ -639,6 +639,40 @@ test "it doesn't overwrite a later mesh either" with scenarios {
   })
 }
 
+// A part as a text STL.
+fn as_stl(part: Part) -> Text {
+  var text = "solid\n"
+  for triangle in part.mesh.triangles {
+    text.add("facet normal 0 0 0\nouter loop\n")
+    for at in triangle.map(index => part.mesh.points[index]) {
+      text.add("vertex {at.x} {at.y} {at.z}\n")
+    }
+
+    text.add("endloop\nendfacet\n")
+  }
+
+  text + "endsolid\n"
+}
+
+fn named_as_mesh(name: Str) -> CommandResult {
+  refusal(2, "the picture can't be named {name}, since it could overwrite a mesh")
+}
+
+test "a mesh that the shell put after -o is left alone" with scenarios {
+  with_tool(() => {
+    hood = as_stl(slab("hood", 2.5, 2.0, 5.0, 5.5))
+    write_file("hood.stl", hood)
+    write_file("valve.stl", as_stl(slab("valve", 3.0, 2.0, 10.0, 12.0)))
+    options = "--find valve --eye 0,0,0 {lens}"
+    expect run_command("{options} -o hood.stl valve.stl") == named_as_mesh("hood.stl")
+    expect read_file("hood.stl") == hood
+    expect run_command("{options} -o hood.stl.png hood.stl valve.stl")
+      == CommandResult { stdout: "cut\t80\thood\n" }
+    expect run_command("{usual} --steps -o New.OBJ") == named_as_mesh("New.OBJ")
+    expect read_file_bytes("New.OBJ") is none
+  })
+}
+
 test "whatever fails, the picture is whole or isn't there" with scenarios {
   with_tool(() => check_all_or_nothing("{usual} -o a.png"))
 }
