@@ -164,6 +164,14 @@ fn run(options: Options) {
     }
   }
 
+  // Nor is anything saved under a name that ends as a mesh's does, in any case.
+  claim before io.save_or_print(out, _) {
+    out is some(path)
+      and identical(path, options.out.path())
+      and not options.out.text().lower_ascii().ends_with(".obj")
+      and not options.out.text().lower_ascii().ends_with(".stl")
+  }
+
   for file in options.meshes {
     is_input = io.is_same_file(file.path(), options.out.path()) catch e {
       fail Failure.cannot_start(e.unquoted())

@@ -673,6 +673,41 @@ test "a mesh that the shell put after -o is left alone" with scenarios {
   })
 }
 
+table Extension | text: Str | is_mesh: Bool {
+  obj           | ".obj"    | true
+  stl           | ".stl"    | true
+  obj_upper     | ".OBJ"    | true
+  stl_mixed     | ".sTl"    | true
+  png           | ".png"    | false
+  longer        | ".objx"   | false
+  shorter       | ".st"     | false
+  no_dot        | "stl"     | false
+  only_dot      | "."       | false
+}
+
+test "just the names that end as a mesh's does are refused, whether or not the file exists"
+    with scenarios {
+  last = each(Extension.all)
+  with_tool(() => {
+    for stem in ["", "a", "./é.png", "a.obj", "a.STL"] {
+      name = stem + last.text
+      if name == "." { continue }
+      for exists in [false, true] {
+        if exists { write_file(name, "mine") }
+        ran = run_command("{usual} -o {name}")
+        if last.is_mesh {
+          expect ran == named_as_mesh(name)
+          expect if exists { read_file(name) == "mine" } else { read_file_bytes(name) is none }
+        } else {
+          expect ran == CommandResult { stdout: "cut\t64\tlid\n" }
+          expect png_reader.decode(read_file_bytes(name) else panic("there's no picture")).width
+            == 30
+        }
+      }
+    }
+  })
+}
+
 test "whatever fails, the picture is whole or isn't there" with scenarios {
   with_tool(() => check_all_or_nothing("{usual} -o a.png"))
 }
