@@ -14,7 +14,7 @@
 5. The list names exactly the parts that lost visible pixels, and what's seen through an outline is
    visible.
 6. A mesh that's open or can't be parsed is refused with a reason, and not drawn.
-7. The picture never overwrites one of my meshes.
+7. The picture never overwrites an input, or a file that `-o` names as an OBJ or STL.
 8. A face that doesn't cross itself is drawn with just the shape that the file gives.
 9. The steps name exactly the parts that hide the chosen one, once each.
 10. No part comes off before one that covers it. Parts that cover each other share a step.

@@ -23,6 +23,9 @@ seen through an outline is visible, so with `--uncuttable hood` the heat shield 
   names its parts by `o` lines, or by `g` lines if it has none. An STL is one part, named for its file.
 - **The view** is from `--eye`, toward the part unless you give `--look-at`. z is up unless you give
   `--up`. `--help` has the field of view, the funnel's taper and the picture's size.
+- **The picture's name** can't end in .obj or .stl, in any case, even if there's no such file. That's
+  a wrong option, as is naming an input. Any other file is replaced, even a mesh with another ending,
+  or one that the name is a link to.
 - **Exit codes:** 1 if a mesh, a name, a pattern or the view can't be used, 2 for a wrong option or a
   file that can't be read, and 3 if the output can't be written. A closed pipe ends it by SIGPIPE.
 
@@ -116,8 +119,8 @@ and refusing a view, are only tested too.
   is only tested.
 - **Every mesh** that's drawn is closed: each edge is used as often one way as the other. That it's
   the mesh that the file gives is only tested.
-- **No file is written** but the picture, and that's never one of the meshes given as input, unless
-  another program moves files during the run. Any other file that `-o` names is replaced, even a mesh.
+- **No file is written** but the picture, and never under a name that ends in .obj or .stl. It's
+  never one of the meshes given as input, unless another program moves files during the run.
 
 src/picture_rules.stet and `layer_of` in src/band.stet have the exact terms.
 

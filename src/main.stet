@@ -172,6 +172,12 @@ fn run(options: Options) {
       and not options.out.text().lower_ascii().ends_with(".stl")
   }
 
+  // If the picture's name is forgotten, a shell turns `-o *.stl` into a mesh that isn't an input.
+  name = options.out.text()
+  if name.lower_ascii().ends_with(".obj") or name.lower_ascii().ends_with(".stl") {
+    fail Failure.cannot_start("the picture can't be named {name}, since it could overwrite a mesh")
+  }
+
   for file in options.meshes {
     is_input = io.is_same_file(file.path(), options.out.path()) catch e {
       fail Failure.cannot_start(e.unquoted())

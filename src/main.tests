@@ -461,8 +461,10 @@ test "a part that's left out is still read and checked" with scenarios {
       expect read_file_bytes("a.png") is none
     }
 
-    expect run_command("{usual} --without lid -o lid.obj")
-      == refusal(2, "the picture would overwrite lid.obj")
+    expect run_command("{usual} --without lid -o lid.obj") == named_as_mesh("lid.obj")
+    write_file("hood", as_obj(layers()[..1]))
+    expect run_command("{usual} hood --without hood -o hood")
+      == refusal(2, "the picture would overwrite hood")
   })
 }
 
@@ -622,19 +624,24 @@ test "a file that can't be read or written is reported, with no list" with scena
 
 test "the picture never overwrites a mesh" with scenarios {
   with_tool(() => {
-    expect run_command("{usual} -o ./valve.obj")
-      == refusal(2, "the picture would overwrite valve.obj")
+    expect run_command("{usual} -o ./valve.obj") == named_as_mesh("./valve.obj")
     expect read_file("valve.obj") == valve()
+
+    write_file("valve.txt", valve())
+    expect run_command("valve.txt lid.obj --find valve --eye 0,0,0 {lens} -o ./valve.txt")
+      == refusal(2, "the picture would overwrite valve.txt")
+    expect read_file("valve.txt") == valve()
   })
 }
 
 test "it doesn't overwrite a later mesh either" with scenarios {
   with_tool(() => {
-    before = read_file("lid.obj")
+    hood = as_obj(layers()[..1])
+    write_file("hood", hood)
     for after in ["", "bad.obj"] {
-      expect run_command("{usual} {after} -o lid.obj")
-        == refusal(2, "the picture would overwrite lid.obj")
-      expect read_file("lid.obj") == before
+      expect run_command("{usual} hood {after} -o hood")
+        == refusal(2, "the picture would overwrite hood")
+      expect read_file("hood") == hood
     }
   })
 }

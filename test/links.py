@@ -5,18 +5,19 @@ import subprocess
 
 SOLID = "v 0 0 0\nv 1 0 0\nv 0 1 0\nv 0 0 1\nf 1 3 2\nf 1 2 4\nf 2 3 4\nf 1 4 3\n"
 
-for name in ("valve.obj", "lid.obj"):
+# A name that ends in .obj would be refused for that alone.
+for name in ("valve.obj", "lid.txt"):
     with open(name, "w") as file:
         file.write(SOLID)
-os.symlink("lid.obj", "soft.obj")
-os.link("lid.obj", "hard.obj")
+os.symlink("lid.txt", "soft.txt")
+os.link("lid.txt", "hard.txt")
 os.symlink(".", "here")
 
 for mesh, out in [
-    ("lid.obj", "soft.obj"),
-    ("soft.obj", "lid.obj"),
-    ("lid.obj", "hard.obj"),
-    ("lid.obj", "here/lid.obj"),
+    ("lid.txt", "soft.txt"),
+    ("soft.txt", "lid.txt"),
+    ("lid.txt", "hard.txt"),
+    ("lid.txt", "here/lid.txt"),
 ]:
     command = [os.environ["PROGRAM"], "valve.obj", mesh, "--find", "valve", "--eye", "3,4,5", "-o", out]
     ended = subprocess.run(command, capture_output=True, text=True)
