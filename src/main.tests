@@ -335,6 +335,34 @@ test "--steps adds a balloon to the picture, and leaves the list and the amber a
   })
 }
 
+// The shield's border is all on the panel's black edge, but for one pixel.
+test "a thin shield behind a panel of its own size shades all of the valve" with scenarios {
+  set_time_limit(120s)
+  with_tool(() => {
+    parts = [
+      box("valve", point(-0.1, 0.3, -0.1), point(0.1, 0.5, 0.1)),
+      box("panel", point(-0.5, 0.0, -0.4), point(0.5, 0.002, 0.4)),
+      box("shield", point(-0.5, 0.002, -0.4), point(0.5, 0.004, 0.4)),
+    ]
+
+    write_file("shield.obj", as_obj(parts))
+    [shielded, clear] = ["--uncuttable", "--without"].map(option => {
+      expect run_command("shield.obj --find valve --eye -2,-8,0 {option} shield -o a.png")
+        == CommandResult { stdout: "cut\t13326\tpanel\n" }
+      png_reader.decode(read_file_bytes("a.png") else panic("there's no picture")).cells
+    }) else panic("there are two")
+
+    var on_valve = 0, elsewhere = List<Int>()
+    for at, color in clear {
+      if shielded[at] == color { continue }
+      if color.blue < 30 { on_valve += 1 } else { elsewhere.push(at) }
+    }
+
+    expect on_valve == 1748 and clear.count(color => color.blue < 30) == 1748
+    expect elsewhere == [520 * 1600 + 771]
+  })
+}
+
 // As `steps_for`, with a valve of 6 by 4 pixels that's given last.
 fn lines_for(others: [Part], options: Str) -> List<Text> {
   printed = list_for(others + [slab("valve", 3.0, 2.0, 10.0, 11.0)], options)
