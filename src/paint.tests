@@ -1,7 +1,11 @@
-import ./camera { Camera }
+import random
+import ./camera { Camera, View }
 import ./cutaway { Sight }
+import ./lineup { Lineup }
 import ./mesh { Part }
 import ./shapes { as_lines, box, point, straight_view }
+import ./steps
+import ./targets
 
 // O is the opening's outline, | a line, # amber, / a wall, . paper and = any other part.
 fn letter(color: Color) -> Str {
@@ -146,6 +150,83 @@ test "an uncuttable part in the way always darkens the picture" (
   covers = others.map(sheet => sheet.part())
   with_shield = picture_of(covers + [shield.part()], [3]).cells.sum(color => light_in(color))
   expect with_shield < picture_of(covers).cells.sum(color => light_in(color))
+}
+
+// A valve, a panel and a liner behind that. Most of the liner's edges are at the panel's, and the
+// others are beside them or across the valve.
+fn lined_panel(edit rng: random.Rng) -> List<Part> {
+  (across, down) = (F64(8 + rng.below(4)), F64(5 + rng.below(4)))
+  insets = List.filled_by(4, _ => [0.0, 0.0, 0.0, 0.0, -0.5, 0.2, 2.0, 4.5][rng.below(8)])
+  [
+    box("valve", point(-5.0, -3.0, 10.0), point(5.0, 3.0, 11.0)),
+    box("panel", point(-across, -down, 9.0), point(across, down, 9.02)),
+    box(
+      "liner",
+      point(insets[0] - across, insets[1] - down, 9.02),
+      point(across - insets[2], down - insets[3], 9.04),
+    ),
+  ]
+}
+
+fn painted(parts: [Part], uncuttable: [u32], camera: Camera) -> Grid<Color> {
+  paint(cutaway.render(parts, 0, uncuttable, camera, 25.0).spots, camera.focal_length)
+}
+
+// The pixels that a part covers, and that are beside one which it doesn't or at the picture's edge.
+fn border_of(part: Int, lineup: Lineup) -> List<Int> {
+  depth = cutaway.render_depth(lineup.figures[part], lineup.camera)
+  List.filled_by(depth.cells.size, at => at).filter(at => {
+    is_inland = 0 < at % depth.width < depth.width - 1 and 0 < at / depth.width < depth.height - 1
+    depth.cells[at] > 0
+      and not (is_inland
+        and [1, -1, depth.width, -depth.width].all(step => depth.cells[at + step] > 0))
+  })
+}
+
+// This goes by the painted pictures alone, with the liner and without it.
+test "a part in the way shows a quarter of its border, or else shades all that it hides" {
+  var rng = random.new(each(0..300))
+  parts = lined_panel(edit rng)
+  eye = point(rng.float() - 0.5, rng.float() - 0.5, 0.0) * F64(3 * rng.below(3))
+  camera = Camera.new(View {
+    ..straight_view(),
+    eye,
+    look_at: point(0.0, 0.0, 10.0),
+    width: 60,
+    height: 40,
+  })
+
+  cut = cutaway.render(parts, 0, [2], camera, 25.0)
+  (lined, plain) = (paint(cut.spots, camera.focal_length), painted(parts[..2], [], camera))
+  lineup = Lineup.new(parts, 0, camera)
+  front = cutaway.render_depth(lineup.figures[2], camera).cells
+  pixels = List.filled_by(front.size, at => at)
+  darker = Set.of(pixels.filter(at => light_in(lined.cells[at]) < light_in(plain.cells[at])))
+  hidden = Set.of(pixels.filter(at => 0 < lineup.depth.cells[at] < front[at]))
+  border = border_of(2, lineup)
+  expect darker.all(at => front[at] > 0)
+
+  // A liner that's a mere sliver is all lines, so there's no telling whether it's shading too.
+  is_shaded = darker.has_all(hidden)
+  expect is_shaded or 4 * border.count(at => darker.has(at)) >= border.size
+  if not is_shaded or hidden.size < 100 { return }
+
+  expect 4 * border.count(at => darker.has(at) and not hidden.has(at)) < border.size
+  found = targets.find(steps.plan(lineup).removals, cut, lined, lineup)
+  liner = found.first_where(target => target.part == 2) else panic("it's in the way")
+  expect liner.is_shown and liner.ends.all(end => hidden.has(end.row * 60 + end.column))
+}
+
+test "one part's shading doesn't hide another's border" (seed: u32) {
+  var rng = random.new(seed)
+  parts = lined_panel(edit rng)
+  corner = point(3.0 * rng.float() - 4.0, rng.float() - 2.0, 9.5)
+  clip = box("clip", corner, corner + point(4.0, 2.5, 0.001))
+  camera = Camera.new(View { ..straight_view(), width: 60, height: 40 })
+  (clipped, plain) = (painted(parts + [clip], [2, 3], camera), painted(parts, [2], camera))
+  border = border_of(3, Lineup.new(parts + [clip], 0, camera))
+  shown = border.count(at => light_in(clipped.cells[at]) + 30 <= light_in(plain.cells[at]))
+  expect 4 * shown >= border.size
 }
 
 test "walls are hatched in clear diagonal lines, which slant the other way on the next part" {
