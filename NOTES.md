@@ -10,7 +10,7 @@
 2. Only what lies in front of the funnel is cut away. Everything else is drawn.
 3. A cut part looks solid: its wall is capped just where the funnel passes through it.
 4. An uncuttable part is never cut. It's a faint outline if it blocks my view, and solid if not.
-   One that blocks my view always leaves a mark.
+   One that blocks my view shows at least a quarter of its border, or shades the chosen part.
 5. The list names exactly the parts that lost visible pixels, and what's seen through an outline is
    visible.
 6. A mesh that's open or can't be parsed is refused with a reason, and not drawn.
@@ -40,8 +40,8 @@
   what's in front of them.
 - Dashes and gaps are each about 6 pixels along the line, or 8 on a diagonal, at any size of picture.
   Borders that touch share their dashes, and one may be shorter or longer where they meet.
-- If no pixel of an outlined part's border would show, because it's all on black lines or in a gap,
-  the chosen part is shaded where that part is in front of it.
+- Shading is as dark as a faint line, however many parts add to it. The border of a part that doesn't
+  shade is darker where it crosses the shading. Other faint lines blend into it.
 - Where two cut parts overlap, the wall belongs to the one that was given first.
 - Where two surfaces are exactly flush, the part that was given first is the visible one, so it's
   the one that can lose the pixel. If a file's rounding leaves one a hair in front, that one is.
@@ -67,8 +67,7 @@
 - A balloon is at most 15 times a digit's height from the opening, which is 300 pixels at the default
   size. Beyond that there's "no room", even if the picture's corners are empty.
 - For placing balloons, the chosen part counts as part of the opening, even if nothing is cut.
-- A line ends clear of black lines, the opening's outline and other parts' faint lines if it can. If
-  an outlined part's only mark is the shading, its line ends there, and is unbroken.
+- A line ends clear of black lines, the opening's outline and other parts' faint lines if it can.
 - A dashed line ends on a pixel of the chosen part that its own part hid. It always shows a gap.
 - An unbroken line ends in a dot. Lines may cross each other, but seldom do unless it's crowded.
 - A pattern that matches only the part to find isn't a typo. Of several patterns that match no part,

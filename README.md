@@ -12,7 +12,9 @@ to come off, in order, and numbers those parts in the picture.
 
 In the picture, the chosen part is amber, cut walls are hatched in red, and the opening has a red
 outline. An uncuttable part is a faint outline if it blocks the view, and solid if it doesn't. Its
-border is dashed where it's behind what the picture shows.
+border is dashed where it's behind what the picture shows. If less than a quarter of that border
+shows, because the rest is on black lines or between dashes, the chosen part is also shaded wherever
+that part is in front of it.
 
 The list has a line for each part, with tabs between `cut` or `outlined`, the pixels that it lost,
 and its name. Here only the hood could be seen before, so the list is `cut 46250 hood`. Add
@@ -54,9 +56,10 @@ step. Of the steps that could go next, the one with the part that hides the most
 tie, the one with the part that was given first.
 
 Each of those parts gets a balloon with its step's number, near the opening and outside it if there's
-room. Its line ends on the part's surface, wall or faint outline. If the picture doesn't show the
-part, the line is dashed, and ends where the part was. If there's no room for all the balloons, later
-steps go without, a line on standard error says how many parts have none, and the exit code is 0.
+room. Its line ends on the part's surface, wall or faint outline, or on its shading if it has any. If
+the picture doesn't show the part, the line is dashed, and ends where the part was. If there's no room
+for all the balloons, later steps go without, a line on standard error says how many parts have none,
+and the exit code is 0.
 
 `--steps` adds about 0.1 s to the example, and 1.5 s to the largest picture. Beyond that, it takes
 time by the pixels that the parts hide, added up. A run with 4,000 scattered parts takes 2 s. With
@@ -99,7 +102,7 @@ and refusing a view, are only tested too.
   the window widens at all, and as `--taper` asks, is only tested.
 - **An uncuttable part** is never cut or capped. If it's in front of the chosen part at any pixel,
   it counts as outlined, and no pixel shows its surface. If not, it's solid and loses no pixel. That
-  an outlined one leaves a mark is only tested.
+  an outlined one shows a quarter of its border, or shades the chosen part, is only tested.
 - **The color for an outlined part's line** is clearly darker than what's under it, unless that's a
   black line, and is at least half as bright. The color for hatching is darker than its wall's.
 - **The list** has exactly the parts that lost a pixel, once each, in the order given and with the
@@ -135,6 +138,8 @@ src/picture_rules.stet and `layer_of` in src/band.stet have the exact terms.
   and where that's hidden. Dashes are measured on rings, on lines at every degree and on the sample.
   The opening's outline is checked for gaps on random pictures. It, creases and hatching are also
   compared with small pictures that are written out in the tests.
+- **When the chosen part is shaded.** On 300 lined panels, the painted picture is compared with the one
+  that has no liner, for how much of its border shows, what's shaded and where its balloon points.
 - **The rest of the steps:** which share a number, which goes next, the counts and the percents. The
   text is compared with the ray caster's on the same machines, and what covers what with a test of
   every pair, on stacks of tiles that are nearly flush.

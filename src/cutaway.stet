@@ -17,6 +17,10 @@ part drawing, picture_rules, proofs/cutaway
 
 pub type Sight = background | chosen | surface | cap
 
+// The chosen part is shaded behind an outlined one that shows too little of its border. The shading
+// is `crossed` by the borders of parts that aren't shaded.
+pub type Shading = unshaded | shaded | crossed
+
 // What one pixel shows, before it's given a color.
 pub data Spot {
   sight: Sight = :background,
@@ -24,7 +28,8 @@ pub data Spot {
   nearness: F32 = 0.0,
   normal: Normal = Normal { x: 0, y: 0, z: 0 },
   is_opened: Bool = false,
-  is_traced: Bool = false,        // An outlined part has a line over what the pixel shows.
+  is_traced: Bool = false,  // An outlined part has a line or shading over what the pixel shows.
+  shading: Shading = :unshaded,
   outlined_part: PartId? = none,  // It was the nearest of all here, and is now seen through.
   cut_part: PartId? = none,       // It was the nearest that isn't outlined, and is cut away here.
 }
@@ -35,8 +40,13 @@ pub fn Spot.is_lost_by(self, part: PartId) -> Bool { @outlined_part == part or @
 pub fn Spot.shows(self, part: PartId) -> Bool { @sight is :surface | :cap and @part == part }
 
 // `roles` has an item for each part. `cut_parts` have a surface cut away at some pixel, even if it
-// was a hidden one.
-pub data Cutaway { spots: Grid<Spot>, roles: List<Role>, cut_parts: Set<PartId> }
+// was a hidden one. `shaded_parts` are the outlined ones that shade the chosen part.
+pub data Cutaway {
+  spots: Grid<Spot>,
+  roles: List<Role>,
+  cut_parts: Set<PartId>,
+  shaded_parts: Set<PartId>,
+}
 
 pub type Unseen = out_of_view | eye_touches(part: Text)
 

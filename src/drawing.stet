@@ -33,8 +33,8 @@ fn Scene.draw(self) -> Cutaway {
     cut_parts.extend(cut)
   }
 
-  @trace_outlines(edit spots)
-  Cutaway { spots, roles: @roles, cut_parts }
+  shaded_parts = @trace_outlines(edit spots)
+  Cutaway { spots, roles: @roles, cut_parts, shaded_parts }
 }
 
 spec fn Scene.is_band(self, rows: Interval, size: Int) -> Bool {
@@ -125,25 +125,41 @@ fn Scene.add_part(self, edit band: Band, rows: Interval, part: PartId) -> Bool {
   not strokes.is_empty() and band.add_part(strokes, part, @roles[part])
 }
 
-fn Scene.trace_outlines(self, edit spots: Grid<Spot>) {
+// Returns the parts that shade the chosen one.
+fn Scene.trace_outlines(self, edit spots: Grid<Spot>) -> Set<PartId> {
   claim spots.width == (old spots).width and spots.height == (old spots).height
   claim are_same_but_traced(spots.cells, (old spots).cells)
 
   var borders = spots.map_bands((rows, edit band) => @trace_band(rows, edit band)).join([])
-  dashes.remove_gaps(edit borders, spots.width, spots.height)
-
-  var has_mark = List.filled(@figures.size, false)
+  shaded_parts = @dash_borders(edit borders, spots)
+  for part in shaded_parts { shade_blocked(@figures[part], edit spots) }
   for dot in borders {
-    spots.cells[Int(dot.row) * spots.width + dot.column].is_traced = true
-    if not has_mark[dot.part] {
-      has_mark[dot.part] = not paint.is_inked(spots, dot.column, dot.row, @camera.focal_length)
-    }
+    edit spot = spots.cells[Int(dot.row) * spots.width + dot.column]
+    spot.is_traced = true
+    if spot.shading is :shaded and not shaded_parts.has(dot.part) { spot.shading = :crossed }
   }
 
-  // A part's border may be all on another's inked edge, or if it's tiny, in a gap between dashes.
-  for part, figure in @figures {
-    if @roles[part] is :outlined and not has_mark[part] { shade_blocked(figure, edit spots) }
+  shaded_parts
+}
+
+// Removes the gaps between dashes, and returns the parts that then show less than a quarter of
+// their borders. A dot doesn't show on ink, such as the edge of a panel that its part lines.
+fn Scene.dash_borders(self, edit borders: List<Dot>, spots: Grid<Spot>) -> Set<PartId> {
+  var sizes = List.filled(@figures.size, 0), shown = List.filled(@figures.size, 0)
+  for dot in borders { sizes[dot.part] += 1 }
+
+  dashes.remove_gaps(edit borders, spots.width, spots.height)
+  for dot in borders {
+    if 4 * shown[dot.part] >= sizes[dot.part] { continue }  // There's no need to count on.
+    if not paint.is_inked(spots, dot.column, dot.row, @camera.focal_length) { shown[dot.part] += 1 }
   }
+
+  var faint = Set<PartId>()
+  for part, size in sizes {
+    if 4 * shown[part] < size { faint.add(u32(part)) }
+  }
+
+  faint
 }
 
 // Draws the outlined parts' inner lines in these rows, and returns their borders.
@@ -186,6 +202,7 @@ fn shade_blocked(figure: Figure, edit spots: Grid<Spot>) {
     for at, edit spot in spots.cells[span.row * width..][span.columns.start..span.columns.end] {
       if spot.sight is :chosen and F32(span.nearness_at(at)) >= spot.nearness {
         spot.is_traced = true
+        spot.shading = :shaded
       }
     }
   })

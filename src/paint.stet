@@ -76,7 +76,8 @@ fn color_of(spot: Spot, marks: Marks) -> Color {
 fn solid_color(spot: Spot, marks: Marks) -> Color {
   match spot.sight {
     // Its lines are only a darker amber, and the opening's outline stops short of it.
-    :chosen => mix(amber, bronze, if marks.is_line { 100 } else { shadow(spot.normal) })
+    :chosen if marks.is_line or spot.shading is :crossed => bronze
+    :chosen => mix(amber, bronze, shadow(spot.normal))
     _ if marks.is_opening => opening_red
     :background => paper
     _ if marks.is_line => ink

@@ -51,11 +51,18 @@ pub fn find(
   choices.add_surfaces(cut, picture)
   choices.add_outlines(cut, picture, lineup)
   parallel.map(removals, removal => {
-    visible = choices.ends_of(removal.part)
+    // The pixels that a shaded part hides are its shading, so its line ends there and is unbroken.
+    is_shaded = cut.shaded_parts.has(removal.part)
+    visible: List<End> = if is_shaded { [] } else { choices.ends_of(removal.part) }
     var ends = if visible.is_empty() { hidden_ends(removal.part, lineup) } else { visible }
+    for edit end in ends {
+      if is_shaded and cut.spots.at(end.column, end.row).shading is :crossed {
+        end.cost = unclear_cost
+      }
+    }
+
     ends.sort_by_int(end => end.cost)
 
-    // If none of an outlined part's lines show, the pixels that it hides are shaded.
     is_shown = not visible.is_empty() or cut.roles[removal.part] is :outlined
     Target { part: removal.part, step: removal.step, is_shown, ends }
   })
@@ -205,7 +212,7 @@ fn Choices.outline_ends(
     outline.trace(figure, lineup.camera, rows, (column, row, line, nearness) => {
       spot = cut.spots.at(column, row)
       is_drawn = spot.is_traced and (line is :border or nearness > spot.nearness)
-      if not is_drawn or picture.at(column, row) == paint.ink { return }
+      if not is_drawn or spot.shading is :shaded or picture.at(column, row) == paint.ink { return }
 
       is_doubtful = spot.shows(spot.part) and @wants(spot.part)
       ends.push((u32(part), End { column, row, cost: if is_doubtful { doubtful_cost } else { 0 } }))

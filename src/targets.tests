@@ -72,6 +72,17 @@ test "an outlined part whose border is all on ink has its ends on the shading" {
   }
 }
 
+test "the shading is best pointed at clear of a wire across it, which has its ends on its own line" {
+  lid = box("lid", point(-6.0, -4.0, 5.0), point(6.0, 4.0, 5.001))
+  liner = box("liner", point(-6.6, -4.4, 5.5), point(6.6, 4.4, 5.501))
+  wire = box("wire", point(-1.05, 0.0, 7.0), point(1.05, 0.14, 7.001))
+  found = found_for([lid, liner, wire], [2, 3])
+  expect found.targets[1].ends[0].row is not (100 | 101) and found.targets[2].ends.size > 0
+  for end in found.targets[2].ends {
+    expect found.spots.at(end.column, end.row).shading is :crossed
+  }
+}
+
 test "an outline is best pointed at away from the chosen part, and from the parts that it crosses" {
   wire = box("wire", point(-50.0, 0.0, 7.0), point(50.0, 0.07, 7.001))
   found = found_for([panel(), wire], [2])
