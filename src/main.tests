@@ -622,6 +622,28 @@ test "what can't be drawn is refused, and no picture is written" with scenarios 
   })
 }
 
+test "a file that ends among a part's points is refused, even if that part is left out"
+    with scenarios {
+  with_tool(() => {
+    whole = as_obj([slab("valve", 3.0, 2.0, 10.0, 12.0), slab("hood", 2.5, 2.0, 5.0, 5.5)])
+    command = "machine.obj --find valve --steps --eye 0,0,0 {lens} -o a.png"
+    write_file(
+      "machine.obj",
+      whole + "o fuel-line\nv -4 0 8\nv 4 0 8\nv 4 0.8 8\nv -4 0.8 8\nv -4 0 8.5\n",
+    )
+    for options in ["", "--without fuel-line", "--without *"] {
+      expect run_command("{command} {options}")
+        == refusal(1, "machine.obj: it's cut short, since no face follows its last point")
+      expect read_file_bytes("a.png") is none
+    }
+
+    write_file("machine.obj", whole + "o axis\nv 0 0 3\nv 0 0 20\nl -2 -1\ng\n# end\n")
+    ran = run_command(command)
+    expect ran.exit_code == 0
+    expect ran.stdout == "cut\t80\thood\nsight\t24\t0\tvalve\nstep\t1\t24\t100\thood\n"
+  })
+}
+
 test "an open part is refused, even if it's out of view" with scenarios {
   with_tool(() => {
     write_file("flap.obj", "v 0 0 -9\nv 1 0 -9\nv 0 1 -9\nf 1 2 3\n")
