@@ -1,4 +1,4 @@
-import ./shapes { point }
+import ./shapes { as_obj, box, point }
 
 const corners = "v 0 0 0\nv 1 0 0\nv 0 1 0\nv 0 0 1\n"
 const half = "f 1 3 2\nf 1 2 4\n"
@@ -127,6 +127,48 @@ test "an open part and an empty file are refused" {
   expect summary("{corners}o lid\n{half}")
     == "lid isn't closed: there's a hole or a flipped face at the edge from 0,0,0 to 0,1,0"
   expect summary(corners) == "there are no faces in it"
+}
+
+test "cut at any byte, a file is refused unless it has all of each part whose points it began" {
+  parts = ["a", "b", "c"].map(name => box(name, point(-0.25, 0.5, 1.0), point(1.75, 2.0, 3.0e2)))
+  whole = as_obj(parts).replace("\n", each("\n", "\r\n"))
+  for size in 0..=whole.size {
+    keywords = whole[..size].lines().map(line => line.first_bytes(1))
+    found = read_parts(whole[..size], "file") catch problem {
+      is_among_points = keywords.has("f") and keywords.last() == "v"
+      expect problem.message().contains("cut short") == is_among_points
+      continue
+    }
+
+    expect found == parts[..keywords.count(keyword => keyword == "v").ceil_div(8)]
+  }
+}
+
+table Statement | text: Str          | uses_points: Bool {
+  point         | "v 1 2 3"          | false
+  wrapped_point | "\tv 1 2 3 \\\nf"  | false
+  faces         | "f 1 2 3\nf 3 2 1" | true
+  line          | "l 1 -1"           | true
+  dot           | "  p -1"           | true
+  curve         | "curv 0 1 1 2"     | true
+  flat_curve    | "curv2 1 2"        | false
+  normal        | "vn 0 0 1"         | false
+  texture       | "vt 0 0"           | false
+  object        | "o last"           | false
+  group         | "g"                | false
+  comment       | "# f 1 2 3"        | false
+}
+
+test "a file is cut short just if nothing that uses points follows its last one" (
+  tail: List<Statement>,
+) {
+  text = "{corners}{solid}{tail.map(statement => statement.text).join("\n")}"
+  last = tail.last_where(statement => statement.uses_points or statement is :point | :wrapped_point)
+  if last is some(statement) and not statement.uses_points {
+    expect summary(text).contains("cut short")
+  } else {
+    expect summary(text).starts_with("file=")
+  }
 }
 
 test "damaged text is read or refused, without a panic" (changes: List<(u8, u8)>, size: u8) {
