@@ -59,6 +59,7 @@
 - In an OBJ, a `v` or `f` line whose last character is a backslash goes on in the next line, if there
   is one, as if after a space. A backslash in a comment or on any other line continues nothing. An
   error gives the line where its statement began.
+- If a point can't be read in an OBJ that's cut short, the message gives both that and its line.
 - A name that comes again in one OBJ file continues its part. The same name in two files is refused.
 - Coordinates are from -1e38 to 1e38, the field of view from 1 to 150 degrees, and the taper from 1
   to 80 degrees.

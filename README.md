@@ -23,6 +23,9 @@ seen through an outline is visible, so with `--uncuttable hood` the heat shield 
 
 - **Meshes** are OBJ or STL files, as many as you like, and every part has to be closed. An OBJ
   names its parts by `o` lines, or by `g` lines if it has none. An STL is one part, named for its file.
+- **An OBJ is cut short,** and refused, if no `f`, `l`, `p` or `curv` follows its last `v`. A file that
+  was cut between two parts can't be told from a whole one. Nor can one where what's left of the last
+  part is closed, as it is between two shells.
 - **The view** is from `--eye`, toward the part unless you give `--look-at`. z is up unless you give
   `--up`. `--help` has the field of view, the funnel's taper and the picture's size.
 - **The picture's name** can't end in .obj or .stl, in any case, even if there's no such file. That's
@@ -151,6 +154,7 @@ src/picture_rules.stet and `layer_of` in src/band.stet have the exact terms.
   from the file, and the PNG is the same as with them moved behind the eye.
 - **Splitting faces into triangles.** Random plates with holes, and random outlines that touch
   themselves, are checked for having just their own shape.
+- **Refusing a file that's cut short.** An OBJ of three parts is cut at every byte.
 - **The rest:** reading files and options, joining points, accepting a closed mesh, refusing a view,
   shading, the PNG and the list's text.
 

@@ -15,8 +15,38 @@ type Model {
 
 // Faces that nothing names belong to a part called `file_name`.
 pub fn read_parts(text: [u8], file_name: Str) -> List<Part> {
+  model = read_model(text) catch BadFile.at_line(line, :bad_point) {
+    fail BadFile.at_line(line, if is_cut_short(text) { :cut_point } else { :bad_point })
+  }
+
+  if model.triangles.is_empty() { fail BadFile.no_faces }
+  if is_cut_short(text) { fail BadFile.cut_short }
+  groups = model.triangles_by_part(file_name).entry_list()
+  parallel.map(groups, group => reading.closed_part(group.key, model.points, group.value))
+}
+
+const wrappable = ["v", "f"]
+
+// Whether there are faces, but nothing that could use a point comes after the last one.
+fn is_cut_short(text: [u8]) -> Bool {
+  var has_faces = false, ends_in_points = false
+  reading.each_statement(text, wrappable, (edit words) => {
+    keyword = words.next()
+    if keyword == "v" {
+      ends_in_points = true
+    } else if keyword == "f" {
+      (has_faces, ends_in_points) = (true, false)
+    } else if keyword == "l" or keyword == "p" or keyword == "curv" {
+      ends_in_points = false
+    }
+  })
+
+  has_faces and ends_in_points
+}
+
+fn read_model(text: [u8]) -> Model {
   var model = Model {}, face = List<u32>()
-  reading.each_statement(text, wrappable: ["v", "f"], (edit words) => {
+  reading.each_statement(text, wrappable, (edit words) => {
     keyword = words.next()
     if keyword == "v" {
       model.points.push(words.next_point() else fail Fault.bad_point)
@@ -34,9 +64,7 @@ pub fn read_parts(text: [u8], file_name: Str) -> List<Part> {
     }
   })
 
-  if model.triangles.is_empty() { fail BadFile.no_faces }
-  groups = model.triangles_by_part(file_name).entry_list()
-  parallel.map(groups, group => reading.closed_part(group.key, model.points, group.value))
+  model
 }
 
 // A corner is `point`, `point/texture` or `point/texture/normal`. Points count from 1, or back from

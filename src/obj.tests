@@ -110,7 +110,9 @@ test "however its lines are wrapped, a file has the same parts" (layouts: [Layou
 test "a fault is at the line where its statement began" (layouts: [Layout; 8], gap: Gap) {
   before = laid_out(layouts)
   line = before.count("\n") + 1
-  expect read_parts("{before}v 1{gap.text}2\n3", "file") fails BadFile.at_line(line, :bad_point)
+  bad_point = "{before}v 1{gap.text}2\n3"
+  expect read_parts("{bad_point}\n{half}", "file") fails BadFile.at_line(line, :bad_point)
+  expect read_parts(bad_point, "file") fails BadFile.at_line(line, :cut_point)
   expect read_parts("{before}f 1 2{gap.text}9", "file") fails BadFile.at_line(line, :bad_face)
 }
 
@@ -130,7 +132,7 @@ test "an open part and an empty file are refused" {
 }
 
 test "cut at any byte, a file is refused unless it has all of each part whose points it began" {
-  parts = ["a", "b", "c"].map(name => box(name, point(-0.25, 0.5, 1.0), point(1.75, 2.0, 3.0e2)))
+  parts = [1.0, 2.5, -30.0].map(z => box("at {z}", point(-0.25, 0.5, z), point(1.75, 2.0, z + 1.0)))
   whole = as_obj(parts).replace("\n", each("\n", "\r\n"))
   for size in 0..=whole.size {
     keywords = whole[..size].lines().map(line => line.first_bytes(1))

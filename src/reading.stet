@@ -4,6 +4,7 @@ import ./mesh { Mesh, Part, Point, Triangle, is_coordinate }
 
 pub table Fault | message: Str {
   bad_point     | "a point needs three numbers between -1e38 and 1e38"
+  cut_point     | "a point needs three numbers between -1e38 and 1e38, and the file seems cut short"
   bad_face      | "a face needs three or more of the points above it"
   tangled_face  | "the face crosses itself"
   not_faces     | "only faces can be drawn, so export it as one file of polygons"
@@ -15,6 +16,7 @@ pub type BadFile =
   | at_line(Int, Fault)
   | open_part(name: Text, from: Point, to: Point)
   | no_faces
+  | cut_short
   | not_stl
 
 pub fn BadFile.message(self) -> Text {
@@ -25,6 +27,7 @@ pub fn BadFile.message(self) -> Text {
       "{name} isn't closed: there's a hole or a flipped face at the edge {edge}"
     }
     :not_stl => "it's damaged or cut short, or isn't STL"
+    :cut_short => "it's cut short, since no face follows its last point"
     :no_faces => "there are no faces in it"
   }
 }
