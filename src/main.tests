@@ -335,6 +335,29 @@ test "--steps adds a balloon to the picture, and leaves the list and the amber a
   })
 }
 
+const out_of_picture =
+  "cutaway: valve runs out of the picture, so the steps count only what's in it"
+
+test "the steps warn if some of the part is out of the picture" with scenarios {
+  with_tool(() => {
+    parts = [
+      slab("valve", 3.0, 2.0, 10.0, 12.0),
+      box("valve", point(30.0, -2.0, 10.0), point(33.0, 2.0, 12.0)),
+      slab("hood", 2.5, 2.0, 5.0, 5.5),
+      box("fuel-line", point(23.0, 0.0, 8.0), point(28.0, 0.8, 8.5)),
+    ]
+
+    write_file("machine.obj", as_obj(parts))
+    command = "machine.obj --find valve --eye 0,0,0 {lens} --look-at 0,0,10 -o a.png"
+    expect run_command("{command} --steps") == CommandResult {
+      stdout: "cut\t80\thood\nsight\t24\t0\tvalve\nstep\t1\t24\t100\thood\n",
+      stderr: "{out_of_picture}\ncutaway: 1 part has no balloon, for lack of room\n",
+    }
+
+    expect run_command(command) == CommandResult { stdout: "cut\t80\thood\n" }
+  })
+}
+
 // The shield's border is all on the panel's black edge, but for one pixel.
 test "a thin shield behind a panel of its own size shades all of the valve" with scenarios {
   set_time_limit(120s)

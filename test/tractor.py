@@ -132,6 +132,13 @@ assert [(step, percent, name) for _, step, _, percent, name in lines[1:]] == exp
 assert amber_pixels(read_png("out.png")) == silhouette
 assert cutaway("tractor.obj", *VIEW, "--without", "*") == ([], alone)
 
+# Zoomed in, the steps leave out the fuel line, which hides some of the valve that's out of the picture.
+command = [os.environ["PROGRAM"], "tractor.obj", *VIEW[:4], "--steps", "-o", "out.png"]
+command += ["--fov", "10", "--look-at", "0.78,-0.16,0.6"]
+ended = subprocess.run(command, capture_output=True, text=True, check=True)
+assert "fuel-line" not in ended.stdout, ended
+assert ended.stderr == "cutaway: valve runs out of the picture, so the steps count only what's in it\n", ended
+
 # From the far side, the engine is in the way and the tires aren't.
 names = [line[-1] for line in run_steps("--find", "valve", "--eye", "2.6,4.2,2.5")]
 assert "engine" in names and "tires" not in names, names
