@@ -358,6 +358,25 @@ test "the steps warn if some of the part is out of the picture" with scenarios {
   })
 }
 
+// The picture takes in x up to 1.5 z, and y up to z. The corners are whole numbers, so many are
+// just on its edge. The floor always runs out of it, and so does a point of the valve's that no
+// face uses.
+test "the warning comes just with --steps, and just if a corner is out of the picture"
+    with scenarios {
+  var rng = random.new(each(0..100))
+  low = point(F64(rng.below(21) - 11), F64(rng.below(15) - 8), [-6.0, 4.0, 6.0, 8.0][rng.below(4)])
+  piece = box("valve", low, low + 2.0)
+  is_out = piece.mesh.points.any(at => at.x.abs() > 1.5 * at.z or at.y.abs() > at.z)
+  parts = [slab("floor", 90.0, 90.0, 30.0, 31.0), piece, slab("valve", 2.0, 2.0, 10.0, 11.0)]
+  with_tool(() => {
+    write_file("machine.obj", as_obj(parts) + "v 0 0 -9\np -1\n")
+    command = "machine.obj --find valve --eye 0,0,0 {lens} --look-at 0,0,1 -o a.png"
+    expect run_command(command) == CommandResult {}
+    ran = run_command("{command} --steps")
+    expect ran.exit_code == 0 and ran.stderr == if is_out { "{out_of_picture}\n" } else { "" }
+  })
+}
+
 // The shield's border is all on the panel's black edge, but for one pixel.
 test "a thin shield behind a panel of its own size shades all of the valve" with scenarios {
   set_time_limit(120s)
