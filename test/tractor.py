@@ -50,9 +50,13 @@ def amber_pixels(lines):
 
 
 def keep_faces_of(name, source, target):
+    """Keeps the earlier parts' points too, so that the faces have the same numbers."""
+    is_kept = False
     with open(source) as lines, open(target, "w") as file:
         for line in lines:
             if line.startswith("o "):
+                if is_kept:
+                    return
                 is_kept = line == f"o {name}\n"
             if is_kept or line.startswith("v "):
                 file.write(line)
