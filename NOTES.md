@@ -63,6 +63,8 @@
 - A name that comes again in one OBJ file continues its part. The same name in two files is refused.
 - Coordinates are from -1e38 to 1e38, the field of view from 1 to 150 degrees, and the taper from 1
   to 80 degrees.
+- A corner that's just on the picture's edge is in it. The warning that the part runs out of the
+  picture comes before the line about balloons.
 - Balloons are placed in the order of the `step` lines. The first part with no room, and all after
   it, go without, so a shared step may have only some of its balloons.
 - A balloon is at most 15 times a digit's height from the opening, which is 300 pixels at the default

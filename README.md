@@ -58,6 +58,9 @@ clearly nearer at a pixel that both hide. Parts that cover each other, even arou
 step. Of the steps that could go next, the one with the part that hides the most goes first, or on a
 tie, the one with the part that was given first.
 
+If a corner of the chosen part is outside the picture or behind the eye, a line on standard error says
+that it runs out of the picture, and that the steps count only what's in it. The exit code is still 0.
+
 Each of those parts gets a balloon with its step's number, near the opening and outside it if there's
 room. Its line ends on the part's surface, wall or faint outline, or on its shading if it has any. If
 the picture doesn't show the part, the line is dashed, and ends where the part was. If there's no room
@@ -145,7 +148,8 @@ src/picture_rules.stet and `layer_of` in src/band.stet have the exact terms.
   that has no liner, for how much of its border shows, what's shaded and where its balloon points.
 - **The rest of the steps:** which share a number, which goes next, the counts and the percents. The
   text is compared with the ray caster's on the same machines, and what covers what with a test of
-  every pair, on stacks of tiles that are nearly flush.
+  every pair, on stacks of tiles that are nearly flush. The warning that the part runs out of the
+  picture is tried on 100 valves, with corners on both sides of its edge.
 - **Where balloons go.** On random machines, they're inside the picture, off the chosen part, each
   other and each other's lines, and point at the right parts. The sample gets all of its balloons
   from 30 sides. They're placed one at a time, so a cleverer layout might sometimes fit more.

@@ -85,6 +85,16 @@ pub fn Camera.locate(self, point: Point) -> Point {
   vec3(turned.x * (zoom / F64(@width)), turned.y * (zoom / F64(@height)), turned.z)
 }
 
+// Rounding can put a point that's just on the picture's edge outside it, by far less than this
+// share.
+const edge_margin = 1.0e-9
+
+// Whether a point is in the picture or on its edge. One that's behind the eye isn't.
+pub fn Camera.takes_in(self, point: Point) -> Bool {
+  located = @locate(point)
+  max(located.x.abs(), located.y.abs()) <= located.z * (1.0 + edge_margin)
+}
+
 // Where a located point that's in the picture falls on the screen.
 pub fn Camera.position(self, located: Point) -> (Position, Position) {
   (snap(located.x / located.z, @width), snap(located.y / located.z, @height))

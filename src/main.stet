@@ -105,8 +105,9 @@ fn read_remaining(options: Options) -> Machine {
   machine
 }
 
-// `unnumbered` counts the parts in the way whose balloons there was no room for.
-data Drawing { picture: List<u8>, list: Text, unnumbered: Int }
+// `unnumbered` counts the parts in the way whose balloons there was no room for. The steps are
+// partial if some of the chosen part is out of the picture.
+data Drawing { picture: List<u8>, list: Text, unnumbered: Int, are_steps_partial: Bool }
 
 fn draw(machine: Machine, options: Options) -> Drawing {
   // The picture is amber at just the pixels of the silhouette of the part that was asked for.
@@ -151,7 +152,9 @@ fn draw(machine: Machine, options: Options) -> Drawing {
     unnumbered = plan.removals.size - balloons.size
   }
 
-  Drawing { picture: png.encode(picture), list, unnumbered }
+  are_steps_partial =
+    options.steps and not machine.parts[chosen].mesh.points.all(point => camera.takes_in(point))
+  Drawing { picture: png.encode(picture), list, unnumbered, are_steps_partial }
 }
 
 fn run(options: Options) {
@@ -195,6 +198,11 @@ fn run(options: Options) {
 
   io.with_stdout(add => add(drawing.list)) catch e {
     fail Failure.cannot_write("the list is incomplete: {e.text()}")
+  }
+
+  if drawing.are_steps_partial {
+    part = system.unquoted_line(options.find)
+    io.print_error("cutaway: {part} runs out of the picture, so the steps count only what's in it")
   }
 
   if drawing.unnumbered > 0 {
