@@ -229,6 +229,16 @@ test "a skyline is covered exactly" (first: Height, rest: List<Height>, start: u
   expect covered_area(outline, start, flip) == F64(heights.sum())
 }
 
+test "a thin ragged sheet has just its own shape" (seed: u32) {
+  var rng = random.new(seed)
+  (swing, thickness) = (2 + rng.below(20), 1 + rng.below(3))
+  line = List.filled_by(2 + rng.below(40), x => (x, rng.below(swing)))
+  outline = line + line.reversed().map(((x, y)) => (x, y + thickness))
+  for placing in Placing.all {
+    check_shape(outline, placing, rng.below(outline.size), rng.below(2) == 0)
+  }
+}
+
 test "a figure of eight is refused" {
   outline = [(0, 0), (6, 0), (6, 6), (8, 6), (9, 5), (9, 4), (8, 3), (0, 3)]
   expect covered_area(outline, 0, each(true, false)) fails Tangled {}
