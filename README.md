@@ -36,8 +36,9 @@ seen through an outline is visible, so with `--uncuttable hood` the heat shield 
 
 On four cores, the example takes under 0.1 s. Four million triangles take 0.6 s and 0.5 GB, and the
 largest picture, of 8192 by 8192 pixels, takes 1.5 to 3 s and 2.1 GB, or 7 s and 3.3 GB if an
-outlined grille fills it. A concave face takes time by the square of its corners: about a second for
-20,000, or three if it touches itself.
+outlined grille fills it. A concave face that doesn't touch or cross itself takes time by the square
+of its corners at worst: about a second for 20,000, or five if it's so thin that it has next to no
+area. One that touches itself usually takes about three.
 
 ## What has to come off
 With `--steps`, the example prints these after its list, with tabs between the fields:
@@ -157,7 +158,8 @@ src/picture_rules.stet and `layer_of` in src/band.stet have the exact terms.
   name from a few characters. On 40 random machines, the text is the same as with those parts deleted
   from the file, and the PNG is the same as with them moved behind the eye.
 - **Splitting faces into triangles.** Random plates with holes, and random outlines that touch
-  themselves, are checked for having just their own shape.
+  themselves, are checked for having just their own shape, and so are ragged sheets. Seven kinds of
+  winding face, of up to 20,000 corners, have to be drawn within a time limit.
 - **Refusing a file that's cut short.** An OBJ of three parts is cut at every byte.
 - **The rest:** reading files and options, joining points, accepting a closed mesh, refusing a view,
   shading, the PNG and the list's text.

@@ -13,7 +13,8 @@ const place_bits = 29
 type Coordinate = Int where -(1 << place_bits) <= it <= 1 << place_bits
 data Position { x: Coordinate, y: Coordinate }
 
-type Corner { index: u32, at: Position }
+// `index` is its point's, and `slot` is its own position in the face.
+type Corner { index: u32, slot: u32, at: Position }
 
 // Adds triangles that cover the face, and that turn the same way as it does.
 pub fn triangulate(points: [Point], face: [u32], edit triangles: List<Triangle>) {
@@ -45,12 +46,19 @@ pub fn triangulate(points: [Point], face: [u32], edit triangles: List<Triangle>)
 // each place just as often as the outline goes around it.
 type Outcome = exact | turned_over | stuck
 
+// What's known of a corner. It's blocked by the slot of another that was found in its triangle.
+type Status = untried | blocked_by(u32) | clipped
+
 fn clip_ears(take corners: List<Corner>, edit triangles: List<Triangle>) -> Outcome {
-  var at = 0, outcome = Outcome.exact
+  var at = 0, outcome = Outcome.exact, statuses = List<Status>()
   while corners.size > 3 and not is_convex(corners) {
-    at = find_ear(corners, at) else return :stuck
+    statuses.grow_to(corners.size, :untried)  // Most faces are convex, and never need these.
+    at = find_ear(corners, at, edit statuses) else return :stuck
     (before, ear, after) = around(corners, at)
     triangles.push([before.index, ear.index, after.index])
+    statuses[ear.slot] = :clipped
+    statuses[before.slot] = :untried
+    statuses[after.slot] = :untried
     _ = corners.remove(at)
   }
 
@@ -96,11 +104,11 @@ fn flatten(points: [Point], face: [u32], area: Area, axis: Int) -> List<Corner> 
   }
 
   shift = place_bits - reach.frexp().1
-  face.map(index => {
-    offset = points[index] - origin
+  List.filled_by(face.size, slot => {
+    offset = points[face[slot]] - origin
     x = offset.component(across).ldexp(shift).to_int() else panic("it's within reach")
     y = offset.component(up).ldexp(shift).to_int() else panic("it's within reach")
-    Corner { index, at: Position { x, y } }
+    Corner { index: face[slot], slot: u32(slot), at: Position { x, y } }
   })
 }
 
@@ -135,22 +143,42 @@ fn is_convex(corners: [Corner]) -> Bool {
 // An ear is a corner whose triangle has no area, or else lies inside the face. Corners at the same
 // place as the triangle's own don't count, since a face reaches a hole by an edge that it uses
 // twice.
-fn find_ear(corners: [Corner], start: Int) -> Int? {
+fn find_ear(corners: [Corner], start: Int, edit statuses: [Status]) -> Int? {
   // A straight corner is the last resort. Another corner may be at the same place, and would be
   // left in the middle of an edge, where it blocks every ear along that edge.
   var straight: Int? = none
   for step in 0..corners.size {
     at = (start + step) % corners.size
+    if statuses[corners[at].slot] is :blocked_by(slot) and statuses[slot] is not :clipped {
+      continue
+    }
+
     (a, b, c) = around(corners, at)
     if goes_straight_on(a, b, c) {
       straight = at
-    } else if turn(a, b, c) == 0
-        or (turn(a, b, c) > 0 and not corners.any(other => intrudes(other, a, b, c))) {
+    } else if turn(a, b, c) == 0 {
       return at
+    } else if turn(a, b, c) > 0 {
+      blocker = deepest_intruder(corners, a, b, c) else return at
+      statuses[b.slot] = :blocked_by(blocker.slot)
     }
   }
 
   straight
+}
+
+// Of the corners in a triangle, the one that's farthest from the side across from b. Unless the
+// face touches or crosses itself, the outline can't turn left there, so it isn't clipped while the
+// triangle stands. Each triangle is then searched just once, which keeps the time to the square.
+fn deepest_intruder(corners: [Corner], a: Corner, b: Corner, c: Corner) -> Corner? {
+  var deepest: Corner? = none, depth = -1
+  for other in corners {
+    if turn(c, a, other) > depth and intrudes(other, a, b, c) {
+      (deepest, depth) = (other, turn(c, a, other))
+    }
+  }
+
+  deepest
 }
 
 fn intrudes(other: Corner, a: Corner, b: Corner, c: Corner) -> Bool {

@@ -248,6 +248,31 @@ test "a twisted quad, which crosses itself, is still split in two" {
   expect covered_area(outline_of("0,0 4,0 1,2 3,2"), each(0..4), each(false, true)) > 0.0
 }
 
+fn corners_of(outline: [Place]) -> List<Corner> {
+  List.filled_by(outline.size, at => {
+    Corner { index: u32(at), slot: u32(at), at: Position { x: outline[at].0, y: outline[at].1 } }
+  })
+}
+
+// Most of these outlines touch or cross themselves, where a corner that blocks an ear may be
+// clipped.
+test "remembering what blocks an ear never changes which one is clipped" (seed: u32) {
+  var rng = random.new(seed), triangles = List<Triangle>(), at = 0, done = 0
+  size = 3 + rng.below(10)
+  var corners =
+    corners_of(List.filled_by(4 + rng.below(20), _ => (rng.below(size), rng.below(size))))
+  statuses = List.filled(corners.size, Status.untried)
+  outcome = clip_ears(corners, edit triangles)
+  while corners.size > 3 and not is_convex(corners) {
+    var blank = copy statuses
+    at = find_ear(corners, at, edit blank) else break
+    expect triangles[done][1] == corners.remove(at).index
+    done += 1
+  }
+
+  expect (outcome is :stuck) == (corners.size > 3 and not is_convex(corners))
+}
+
 test "an outline that crosses itself at a corner has no region" {
   outline = outline_of(
     each(
@@ -256,9 +281,5 @@ test "an outline that crosses itself at a corner has no region" {
       "0,0 4,0 4,2 2,2 2,0 2,-1 0,-1",    // It goes through the middle of an edge.
     )
   )
-  corners = List.filled_by(outline.size, at => {
-    Corner { index: u32(at), at: Position { x: outline[at].0, y: outline[at].1 } }
-  })
-
-  expect split_region(corners, 0) is none
+  expect split_region(corners_of(outline), 0) is none
 }
