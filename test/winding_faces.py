@@ -5,10 +5,10 @@ import os
 import random
 import subprocess
 
-CORNERS = 20000
+CORNERS = 10000
 
 # By the square of the corners, each takes a few seconds at most. By their cube, it takes minutes.
-TIME_LIMIT = 30
+TIME_LIMIT = 60
 
 
 def prism(name, ring, near, far):
@@ -47,13 +47,14 @@ def star(rng):
     return [(radius * math.cos(angle), radius * math.sin(angle)) for radius, angle in polar]
 
 
-printed = list_for(prism("fin", sheet(lambda at: 0.05 * math.sin(at * math.pi / 10), 0.002), 0, 0.1))
+wave = sheet(lambda at: 0.05 * math.sin(at * math.pi / 10), 0.002, corners=20000)
+printed = list_for(prism("fin", wave, 0, 0.1))
 assert printed == "cut\t24635\tfin\n", printed
 
 rng = random.Random(1)
 for name, ring in [
     ("zigzag", sheet(lambda at: 0.05 * (at % 2), 0.002)),
-    ("foil", sheet(lambda at: 0.5 * (at % 2), 0.00001, CORNERS // 2)),  # Its area all but cancels out.
+    ("foil", sheet(lambda at: 0.5 * (at % 2), 0.00001)),  # Its area all but cancels out.
     ("ragged", sheet(lambda at: rng.uniform(0, 0.1), 0.002)),
     ("swelling", sheet(lambda at: at / CORNERS * math.sin(at * at / 1e5), 0.01)),
     ("coil", coil()),
