@@ -33,7 +33,13 @@ fn Scene.draw(self) -> Cutaway {
     cut_parts.extend(cut)
   }
 
+  spec untraced = spots.cells
+  prove every at, spot in untraced { @is_right(spot, at) }
   shaded_parts = @trace_outlines(edit spots)
+  prove every at, spot in spots.cells { @is_right(spot, at) } by {
+    tracing_keeps_it_right(self, spot, untraced[at], at)
+  }
+
   Cutaway { spots, roles: @roles, cut_parts, shaded_parts }
 }
 

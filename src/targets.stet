@@ -51,19 +51,18 @@ pub fn find(
   choices.add_surfaces(cut, picture)
   choices.add_outlines(cut, picture, lineup)
   parallel.map(removals, removal => {
-    // The pixels that a shaded part hides are its shading, so its line ends there and is unbroken.
-    is_shaded = cut.shaded_parts.has(removal.part)
-    visible: List<End> = if is_shaded { [] } else { choices.ends_of(removal.part) }
-    var ends = if visible.is_empty() { hidden_ends(removal.part, lineup) } else { visible }
-    for edit end in ends {
-      if is_shaded and cut.spots.at(end.column, end.row).shading is :crossed {
-        end.cost = unclear_cost
-      }
+    is_outlined = cut.roles[removal.part] is :outlined
+    visible = choices.ends_of(removal.part)
+    var ends = if is_outlined and cut.shaded_parts.has(removal.part) {
+      shading_ends(removal.part, cut.spots, lineup)
+    } else if visible.is_empty() {
+      hidden_ends(removal.part, lineup)
+    } else {
+      visible
     }
 
     ends.sort_by_int(end => end.cost)
-
-    is_shown = not visible.is_empty() or cut.roles[removal.part] is :outlined
+    is_shown = is_outlined or not visible.is_empty()
     Target { part: removal.part, step: removal.step, is_shown, ends }
   })
 }
@@ -225,6 +224,17 @@ fn Choices.outline_ends(
   }
 
   ends
+}
+
+// A part's shading is the pixels that it hides. Another part's border may cross it.
+fn shading_ends(part: PartId, spots: Grid<Spot>, lineup: Lineup) -> List<End> {
+  hidden_ends(part, lineup).map(end => {
+    if spots.at(end.column, end.row).shading is :crossed {
+      End { ..end, cost: unclear_cost }
+    } else {
+      end
+    }
+  })
 }
 
 // A few of the chosen part's pixels that this part hides. Those toward their middle cost less.
