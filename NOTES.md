@@ -1,9 +1,7 @@
 # Notes
 
 ## Open questions about the spec
-- **What if a `--without` pattern matches the part to find,** as in `--find bolt-7 --without 'bolt-*'`?
-  The ticket leaves out every part that matches, but rule 1 says that the part I asked for shows. We
-  keep rule 1: that part stays, with no message, and the others that match go. It could be refused.
+None.
 
 ## Rules that must always hold
 1. The part I asked for is never cut, and every pixel of its silhouette shows it.

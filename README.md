@@ -86,7 +86,8 @@ In a pattern, `*` stands for any run of characters, or none. Every other charact
 case matters, and the whole name has to match. **A `*` needs quotes in a shell:** `--without 'bolt-*'`
 leaves out bolt-1, and not eye-bolt-3. A pattern that matches no part is refused, with exit code 1.
 
-- The part to find always stays, so `--find bolt-7 --without 'bolt-*'` leaves out the other bolts.
+- The part to find always stays, with no message, so `--find bolt-7 --without 'bolt-*'` leaves out the
+  other bolts.
 - The parts that remain keep their order, colors and hatching.
 - The eye may be inside a part that's left out, and `--uncuttable` may name one, which does nothing.
 - A part that's left out is still read and checked, so it has to be closed.
