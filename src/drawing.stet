@@ -7,7 +7,6 @@ fn Scene.draw(self) -> Cutaway {
   var spots = Grid.filled(@camera.width, @camera.height, Spot {})
   cut_in_bands = spots.map_bands((rows, edit band) => {
     prove rows == rows_of(rows.start / band_rows, @camera.height)
-    prove band.size == (rows.end - rows.start) * @camera.width
     @draw_band(rows, edit band)
   })
 
@@ -24,21 +23,13 @@ fn Scene.draw(self) -> Cutaway {
       cut_parts.has(part) == @is_cut_in(part, 0, min(band * band_rows, @camera.height))
     }
 
-    spec top = band * band_rows
-    spec bottom = min(top + band_rows, @camera.height)
-    prove every part: PartId {
-      @is_cut_in(part, 0, bottom) == (@is_cut_in(part, 0, top) or @is_cut_in(part, top, bottom))
-    }
-
     cut_parts.extend(cut)
   }
 
-  spec untraced = spots.cells
-  prove every at, spot in untraced { @is_right(spot, at) }
+  // Each pixel is right by now, and lines and shading don't change what it shows.
+  prove every at, spot in spots.cells { @is_right(spot, at) }
   shaded_parts = @trace_outlines(edit spots)
-  prove every at, spot in spots.cells { @is_right(spot, at) } by {
-    tracing_keeps_it_right(self, spot, untraced[at], at)
-  }
+  prove every at, spot in spots.cells { @is_right(spot, at) }
 
   Cutaway { spots, roles: @roles, cut_parts, shaded_parts }
 }

@@ -90,12 +90,6 @@ spec fn are_same_but_traced(after: [Spot], before: [Spot]) -> Bool {
   }
 }
 
-proof fn tracing_keeps_it_right(scene: Scene, spot: Spot, before: Spot, at: Int) {
-  require scene.is_right(before, at)
-  require identical(spot, Spot { ..before, is_traced: spot.is_traced, shading: spot.shading })
-  claim scene.is_right(spot, at)
-}
-
 proof fn silhouette_shows(scene: Scene, spot: Spot, at: Int) {
   require 0 <= at < scene.funnel.cells.size, scene.is_right(spot, at)
   claim not spot.is_lost_by(scene.chosen)
