@@ -609,9 +609,13 @@ test "wrapped lines are read, and a fault in one is at its first line" with scen
 
 // A plate from depth 5 to 5.5. Its front and its back are each one face, which begins at `start`.
 fn plate(outline: [(Int, Int)], start: Int) -> Text {
+  prism((outline[start..] + outline[..start]).map(((x, y)) => (F64(x), F64(y))), 5.0, 5.5)
+}
+
+fn prism(outline: [(F64, F64)], near: F64, far: F64) -> Text {
   var text = "", size = outline.size
-  for depth in [5.0, 5.5] {
-    for (x, y) in outline[start..] + outline[..start] { text.add("v {x} {y} {depth}\n") }
+  for depth in [near, far] {
+    for (x, y) in outline { text.add("v {x} {y} {depth}\n") }
   }
 
   text.add("f {List.filled_by(size, at => "{size - at}").join(" ")}\n")
@@ -634,6 +638,18 @@ test "a plate is read if an edge to one hole passes through a corner of another"
       expect run_command("valve.obj plate.obj --find valve --taper 80 --eye 0,0,0 {lens} -o a.png")
         == CommandResult { stdout: "cut\t392\tplate\n" }
     }
+  })
+}
+
+test "a zigzag fin hides the valve just where it is" with scenarios {
+  with_tool(() => {
+    line = List.filled_by(21, at => (0.6 * F64(at - 10), if at % 2 == 0 { -1.13 } else { 0.61 }))
+    write_file("fin.obj", prism(line + line.reversed().map(((x, y)) => (x, y + 0.9)), 5.0, 5.01))
+    write_file("valve.obj", as_obj([slab("valve", 3.0, 2.0, 10.0, 12.0)]))
+    options = "--find valve --steps --uncuttable fin --eye 0,0,0 {lens}"
+    ran = run_command("valve.obj fin.obj {options} -o a.png")
+    expect ran.exit_code == 0
+    expect ran.stdout == "outlined\t44\tfin\nsight\t24\t50\tvalve\nstep\t1\t12\t100\tfin\n"
   })
 }
 
