@@ -59,14 +59,14 @@ clearly nearer at a pixel that both hide. Parts that cover each other, even arou
 step. Of the steps that could go next, the one with the part that hides the most goes first, or on a
 tie, the one with the part that was given first.
 
-If a corner of the chosen part is outside the picture or behind the eye, a line on standard error says
-that it runs out of the picture, and that the steps count only what's in it. The exit code is still 0.
-
 Each of those parts gets a balloon with its step's number, near the opening and outside it if there's
 room. Its line ends on the part's surface, wall or faint outline, or on its shading if it has any. If
 the picture doesn't show the part, the line is dashed, and ends where the part was. If there's no room
 for all the balloons, later steps go without, a line on standard error says how many parts have none,
 and the exit code is 0.
+
+If a corner of the chosen part is outside the picture or behind the eye, a line on standard error says
+that it runs out of the picture, and that the steps count only what's in it. The exit code is still 0.
 
 `--steps` adds about 0.1 s to the example, and 1.5 s to the largest picture. Beyond that, it takes
 time by the pixels that the parts hide, added up. A run with 4,000 scattered parts takes 2 s. With
@@ -112,7 +112,8 @@ and refusing a view, are only tested too.
   it counts as outlined, and no pixel shows its surface. If not, it's solid and loses no pixel. That
   an outlined one shows a quarter of its border, or shades the chosen part, is only tested.
 - **The color for an outlined part's line** is clearly darker than what's under it, unless that's a
-  black line, and is at least half as bright. The color for hatching is darker than its wall's.
+  black line, and is at least half as bright. The color for hatching is darker than its wall's. That
+  a border stands out where it crosses another part's shading is only tested.
 - **The list** has exactly the parts that lost a pixel, once each, in the order given and with the
   right counts. An outlined part loses the pixels where it was the nearest part. A cut part loses
   those where it could be seen, even through an outlined part, and that surface is gone. The hidden
@@ -163,7 +164,7 @@ src/picture_rules.stet and `layer_of` in src/band.stet have the exact terms.
   winding face, of up to 20,000 corners, have to be drawn within a time limit.
 - **Refusing a file that's cut short.** An OBJ of three parts is cut at every byte.
 - **The rest:** reading files and options, joining points, accepting a closed mesh, refusing a view,
-  shading, the PNG and the list's text.
+  lighting, the PNG and the list's text.
 
 Indexes and arithmetic that the compiler couldn't prove safe are checked at run time, and the proofs
 say nothing about a run that stops at one of those checks.
