@@ -106,7 +106,7 @@ test "a number of any length has white all around it" {
 test "on an outline, a line ends in a dot that's centered on it" {
   var spots = Grid.filled(30, 19, Spot { sight: :surface, part: 2 })
   for row in 0..19 {
-    spots.set(25, row, Spot { sight: :surface, part: 2, is_traced: true })
+    spots.set(25, row, Spot { sight: :surface, part: 2, trace: :line })
   }
 
   picture =

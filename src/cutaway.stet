@@ -17,9 +17,9 @@ part drawing, picture_rules, proofs/cutaway
 
 pub type Sight = background | chosen | surface | cap
 
-// The chosen part is shaded behind an outlined one that shows too little of its border. The shading
-// is `crossed` by the borders of parts that aren't shaded.
-pub type Shading = unshaded | shaded | crossed
+// What the outlined parts draw over a pixel. The chosen part is `shaded` behind one that shows too
+// little of its border, and that shading is `crossed` by the borders of those that show enough.
+pub type Trace = untraced | line | shaded | crossed
 
 // What one pixel shows, before it's given a color.
 pub data Spot {
@@ -28,11 +28,12 @@ pub data Spot {
   nearness: F32 = 0.0,
   normal: Normal = Normal { x: 0, y: 0, z: 0 },
   is_opened: Bool = false,
-  is_traced: Bool = false,  // An outlined part has a line or shading over what the pixel shows.
-  shading: Shading = :unshaded,
+  trace: Trace = :untraced,
   outlined_part: PartId? = none,  // It was the nearest of all here, and is now seen through.
   cut_part: PartId? = none,       // It was the nearest that isn't outlined, and is cut away here.
 }
+
+pub fn Spot.is_traced(self) -> Bool { @trace != :untraced }
 
 pub fn Spot.is_lost_by(self, part: PartId) -> Bool { @outlined_part == part or @cut_part == part }
 

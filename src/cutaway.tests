@@ -87,11 +87,11 @@ fn traced_columns(cutaway: Cutaway, rows: Int = 1) -> List<Int> {
     cutaway.spots.band(Interval { start: top, end: top + rows }).chunks(cutaway.spots.width).list()
   List
     .filled_by(cutaway.spots.width, column => column)
-    .filter(column => lines.any(line => line[column].is_traced))
+    .filter(column => lines.any(line => line[column].is_traced()))
 }
 
 fn traced(cutaway: Cutaway) -> Text {
-  as_lines(cutaway.spots.cells.map(spot => if spot.is_traced { "+" } else { "." }))
+  as_lines(cutaway.spots.cells.map(spot => if spot.is_traced() { "+" } else { "." }))
 }
 
 test "an uncuttable part in the way is an outline, even behind another one" {
@@ -176,7 +176,7 @@ test "however small an outlined part is, it leaves a mark, even beside another's
   }
 
   expect cutaway.roles[1..].all(role => role is :outlined)
-  expect cutaway.spots.band(Interval { start: 9, end: 12 }).any(spot => spot.is_traced)
+  expect cutaway.spots.band(Interval { start: 9, end: 12 }).any(spot => spot.is_traced())
 }
 
 // A box with a pin on it, which is one unit wide and has its lowest corner at `pin`.
@@ -269,7 +269,7 @@ fn check_outlines(scene: Scene, spots: Grid<Spot>, exact: Answers, steeper: Answ
   dots = Set.of(scene.trace_band(Interval { start: 0, end: spots.height }, edit scratch))
   for at, spot in spots.cells {
     (column, row) = (at % spots.width, at / spots.width)
-    if spot.is_traced {
+    if spot.is_traced() {
       expect exact.silhouettes.any(covers => covers[at] != :absent)
     }
 
@@ -285,7 +285,7 @@ fn check_outlines(scene: Scene, spots: Grid<Spot>, exact: Answers, steeper: Answ
       part = u32(exact.outlined[which])
       dot = Dot { column: u16(column), row: u16(row), part, is_hidden: covers[at] is :hidden }
       expect dots.has(dot) or covers[at] != steeper.silhouettes[which][at]
-      expect spot.is_traced
+      expect spot.is_traced()
         or (dots.has(Dot { ..dot, is_hidden: true }) and is_near_line(spots, column, row))
     }
   }
@@ -296,7 +296,7 @@ fn check_outlines(scene: Scene, spots: Grid<Spot>, exact: Answers, steeper: Answ
 fn is_near_line(spots: Grid<Spot>, column: Int, row: Int) -> Bool {
   for down in -6..=6 {
     for across in -6..=6 {
-      if spots.nearest(column + across, row + down).is_traced { return true }
+      if spots.nearest(column + across, row + down).is_traced() { return true }
     }
   }
 

@@ -132,8 +132,8 @@ fn Scene.trace_outlines(self, edit spots: Grid<Spot>) -> Set<PartId> {
   for part in shaded_parts { shade_blocked(@figures[part], edit spots) }
   for dot in borders {
     edit spot = spots.cells[Int(dot.row) * spots.width + dot.column]
-    spot.is_traced = true
-    if spot.shading is :shaded and not shaded_parts.has(dot.part) { spot.shading = :crossed }
+    if spot.trace is :untraced { spot.trace = :line }
+    if spot.trace is :shaded and not shaded_parts.has(dot.part) { spot.trace = :crossed }
   }
 
   shaded_parts
@@ -173,7 +173,7 @@ fn Scene.trace_band(self, rows: Interval, edit spots: [Spot]) -> List<Dot> {
           is_hidden = @is_nearer(spot, nearness)
           borders.push(Dot { column: u16(column), row: u16(row), part: u32(part), is_hidden })
         }
-        :inner => if nearness > spot.nearness { spot.is_traced = true }
+        :inner => if nearness > spot.nearness { spot.trace = :line }
       }
     })
   }
@@ -198,8 +198,7 @@ fn shade_blocked(figure: Figure, edit spots: Grid<Spot>) {
   figure.each_span(figure.rows, (span, _) => {
     for at, edit spot in spots.cells[span.row * width..][span.columns.start..span.columns.end] {
       if spot.sight is :chosen and F32(span.nearness_at(at)) >= spot.nearness {
-        spot.is_traced = true
-        spot.shading = :shaded
+        spot.trace = :shaded
       }
     }
   })

@@ -125,7 +125,7 @@ fn check_end(balloon: Balloon, cut: Cutaway, lineup: Lineup) {
   spot = cut.spots.at(column, row)
   front = cutaway.render_depth(lineup.figures[balloon.part], lineup.camera).at(column, row)
   if cut.roles[balloon.part] is :outlined {
-    expect not balloon.is_dashed and spot.is_traced and front > 0
+    expect not balloon.is_dashed and spot.is_traced() and front > 0
     expect not paint.is_inked(cut.spots, column, row, lineup.camera.focal_length)
   } else if cut.spots.cells.any(
     other => other.sight != :background and other.part == balloon.part

@@ -65,18 +65,18 @@ fn color_of(spot: Spot, marks: Marks) -> Color {
 
   // An outline can be seen on anything but a line of ink, and what's under it keeps half its light.
   spec under = solid_color(spot, marks)
-  claim if not spot.is_traced { result == under }
-  claim if spot.is_traced and under != ink {
+  claim if not spot.is_traced() { result == under }
+  claim if spot.is_traced() and under != ink {
     brightness(under) / 2 <= brightness(result) <= brightness(under) - 50
   }
 
-  mix(solid_color(spot, marks), ink, if spot.is_traced { 40 } else { 0 })
+  mix(solid_color(spot, marks), ink, if spot.is_traced() { 40 } else { 0 })
 }
 
 fn solid_color(spot: Spot, marks: Marks) -> Color {
   match spot.sight {
     // Its lines are only a darker amber, and the opening's outline stops short of it.
-    :chosen if marks.is_line or spot.shading is :crossed => bronze
+    :chosen if marks.is_line or spot.trace is :crossed => bronze
     :chosen => mix(amber, bronze, shadow(spot.normal))
     _ if marks.is_opening => opening_red
     :background => paper

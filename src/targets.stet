@@ -147,7 +147,7 @@ fn surface_cost(spots: Grid<Spot>, picture: Grid<Color>, column: Int, row: Int) 
 }
 
 fn is_plain(part: PartId, spot: Spot, color: Color) -> Bool {
-  spot.shows(part) and not spot.is_traced and not is_line(color)
+  spot.shows(part) and not spot.is_traced() and not is_line(color)
 }
 
 fn is_line(color: Color) -> Bool { color == paint.ink or color == paint.opening_red }
@@ -210,8 +210,8 @@ fn Choices.outline_ends(
     if cut.roles[part] is not :outlined or figure.rows.overlap(rows).is_empty() { continue }
     outline.trace(figure, lineup.camera, rows, (column, row, line, nearness) => {
       spot = cut.spots.at(column, row)
-      is_drawn = spot.is_traced and (line is :border or nearness > spot.nearness)
-      if not is_drawn or spot.shading is :shaded or picture.at(column, row) == paint.ink { return }
+      is_drawn = spot.trace is :line | :crossed and (line is :border or nearness > spot.nearness)
+      if not is_drawn or picture.at(column, row) == paint.ink { return }
 
       is_doubtful = spot.shows(spot.part) and @wants(spot.part)
       ends.push((u32(part), End { column, row, cost: if is_doubtful { doubtful_cost } else { 0 } }))
@@ -229,7 +229,7 @@ fn Choices.outline_ends(
 // A part's shading is the pixels that it hides. Another part's border may cross it.
 fn shading_ends(part: PartId, spots: Grid<Spot>, lineup: Lineup) -> List<End> {
   hidden_ends(part, lineup).map(end => {
-    if spots.at(end.column, end.row).shading is :crossed {
+    if spots.at(end.column, end.row).trace is :crossed {
       End { ..end, cost: unclear_cost }
     } else {
       end

@@ -49,7 +49,7 @@ test "an outlined part's ends are on its dashes, and not in the gaps" {
   found = found_for([panel(), shield], [2])
   expect found.targets[1].is_shown and found.targets[1].ends.size == 16
   for end in found.targets[1].ends {
-    expect found.spots.at(end.column, end.row).is_traced
+    expect found.spots.at(end.column, end.row).is_traced()
     expect end.column is 50 | 249 or end.row is 20 | 179
   }
 }
@@ -68,7 +68,7 @@ test "an outlined part whose border is all on ink has its ends on the shading" {
   expect found.targets[1].is_shown
   for end in found.targets[1].ends {
     spot = found.spots.at(end.column, end.row)
-    expect spot.sight is :chosen and spot.is_traced
+    expect spot.sight is :chosen and spot.is_traced()
   }
 }
 
@@ -78,9 +78,7 @@ test "the shading is best pointed at clear of a wire across it, which has its en
   wire = box("wire", point(-1.05, 0.0, 7.0), point(1.05, 0.14, 7.001))
   found = found_for([lid, liner, wire], [2, 3])
   expect found.targets[1].ends[0].row is not (100 | 101) and found.targets[2].ends.size > 0
-  for end in found.targets[2].ends {
-    expect found.spots.at(end.column, end.row).shading is :crossed
-  }
+  for end in found.targets[2].ends { expect found.spots.at(end.column, end.row).trace is :crossed }
 }
 
 test "an outline is best pointed at away from the chosen part, and from the parts that it crosses" {

@@ -85,9 +85,8 @@ proof fn all_parts_make_it_right(scene: Scene, pixel: Pixel, spot: Spot, at: Int
 }
 
 spec fn are_same_but_traced(after: [Spot], before: [Spot]) -> Bool {
-  after.size == before.size and every at, spot in after {
-    identical(spot, Spot { ..before[at], is_traced: spot.is_traced, shading: spot.shading })
-  }
+  after.size == before.size
+    and every at, spot in after { identical(spot, Spot { ..before[at], trace: spot.trace }) }
 }
 
 proof fn silhouette_shows(scene: Scene, spot: Spot, at: Int) {
