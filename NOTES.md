@@ -1,14 +1,12 @@
 # Notes
 
-## Open questions about the spec
-None.
-
 ## Rules that must always hold
-1. The part I asked for is never cut, and every pixel of its silhouette shows it.
+1. The chosen part is never cut, and every pixel of its silhouette shows it.
 2. Only what lies in front of the funnel is cut away. Everything else is drawn.
 3. A cut part looks solid: its wall is capped just where the funnel passes through it.
-4. An uncuttable part is never cut. It's a faint outline if it blocks my view, and solid if not.
-   One that blocks my view shows at least a quarter of its border, or shades the chosen part.
+4. An uncuttable part is never cut. If it's in front of the chosen part at one pixel or more, all of
+   it is a faint outline, which shows at least a quarter of its border or else shades the chosen
+   part. Otherwise it's solid, even inside the funnel.
 5. The list names exactly the parts that lost visible pixels, and what's seen through an outline is
    visible.
 6. A mesh that's open or can't be parsed is refused with a reason, and not drawn.
@@ -21,31 +19,7 @@ None.
 13. A part that no pattern matches is never left out.
 
 ## Other rules that a user would notice
-- An uncuttable part blocks the view if it's in front of the chosen part at one pixel or more. All of
-  it is then an outline. Otherwise it's solid, even inside the funnel.
-- The list goes to standard output, even if the picture is sent there too. So do the steps.
-- The chosen part counts as 1/64 of a pixel's width nearer than it is, and at least a four-millionth
-  of its depth, so a part that only touches it is never in front of it. To dash a border, it has to
-  be that much nearer than the border. To cover a part, another has to be that much nearer too.
-- The funnel starts at the chosen part's front surface. Its taper is measured from the deepest point
-  of that surface, as if that were in the middle of the picture. It's wider from nearer points.
-- The opening's outline goes around the pixels where the front surface was cut away, but never over
-  the chosen part. Where the opening ends at that part's edge, the outline goes just outside it. An
-  outlined part's faint lines do cross the chosen part.
-- An outlined part's border goes over any part that's in front of it, and along the picture's edge
-  where it runs out of view. It's dashed where the picture shows a nearer surface or wall, and
-  unbroken elsewhere, as over a flush surface or another outlined part. Its creases are hidden by
-  what's in front of them.
-- Dashes and gaps are each about 6 pixels along the line, or 8 on a diagonal, at any size of picture.
-  Borders that touch share their dashes, and one may be shorter or longer where they meet.
-- Shading is as dark as a faint line, however many parts add to it. The border of a part that doesn't
-  shade is darker where it crosses the shading. Other faint lines blend into it.
-- Where two cut parts overlap, the wall belongs to the one that was given first.
-- Where two surfaces are exactly flush, the part that was given first is the visible one, so it's
-  the one that can lose the pixel. If a file's rounding leaves one a hair in front, that one is.
-- Pixels aren't antialiased, so each shows one part. A chosen part that covers none is refused.
-- An eye that's inside a part is refused. So is one with a surface in view at under 1/65,536 of the
-  depth of the chosen part's far end.
+### Meshes
 - A part is closed if each edge is used as often one way as the other, once points at exactly the
   same place are joined. It may be inside out, or made of shells that overlap.
 - A face may be concave, may reach holes by doubled edges, and may touch itself anywhere. A corner
@@ -54,22 +28,52 @@ None.
   twice or the wrong way. Such a face is refused only if no split into triangles is found.
 - An OBJ with a free-form surface, or that calls another file, is refused. Points, lines and curves
   are passed over.
-- In an OBJ, a `v` or `f` line whose last character is a backslash goes on in the next line, if there
-  is one, as if after a space. A backslash in a comment or on any other line continues nothing. An
-  error gives the line where its statement began.
-- If a point can't be read in an OBJ that's cut short, the message gives both that and its line.
+- In an OBJ, just a `v` or `f` line can be wrapped. If its last character is a backslash that isn't
+  in a comment, it goes on in the next line, if there is one, as if after a space.
+- An error in an OBJ gives the line where its statement began. If that's a point which can't be read,
+  and the file is cut short, the message says both.
 - A name that comes again in one OBJ file continues its part. The same name in two files is refused.
-- Coordinates are from -1e38 to 1e38, the field of view from 1 to 150 degrees, and the taper from 1
-  to 80 degrees.
-- A corner that's just on the picture's edge is in it. The warning that the part runs out of the
-  picture comes before the line about balloons.
+
+### What's in front
+- Pixels aren't antialiased, so each shows one part. A chosen part that covers none is refused.
+- An eye that's inside a part is refused. So is one with a surface in view at under 1/65,536 of the
+  depth of the chosen part's far end.
+- The chosen part counts as 1/64 of a pixel's width nearer than it is, and at least a four-millionth
+  of its depth, so a part that only touches it is never in front of it. To dash a border, it has to
+  be that much nearer than the border. To cover a part, another has to be that much nearer too.
+- Of the other parts, the one that was given first wins a tie. It has the wall where two cut parts
+  overlap. It's the visible one where two surfaces are exactly flush, so it's the one that can lose
+  the pixel. If a file's rounding leaves one a hair in front, there's no tie.
+
+### The picture
+- The funnel starts at the chosen part's front surface. Its taper is measured from the deepest point
+  of that surface, as if that were in the middle of the picture. It's wider from nearer points.
+- The opening's outline goes around the pixels where the front surface was cut away, but never over
+  the chosen part. Where the opening ends at that part's edge, the outline goes just outside it.
+- An outlined part's lines cross the chosen part. Its creases are hidden by what's in front of them,
+  but its border goes over any part, and along the picture's edge where it runs out of view. The
+  border is dashed just where the picture shows a nearer surface or wall, so it's unbroken over a
+  flush surface or another outlined part. Dashes and gaps are each about 6 pixels along the line, or
+  8 on a diagonal, at any size of picture. Borders that touch share their dashes, and one may be
+  shorter or longer where they meet.
+- Shading is as dark as a faint line, however many parts add to it. The border of a part that doesn't
+  shade is darker where it crosses the shading. Other faint lines blend into it.
+
+### Balloons
 - Balloons are placed in the order of the `step` lines. The first part with no room, and all after
   it, go without, so a shared step may have only some of its balloons.
 - A balloon is at most 15 times a digit's height from the opening, which is 300 pixels at the default
-  size. Beyond that there's "no room", even if the picture's corners are empty.
-- For placing balloons, the chosen part counts as part of the opening, even if nothing is cut.
-- A line ends clear of black lines, the opening's outline and other parts' faint lines if it can.
-- A dashed line ends on a pixel of the chosen part that its own part hid. It always shows a gap.
-- An unbroken line ends in a dot. Lines may cross each other, but seldom do unless it's crowded.
-- A pattern that matches only the part to find isn't a typo. Of several patterns that match no part,
+  size. Beyond that there's "no room", even if the picture's corners are empty. The chosen part counts
+  as part of the opening here, even if nothing is cut.
+- An unbroken line ends in a dot. A dashed one always shows a gap, and ends on a pixel of the chosen
+  part that its own part hid. A line ends clear of black lines, the opening's outline and other parts'
+  faint lines if it can. Lines may cross each other, but seldom do unless it's crowded.
+
+### Options and messages
+- Coordinates are from -1e38 to 1e38, the field of view from 1 to 150 degrees, and the taper from 1
+  to 80 degrees.
+- The list and the steps go to standard output, even if the picture is sent there too.
+- A corner that's just on the picture's edge is in it. The warning that the part runs out of the
+  picture comes before the line about balloons.
+- A pattern that matches only the part to find isn't refused. Of several patterns that match no part,
   the message names the first.
