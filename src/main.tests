@@ -826,3 +826,108 @@ test "just the names that end as a mesh's does are refused, whether or not the f
 test "whatever fails, the picture is whole or isn't there" with scenarios {
   with_tool(() => check_all_or_nothing("{usual} -o a.png"))
 }
+
+// The straight view of machine.obj, which has this text.
+fn run_on(text: Str, options: Str) -> CommandResult {
+  write_file("machine.obj", text)
+  run_command("machine.obj {options} --eye 0,0,0 {lens} -o a.png")
+}
+
+fn valve_and_hood() -> Text {
+  as_obj([slab("valve", 3.0, 2.0, 10.0, 12.0), slab("hood", 2.5, 2.0, 5.0, 5.5)])
+}
+
+fn hose(name: Str) -> Part { box(name, point(-4.0, 0.0, 8.0), point(4.0, 0.8, 8.1)) }
+
+test "groups name the parts of a file with no objects, and a name may come again" with scenarios {
+  with_tool(() => {
+    parts = [
+      box("clip", point(-2.1, -1.4, 7.0), point(-0.7, 1.4, 7.1)),
+      slab("valve", 3.0, 2.0, 10.0, 12.0),
+      hose("oil hose"),
+      box("clip", point(1.4, -1.4, 7.0), point(2.1, 0.0, 7.1)),
+    ]
+
+    expect run_on(as_obj(parts).replace("o ", "g "), "--find valve --steps") == CommandResult {
+      stdout: "cut\t10\tclip\ncut\t6\toil hose\n"
+        + "sight\t24\t41\tvalve\nstep\t1\t10\t75\tclip\nstep\t2\t6\t100\toil hose\n",
+      stderr: "cutaway: 2 parts have no balloon, for lack of room\n",
+    }
+  })
+}
+
+test "faces before the first object take the file's name, and a group doesn't split an object"
+    with scenarios {
+  with_tool(() => {
+    var lines =
+      as_obj([slab("hood", 2.5, 2.0, 5.0, 5.5), slab("valve", 3.0, 2.0, 10.0, 12.0)]).lines()
+    lines.insert(lines.size - 6, "g sides")
+    expect run_on(lines[1..].join("\n"), "--find valve")
+      == CommandResult { stdout: "cut\t80\tmachine\n" }
+  })
+}
+
+test "a pattern that matches the part to find still leaves out the others" with scenarios {
+  with_tool(() => {
+    parts = [
+      slab("valve-cover", 2.5, 2.0, 5.0, 5.5),
+      slab("valve", 3.0, 2.0, 10.0, 12.0),
+      hose("hose"),
+    ]
+    ran = run_on(as_obj(parts), "--find valve --steps --without valve*")
+    expect ran.exit_code == 0
+    expect ran.stdout == "cut\t8\those\nsight\t24\t75\tvalve\nstep\t1\t6\t100\those\n"
+  })
+}
+
+test "a file that ends in the middle of a point is refused with that line, and as cut short"
+    with scenarios {
+  with_tool(() => {
+    reason = "a point needs three numbers between -1e38 and 1e38, and the file seems cut short"
+    expect run_on(valve_and_hood() + "o hose\nv -4 0 8\nv 4 0", "--find valve")
+      == refusal(1, "machine.obj: line 45: {reason}")
+  })
+}
+
+test "a name that an earlier file has is refused, even for another shape" with scenarios {
+  with_tool(() => {
+    write_file("spare.obj", as_obj([hose("hood")]))
+    expect run_on(valve_and_hood(), "spare.obj --find valve")
+      == refusal(1, "spare.obj: an earlier file has a part named hood too")
+  })
+}
+
+test "an eye that's inside another part is refused with that part's name" with scenarios {
+  with_tool(() => {
+    write_file("cab.obj", as_obj([slab("cab", 2.0, 2.0, -2.0, 2.0)]))
+    expect run_on(valve_and_hood(), "cab.obj --find valve --steps")
+      == refusal(1, "the eye is inside cab, or right against it")
+  })
+}
+
+// Each command has one fault fewer than the one before it.
+test "of several faults, the one that's met first is reported" with scenarios {
+  with_tool(() => {
+    write_file("valve.txt", valve())
+    (pattern, spared, view) =
+      ("--without nut-*", "--uncuttable hose", "--eye 0,0,0 --look-at 0,0,0")
+    names = "--find VAL {pattern} {spared} {view}"
+    for (arguments, expected) in [
+      ("bad.obj {names} -o bad.obj", named_as_mesh("bad.obj")),
+      ("bad.obj {names} -o ./valve.txt", refusal(2, "the picture would overwrite valve.txt")),
+      (
+        "bad.STL {names} -o x/a.png",
+        refusal(1, "bad.STL: it's damaged or cut short, or isn't STL"),
+      ),
+      ("{names} -o x/a.png", refusal(1, "no part is named VAL. Try valve")),
+      (
+        "--find valve {pattern} {spared} {view} -o x/a.png",
+        refusal(1, "no part matches --without 'nut-*'"),
+      ),
+      ("--find valve {spared} {view} -o x/a.png", refusal(1, "no part is named hose. Try valve")),
+      ("--find valve {view} -o x/a.png", refusal(1, "the eye is at the point that it looks at")),
+    ] {
+      expect run_command("valve.txt {arguments}") == expected
+    }
+  })
+}
