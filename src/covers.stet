@@ -46,8 +46,8 @@ fn Sighting.covers(self, other: Sighting) -> Bool {
 }
 
 // One of the parts that hide a pixel, as it is there, and as it was at the last one that it hid.
-// Whatever covered it before also covered the layers between this one and `skip_to`.
-data Layer { part: u32, now: Sighting, before: Sighting, skip_to: Int = 0 }
+// Whatever covered it before also covered the hiders between this one and `skip_to`.
+data Hider { part: u32, now: Sighting, before: Sighting, skip_to: Int = 0 }
 
 // `pairs` has a bit for each part that's covered, by the one that covers it and in words of 64.
 data Tally { hidden: List<Int>, last_seen: List<Sighting>, pairs: Map<(u32, u32), u64> = Map() }
@@ -62,7 +62,7 @@ data Track { part: u32, stroke: Stroke, nearness: Nearness = no_surface }
 
 fn Tally.sweep(edit self, lineup: Lineup, parts: [PartId], band: Int) {
   rows = rows_of(band, lineup.camera.height)
-  var ahead = List<Track>(), tracks = List<Track>(), stack = List<Layer>()
+  var ahead = List<Track>(), tracks = List<Track>(), stack = List<Hider>()
   for part, id in parts {
     for stroke in lineup.figures[id].strokes(rows, lineup.camera.width) {
       ahead.push(Track { part: u32(part), stroke })
@@ -87,7 +87,7 @@ fn Tally.sweep(edit self, lineup: Lineup, parts: [PartId], band: Int) {
         flush_limit: lineup.flush_limit(track.nearness),
       }
 
-      stack.push(Layer { part: track.part, now, before })
+      stack.push(Hider { part: track.part, now, before })
       @last_seen[track.part] = now
       @hidden[track.part] += 1
     }
@@ -110,7 +110,7 @@ fn advance(edit tracks: List<Track>, edit ahead: List<Track>, cell: Int) {
   tracks.sort_with((a, b) => a.nearness > b.nearness)
 }
 
-fn link_skips(edit stack: [Layer]) {
+fn link_skips(edit stack: [Hider]) {
   for at in reverse 0..stack.size {
     before = stack[at].before
     var next = at + 1
@@ -124,9 +124,9 @@ fn link_skips(edit stack: [Layer]) {
   }
 }
 
-// Each layer covers all from `first` down. Only those above `end` need a pair, since the layer at
+// Each hider covers all from `first` down. Only those above `end` need a pair, since the hider at
 // `first` covers the rest. Nor does one that it covered when both were last seen.
-fn Tally.add_pairs(edit self, stack: [Layer]) {
+fn Tally.add_pairs(edit self, stack: [Hider]) {
   var first = 0, end = 0
   for upper in stack {
     while first < stack.size and not upper.now.covers(stack[first].now) { first += 1 }

@@ -1,7 +1,7 @@
 import random
 import ./camera { Camera, View }
-import ./cutaway
 import ./mesh { Mesh, Part }
+import ./projection
 import ./shapes { box, box_corners, box_triangles, point, straight_view }
 import ./step_model { closure }
 
@@ -63,7 +63,7 @@ test "the sweep agrees with trying every pair at every pixel" {
   camera = Camera.new(View { ..straight_view(), width: 12 })
   lineup = Lineup.new([wide] + List.filled_by(count, _ => random_tile(edit rng, levels)), 0, camera)
   parts = lineup.in_the_way()
-  fronts = parts.map(part => cutaway.render_depth(lineup.figures[part], camera).cells)
+  fronts = parts.map(part => projection.render_depth(lineup.figures[part], camera).cells)
   hidden = fronts.map(front => {
     List.filled_by(front.size, at => at).filter(at => 0 < lineup.depth.cells[at] < front[at])
   })

@@ -4,14 +4,17 @@ import vectors { vec3 }
 import ./band { Band, Layer, has_layer, layer_of, no_layer }
 import ./camera { Camera }
 import ./dashes { Dot }
-import ./figure { Figure, Normal, Stroke, front_of }
+import ./figure { Figure, Normal }
 import ./funnel { Taper }
 import ./grid { Grid, band_rows, rows_of }
 import ./mesh { Part }
 import ./outline
 import ./paint
 import ./pixel { PartId, Pixel, Role }
-import ./raster { Interval, Nearness, max_side, no_surface }
+import ./projection {
+  Unseen, blocks_view, chosen_margin, hides, is_on_silhouette, project_parts, render_depth,
+}
+import ./raster { Interval, Nearness, no_surface }
 
 part drawing, picture_rules, proofs/cutaway
 
@@ -49,8 +52,6 @@ pub data Cutaway {
   shaded_parts: Set<PartId>,
 }
 
-pub type Unseen = out_of_view | eye_touches(part: Text)
-
 pub fn render(
   parts: [Part],
   chosen: PartId,
@@ -77,8 +78,11 @@ pub fn render(
   claim if succeeds {
     result.roles.size == parts.size and every part in uncuttable {
       if part != chosen and part < parts.size {
-        hides(project(parts, chosen, camera)[part], project(parts, chosen, camera)[chosen], camera)
-            == (result.roles[part] == :outlined)
+        hides(
+          project_parts(parts, chosen, camera)[part],
+          project_parts(parts, chosen, camera)[chosen],
+          camera,
+        ) == (result.roles[part] == :outlined)
           and not result.cut_parts.has(part)
           and every spot in result.spots.cells { spares(spot, part, result.roles[part]) }
       }
@@ -94,10 +98,11 @@ pub fn render(
 
   // Every pixel, and the set of parts that are cut, are as the spec functions of Scene say.
   claim if succeeds {
-    Scene.new(project(parts, chosen, camera), chosen, uncuttable, camera, taper).is_drawn_as(result)
+    Scene.new(project_parts(parts, chosen, camera), chosen, uncuttable, camera, taper)
+      .is_drawn_as(result)
   }
 
-  scene = Scene.new(project(parts, chosen, camera), chosen, uncuttable, camera, taper)
+  scene = Scene.new(project_parts(parts, chosen, camera), chosen, uncuttable, camera, taper)
   cutaway = scene.draw()
   prove every at, spot in cutaway.spots.cells {
     not spot.is_lost_by(chosen)
@@ -123,108 +128,11 @@ pub fn render(
   cutaway
 }
 
-// The nearness of the chosen part's farthest point. That leaves room for surfaces that are 65,536
-// times nearer, and tells depths apart far more finely than a pixel.
-const chosen_nearness = F64(1 << 36)
-
-// Where another part touches the chosen one, rounding would put it in front at stray pixels. So the
-// chosen part is brought forward by this much of a pixel's width.
-const contact_margin = 1.0 / 64.0
-
-// But it's at least this share of the part's depth. Each of two surfaces may be rounded by up to 1
-// of nearness for each pixel across the picture.
-const least_margin = F64(2 * max_side) / chosen_nearness
-
-pub fn chosen_margin(camera: Camera) -> F64 {
-  max(contact_margin / camera.focal_length, least_margin)
-}
-
-pub fn project(parts: [Part], chosen: PartId, camera: Camera) -> List<Figure> {
-  claim if succeeds {
-    result.size == parts.size and every id, part in parts {
-      if part.is_left_out() { result[id].rows.is_empty() }
-    }
-  }
-
-  var farthest = 0.0
-  for point in parts[chosen].mesh.points { farthest = max(farthest, camera.locate(point).z) }
-  if farthest == 0.0 { fail Unseen.out_of_view }
-
-  parallel.filled_by(parts.size, part => {
-    margin = if part == chosen { chosen_margin(camera) } else { 0.0 }
-    Figure.new(parts[part].mesh, camera, chosen_nearness * farthest * (1.0 + margin)) catch _ {
-      fail Unseen.eye_touches(parts[part].name)
-    }
-  })
-}
-
-pub fn render_depth(figure: Figure, camera: Camera) -> Grid<Nearness> {
-  claim result.width == camera.width and result.height == camera.height
-  claim every at, cell in result.cells { cell == figure.front_at(camera, at) }
-
-  var depth = Grid.filled<Nearness>(camera.width, camera.height, no_surface)
-  depth.each_band((rows, edit band) => {
-    prove every cell in band { cell == no_surface }
-    add_depth(edit band, figure.strokes(rows, camera.width))
-    prove rows == rows_of(rows.start / band_rows, camera.height)
-    prove band.size == (rows.end - rows.start) * camera.width
-    prove every at, cell in band {
-      cell == figure.front_at(camera, rows.start * camera.width + at)
-    } by {
-      index_splits(rows.start / band_rows, at, band_rows * camera.width)
-    }
-  })
-
-  depth
-}
-
-pub fn add_depth(edit cells: [Nearness], strokes: [Stroke]) {
-  claim every at, cell in cells { cell == max((old cells)[at], front_of(strokes, at)) }
-
-  for stroke in strokes {
-    for at in stroke.cells.start..stroke.cells.end {
-      cells[at] = max(cells[at], stroke.nearness_at(at))
-    }
-  }
-}
-
 table role_of(is_chosen: Bool, is_uncuttable: Bool, is_blocking: Bool) -> Role {
   true | _     | _    => :chosen
   _    | false | _    => :cuttable
   _    | _     | true => :outlined
   _    | _     | _    => :solid
-}
-
-// Whether the figure is in front of the depth image's surface at any pixel.
-pub fn blocks_view(figure: Figure, depth: Grid<Nearness>, camera: Camera) -> Bool {
-  proved require depth.width == camera.width and depth.height == camera.height
-  claim result
-    == any at, cell in depth.cells { cell != no_surface and figure.front_at(camera, at) > cell }
-
-  for band in 0..depth.band_count() {
-    invariant every at in 0..min(band * band_rows * camera.width, depth.cells.size) {
-      depth.cells[at] == no_surface or figure.front_at(camera, at) <= depth.cells[at]
-    }
-
-    rows = rows_of(band, camera.height)
-    cells = depth.band(rows)
-    strokes = figure.strokes(rows, camera.width)
-    if is_in_front(strokes, cells) { return true }
-  }
-
-  false
-}
-
-fn is_in_front(strokes: [Stroke], depth: [Nearness]) -> Bool {
-  claim result == any at, cell in depth { cell != no_surface and front_of(strokes, at) > cell }
-
-  for stroke in strokes {
-    for at in stroke.cells.start..stroke.cells.end {
-      if depth[at] != no_surface and stroke.nearness_at(at) > depth[at] { return true }
-    }
-  }
-
-  false
 }
 
 type Scene {

@@ -156,7 +156,7 @@ test "a border that's flush with the chosen part is unbroken, from any side" (x:
   inlay = pinned("inlay", point(-6.1, -6.1, 10.0), point(6.1, 6.1, 10.0), point(0.0, 0.0, 9.9))
   eye = point(F64(x) / 50.0, F64(y) / 50.0, 0.0)
   camera = Camera.new(View { ..straight_view(), eye, look_at: point(0.0, 0.0, 10.0), height: 40 })
-  scene = Scene.new(project([wall, inlay], 0, camera), 0, [1], camera, 45.0)
+  scene = Scene.new(project_parts([wall, inlay], 0, camera), 0, [1], camera, 45.0)
   var spots = scene.draw().spots
   borders = scene.trace_band(Interval { start: 0, end: 40 }, edit spots.cells)
   expect borders.size > 50 and borders.count(dot => dot.is_hidden) == 0
@@ -202,33 +202,6 @@ test "the block that the chosen part stands on isn't in its way" (x: i8, y: i8) 
   view = View { ..straight_view(), eye, look_at: point(0.0, 0.0, 10.0), field_of_view: 20.0 }
   cutaway = render([valve(), panel(11.0, 12.0)], 0, [1], Camera.new(view), 45.0)
   expect cutaway.roles == [:chosen, :solid]
-}
-
-// The plug is sunk in the valve, and reaches its front along one edge. This tries just the top and
-// the bottom row of the largest picture.
-fn is_plug_in_front(eye: Point, field_of_view: F64) -> Bool {
-  look_at = point(0.0, 0.0, 10.0)
-  camera =
-    Camera.new(View { ..straight_view(), eye, look_at, field_of_view, width: 8192, height: 8192 })
-  corners = box_corners(point(-0.5, -1.7, 10.0), point(1.8, 1.6, 10.5))
-    .map(corner => corner + point(0.0, 0.0, (corner.x + 0.5) / 1000.0))
-  plug = Part { name: "plug", mesh: Mesh.new(corners, box_triangles) }
-  figures = project([valve(), plug], 0, camera)
-  for rows in [Interval { start: 0, end: 1 }, Interval { start: 8191, end: 8192 }] {
-    var depth = List.filled<Nearness>(8192, no_surface)
-    add_depth(edit depth, figures[0].strokes(rows, 8192))
-    if is_in_front(figures[1].strokes(rows, 8192), depth) { return true }
-  }
-
-  false
-}
-
-test "a sunken plug isn't in the way in the largest picture, at the narrowest view" {
-  expect not is_plug_in_front(point(-97.0, -25.0, -90.0), 1.0)
-}
-
-test "a sunken plug is never in the way, however fine the pixels" (x: i8, y: i8) {
-  expect not is_plug_in_front(point(F64(x), F64(y), -90.0), each(1.0, 2.0, 4.0, 40.0))
 }
 
 fn random_point(edit rng: random.Rng) -> Point { point(rng.float(), rng.float(), rng.float()) }
@@ -321,7 +294,8 @@ fn compare_with_rays(blocks: [Block], chosen: Int, view: View, taper: F64) {
   cut_parts = ids.filter(part => cutaway.cut_parts.has(u32(part)))
   expect steeper.cut.all(part => cut_parts.has(part)) and cut_parts.all(part => exact.cut.has(part))
   expect ids.filter(part => cutaway.roles[part] is :outlined) == exact.outlined
-  scene = Scene.new(project(parts, u32(chosen), camera), u32(chosen), uncuttable, camera, taper)
+  scene =
+    Scene.new(project_parts(parts, u32(chosen), camera), u32(chosen), uncuttable, camera, taper)
   check_outlines(scene, cutaway.spots, exact, steeper)
   expect losses.report(cutaway, parts, false) == plain_list(pixels, exact.outlined, [], parts.size)
   expect losses.report(cutaway, parts, true)

@@ -21,7 +21,7 @@ pub data TouchesEye {}
 pub fn Figure.new(mesh: Mesh, camera: Camera, unit_nearness: F64) -> Figure {
   claim if mesh.triangles.is_empty() { succeeds and result.rows.is_empty() }
 
-  figure = sort_into_bands(project(mesh, camera, unit_nearness))
+  figure = sort_into_bands(faces_of(mesh, camera, unit_nearness))
   if figure.surrounds_eye() { fail TouchesEye {} }
   figure
 }
@@ -109,7 +109,7 @@ fn Figure.surrounds_eye(self) -> Bool {
 // `vertex` is none for a point that's outside the picture, or too near.
 type Corner { located: Point, borders: u8, vertex: Vertex? }
 
-fn project(mesh: Mesh, camera: Camera, unit_nearness: F64) -> List<Face> {
+fn faces_of(mesh: Mesh, camera: Camera, unit_nearness: F64) -> List<Face> {
   corners = mesh.points.map(point => {
     located = camera.locate(point)
     borders = borders_crossed(located)

@@ -4,6 +4,7 @@ import ./cutaway { Cutaway }
 import ./lineup { Lineup }
 import ./mesh { Part }
 import ./paint
+import ./projection
 import ./shapes { box, point, straight_view }
 import ./steps
 import ./targets { End }
@@ -123,7 +124,7 @@ fn random_box(edit rng: random.Rng) -> Part {
 fn check_end(balloon: Balloon, cut: Cutaway, lineup: Lineup) {
   (column, row) = (balloon.end.column, balloon.end.row)
   spot = cut.spots.at(column, row)
-  front = cutaway.render_depth(lineup.figures[balloon.part], lineup.camera).at(column, row)
+  front = projection.render_depth(lineup.figures[balloon.part], lineup.camera).at(column, row)
   if cut.roles[balloon.part] is :outlined {
     expect not balloon.is_dashed and spot.is_traced() and front > 0
     expect not paint.is_inked(cut.spots, column, row, lineup.camera.focal_length)

@@ -1,11 +1,11 @@
 // The parts as they lie along the lines of sight to the chosen one, with nothing cut or outlined.
 import parallel
 import ./camera { Camera }
-import ./cutaway
 import ./figure { Figure }
 import ./grid { Grid, band_rows }
 import ./mesh { Part }
 import ./pixel { PartId }
+import ./projection
 import ./raster { Interval, Nearness, max_nearness, no_surface }
 
 // `depth` is the chosen part's, and `margin` is the share by which that was brought forward.
@@ -22,7 +22,7 @@ pub type Lineup {
   claim every at, cell in @depth.cells { cell == @figures[@chosen].front_at(@camera, at) }
 
 pub spec fn Lineup.is_in_the_way(self, part: Int) -> Bool {
-  0 <= part < @figures.size and cutaway.hides(@figures[part], @figures[@chosen], @camera)
+  0 <= part < @figures.size and projection.hides(@figures[part], @figures[@chosen], @camera)
 }
 
 // Whether one part covers another at a pixel that the other hides. It then hides that pixel too.
@@ -35,7 +35,7 @@ pub spec fn Lineup.covers_at(self, upper: Int, lower: Int, at: Int) -> Bool {
 pub fn Lineup.new(parts: [Part], chosen: PartId, camera: Camera) -> Lineup {
   require chosen < parts.size
   claim if succeeds {
-    identical(result.figures, cutaway.project(parts, chosen, camera))
+    identical(result.figures, projection.project_parts(parts, chosen, camera))
       and result.chosen == chosen
       and identical(result.camera, camera)
   }
@@ -47,9 +47,9 @@ pub fn Lineup.new(parts: [Part], chosen: PartId, camera: Camera) -> Lineup {
     }
   }
 
-  figures = cutaway.project(parts, chosen, camera)
-  depth = cutaway.render_depth(figures[chosen], camera)
-  Lineup { figures, chosen, camera, depth, margin: cutaway.chosen_margin(camera) }
+  figures = projection.project_parts(parts, chosen, camera)
+  depth = projection.render_depth(figures[chosen], camera)
+  Lineup { figures, chosen, camera, depth, margin: projection.chosen_margin(camera) }
 }
 
 // The parts that are in front of the chosen one at any pixel, in the order given.
@@ -65,7 +65,7 @@ pub fn Lineup.in_the_way(self) -> List<PartId> {
     }
   }
 
-  is_blocking = parallel.map(@figures, figure => cutaway.blocks_view(figure, @depth, @camera))
+  is_blocking = parallel.map(@figures, figure => projection.blocks_view(figure, @depth, @camera))
   var parts = List<PartId>()
   for part, blocks in is_blocking {
     if blocks { parts.push(u32(part)) }

@@ -15,6 +15,7 @@ import ./mesh { Point }
 import ./paint
 import ./pixel { PartId }
 import ./png
+import ./projection
 import ./raster { Side }
 import ./reading { BadFile, coordinate }
 import ./steps
@@ -114,7 +115,7 @@ fn draw(machine: Machine, options: Options) -> Drawing {
   claim before png.encode(picture) {
     any Camera.new(_) returned camera {
       machine.find(options.find) is some(asked) and every at, color in picture.cells {
-        paint.is_amber(color) == cutaway.is_on_silhouette(machine.parts, asked, camera, at)
+        paint.is_amber(color) == projection.is_on_silhouette(machine.parts, asked, camera, at)
       }
     }
   }

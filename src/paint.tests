@@ -3,6 +3,7 @@ import ./camera { Camera, View }
 import ./cutaway { Sight }
 import ./lineup { Lineup }
 import ./mesh { Part }
+import ./projection
 import ./shapes { as_lines, box, point, straight_view }
 import ./steps
 import ./targets
@@ -174,7 +175,7 @@ fn painted(parts: [Part], uncuttable: [u32], camera: Camera) -> Grid<Color> {
 
 // The pixels that a part covers, and that are beside one which it doesn't or at the picture's edge.
 fn border_of(part: Int, lineup: Lineup) -> List<Int> {
-  depth = cutaway.render_depth(lineup.figures[part], lineup.camera)
+  depth = projection.render_depth(lineup.figures[part], lineup.camera)
   List.filled_by(depth.cells.size, at => at).filter(at => {
     is_inland = 0 < at % depth.width < depth.width - 1 and 0 < at / depth.width < depth.height - 1
     depth.cells[at] > 0
@@ -199,7 +200,7 @@ test "a part in the way shows a quarter of its border, or else shades all that i
   cut = cutaway.render(parts, 0, [2], camera, 25.0)
   (lined, plain) = (paint(cut.spots, camera.focal_length), painted(parts[..2], [], camera))
   lineup = Lineup.new(parts, 0, camera)
-  front = cutaway.render_depth(lineup.figures[2], camera).cells
+  front = projection.render_depth(lineup.figures[2], camera).cells
   pixels = List.filled_by(front.size, at => at)
   darker = Set.of(pixels.filter(at => light_in(lined.cells[at]) < light_in(plain.cells[at])))
   hidden = Set.of(pixels.filter(at => 0 < lineup.depth.cells[at] < front[at]))

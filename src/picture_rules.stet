@@ -1,19 +1,6 @@
 // What a picture has to be, in terms of the rasterizer's strokes. Only claims use these.
 part of cutaway
 
-// Whether the chosen part covers this pixel, whatever else does.
-pub spec fn is_on_silhouette(parts: [Part], chosen: PartId, camera: Camera, at: Int) -> Bool {
-  project(parts, chosen, camera) returns figures
-    and figures[chosen].front_at(camera, at) != no_surface
-}
-
-// Whether one figure is in front of another at any pixel.
-pub spec fn hides(figure: Figure, other: Figure, camera: Camera) -> Bool {
-  any at in 0..camera.width * camera.height {
-    no_surface < other.front_at(camera, at) < figure.front_at(camera, at)
-  }
-}
-
 // Whether a pixel treats an uncuttable part as it should.
 spec fn spares(spot: Spot, part: Int, role: Role) -> Bool {
   is_shown = spot.sight != :background and spot.part == part

@@ -39,6 +39,10 @@ pub fn triangulate(points: [Point], face: [u32], edit triangles: List<Triangle>)
     return
   }
 
+  // No exact split was found, so the face crosses itself as it's seen here. A warped quad can do
+  // that in a sound mesh, and refusing it would refuse the whole machine. So a split that clipped
+  // every ear is kept: it leaves the mesh closed, even if a triangle is turned over. The price is
+  // that a true bow tie gets through too, and is drawn with a false shape.
   if outcome is :stuck { fail Tangled {} }
 }
 

@@ -2,13 +2,13 @@
 import parallel
 import printf
 import ./covers
-import ./cutaway
 import ./figure { Stroke, front_of }
 import ./grid { band_rows, rows_of }
 import ./lineup { Lineup }
 import ./mesh { Part }
 import ./order
 import ./pixel { PartId }
+import ./projection
 import ./raster { Nearness, max_nearness, no_surface }
 
 part proofs/steps
@@ -114,7 +114,7 @@ fn rehearse_band(lineup: Lineup, removals: [Removal], band: Int, step_count: Int
     invariant every at, pixel in pixels { has_removals(pixel, lineup, removals, done, first + at) }
 
     strokes = lineup.figures[removal.part].strokes(rows, lineup.camera.width)
-    cutaway.add_depth(edit fronts, strokes)
+    projection.add_depth(edit fronts, strokes)
     spec before = pixels
     spec nearest = fronts
 
