@@ -3,26 +3,18 @@ import parallel
 import vectors { vec3 }
 import ./band { Band, Layer, has_layer, layer_of, no_layer }
 import ./camera { Camera }
-import ./dashes { Dot }
 import ./figure { Figure, Normal }
 import ./funnel { Taper }
 import ./grid { Grid, band_rows, rows_of }
 import ./mesh { Part }
-import ./outline
-import ./paint
 import ./pixel { PartId, Pixel, Role }
-import ./projection {
-  Unseen, blocks_view, chosen_margin, hides, is_on_silhouette, project_parts, render_depth,
-}
+import ./projection { Unseen, blocks_view, hides, is_on_silhouette, project_parts, render_depth }
 import ./raster { Interval, Nearness, no_surface }
+import ./tracing { Trace, Tracer }
 
 part drawing, picture_rules, proofs/cutaway
 
 pub type Sight = background | chosen | surface | cap
-
-// What the outlined parts draw over a pixel. The chosen part is `shaded` behind one that shows too
-// little of its border, and that shading is `crossed` by the borders of those that show enough.
-pub type Trace = untraced | line | shaded | crossed
 
 // What one pixel shows, before it's given a color.
 pub data Spot {
@@ -44,12 +36,12 @@ pub fn Spot.is_lost_by(self, part: PartId) -> Bool { @outlined_part == part or @
 pub fn Spot.shows(self, part: PartId) -> Bool { @sight is :surface | :cap and @part == part }
 
 // `roles` has an item for each part. `cut_parts` have a surface cut away at some pixel, even if it
-// was a hidden one. `shaded_parts` are the outlined ones that shade the chosen part.
+// was a hidden one. `shading_parts` are the outlined ones that shade the chosen part.
 pub data Cutaway {
   spots: Grid<Spot>,
   roles: List<Role>,
   cut_parts: Set<PartId>,
-  shaded_parts: Set<PartId>,
+  shading_parts: Set<PartId>,
 }
 
 pub fn render(

@@ -1,5 +1,6 @@
 import random
 import ./camera { View }
+import ./dashes { Dot }
 import ./lineup { Lineup }
 import ./losses
 import ./mesh { Mesh, Point }
@@ -151,14 +152,19 @@ test "a border is dashed behind a wall, and unbroken in front of one or flush wi
     == ".++++..++++++++++++++++..++++."
 }
 
+// The outlined parts' borders, before they're dashed.
+fn Scene.borders(self, spots: Grid<Spot>) -> List<Dot> {
+  var scratch = copy spots.cells
+  @tracer().trace_band(Interval { start: 0, end: spots.height }, edit scratch)
+}
+
 test "a border that's flush with the chosen part is unbroken, from any side" (x: i8, y: i8) {
   wall = box("valve", point(-20.0, -20.0, 10.0), point(20.0, 20.0, 11.0))
   inlay = pinned("inlay", point(-6.1, -6.1, 10.0), point(6.1, 6.1, 10.0), point(0.0, 0.0, 9.9))
   eye = point(F64(x) / 50.0, F64(y) / 50.0, 0.0)
   camera = Camera.new(View { ..straight_view(), eye, look_at: point(0.0, 0.0, 10.0), height: 40 })
   scene = Scene.new(project_parts([wall, inlay], 0, camera), 0, [1], camera, 45.0)
-  var spots = scene.draw().spots
-  borders = scene.trace_band(Interval { start: 0, end: 40 }, edit spots.cells)
+  borders = scene.borders(scene.draw().spots)
   expect borders.size > 50 and borders.count(dot => dot.is_hidden) == 0
 }
 
@@ -238,8 +244,8 @@ fn plain_list(pixels: [Answer], outlined: [Int], hidden: [Int], part_count: Int)
 // Each part in the way has a border all around what it covers. That's drawn wherever it's in view,
 // and is never far from a dash where it's hidden. No line is anywhere else but on such a part.
 fn check_outlines(scene: Scene, spots: Grid<Spot>, exact: Answers, steeper: Answers) {
-  var scratch = copy spots.cells, border_size = 0
-  dots = Set.of(scene.trace_band(Interval { start: 0, end: spots.height }, edit scratch))
+  var border_size = 0
+  dots = Set.of(scene.borders(spots))
   for at, spot in spots.cells {
     (column, row) = (at % spots.width, at / spots.width)
     if spot.is_traced() {

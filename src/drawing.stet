@@ -28,11 +28,13 @@ fn Scene.draw(self) -> Cutaway {
 
   // Each pixel is right by now, and lines and shading don't change what it shows.
   prove every at, spot in spots.cells { @is_right(spot, at) }
-  shaded_parts = @trace_outlines(edit spots)
+  shading_parts = @tracer().draw(edit spots)
   prove every at, spot in spots.cells { @is_right(spot, at) }
 
-  Cutaway { spots, roles: @roles, cut_parts, shaded_parts }
+  Cutaway { spots, roles: @roles, cut_parts, shading_parts }
 }
+
+fn Scene.tracer(self) -> Tracer { Tracer { figures: @figures, roles: @roles, camera: @camera } }
 
 spec fn Scene.is_band(self, rows: Interval, size: Int) -> Bool {
   0 <= rows.start < @camera.height
@@ -120,88 +122,6 @@ fn Scene.add_part(self, edit band: Band, rows: Interval, part: PartId) -> Bool {
   }
 
   not strokes.is_empty() and band.add_part(strokes, part, @roles[part])
-}
-
-// Returns the parts that shade the chosen one.
-fn Scene.trace_outlines(self, edit spots: Grid<Spot>) -> Set<PartId> {
-  claim spots.width == (old spots).width and spots.height == (old spots).height
-  claim are_same_but_traced(spots.cells, (old spots).cells)
-
-  var borders = spots.map_bands((rows, edit band) => @trace_band(rows, edit band)).join([])
-  shaded_parts = @dash_borders(edit borders, spots)
-  for part in shaded_parts { shade_blocked(@figures[part], edit spots) }
-  for dot in borders {
-    edit spot = spots.cells[Int(dot.row) * spots.width + dot.column]
-    if spot.trace is :untraced { spot.trace = :line }
-    if spot.trace is :shaded and not shaded_parts.has(dot.part) { spot.trace = :crossed }
-  }
-
-  shaded_parts
-}
-
-// Removes the gaps between dashes, and returns the parts that then show less than a quarter of
-// their borders. A dot doesn't show on ink, such as the edge of a panel that its part lines.
-fn Scene.dash_borders(self, edit borders: List<Dot>, spots: Grid<Spot>) -> Set<PartId> {
-  var sizes = List.filled(@figures.size, 0), shown = List.filled(@figures.size, 0)
-  for dot in borders { sizes[dot.part] += 1 }
-
-  dashes.remove_gaps(edit borders, spots.width, spots.height)
-  for dot in borders {
-    if 4 * shown[dot.part] >= sizes[dot.part] { continue }  // There's no need to count on.
-    if not paint.is_inked(spots, dot.column, dot.row, @camera.focal_length) { shown[dot.part] += 1 }
-  }
-
-  var faint = Set<PartId>()
-  for part, size in sizes {
-    if 4 * shown[part] < size { faint.add(u32(part)) }
-  }
-
-  faint
-}
-
-// Draws the outlined parts' inner lines in these rows, and returns their borders.
-fn Scene.trace_band(self, rows: Interval, edit spots: [Spot]) -> List<Dot> {
-  claim are_same_but_traced(spots, old spots)
-
-  var borders = List<Dot>()
-  for part, figure in @figures {
-    if @roles[part] != :outlined or figure.rows.overlap(rows).is_empty() { continue }
-    outline.trace(figure, @camera, rows, (column, row, line, nearness) => {
-      edit spot = spots[(row - rows.start) * @camera.width + column]
-      match line {
-        :border => {
-          is_hidden = @is_nearer(spot, nearness)
-          borders.push(Dot { column: u16(column), row: u16(row), part: u32(part), is_hidden })
-        }
-        :inner => if nearness > spot.nearness { spot.trace = :line }
-      }
-    })
-  }
-
-  borders
-}
-
-// The chosen part was brought forward, so this takes it back as far the other way. Then it doesn't
-// hide a border that only touches it.
-fn Scene.is_nearer(self, spot: Spot, nearness: F32) -> Bool {
-  margin = if spot.sight is :chosen { 2.0 * chosen_margin(@camera) } else { 0.0 }
-  F64(spot.nearness) > F64(nearness) * (1.0 + margin)
-}
-
-// Shades the chosen part where the figure is in front of it, which an outlined one is somewhere.
-// As F32s, the two may be equally near there.
-fn shade_blocked(figure: Figure, edit spots: Grid<Spot>) {
-  claim spots.width == (old spots).width and spots.height == (old spots).height
-  claim are_same_but_traced(spots.cells, (old spots).cells)
-
-  width = spots.width
-  figure.each_span(figure.rows, (span, _) => {
-    for at, edit spot in spots.cells[span.row * width..][span.columns.start..span.columns.end] {
-      if spot.sight is :chosen and F32(span.nearness_at(at)) >= spot.nearness {
-        spot.trace = :shaded
-      }
-    }
-  })
 }
 
 fn Scene.to_spot(self, pixel: Pixel, column: Int, row: Int) -> Spot {

@@ -76,7 +76,10 @@ fn color_of(spot: Spot, marks: Marks) -> Color {
 fn solid_color(spot: Spot, marks: Marks) -> Color {
   match spot.sight {
     // Its lines are only a darker amber, and the opening's outline stops short of it.
-    :chosen if marks.is_line or spot.trace is :crossed => bronze
+    :chosen if marks.is_line => bronze
+
+    // Shading is as dark as a faint line, so a border that crosses it needs a darker base to show.
+    :chosen if spot.trace is :crossed => bronze
     :chosen => mix(amber, bronze, shadow(spot.normal))
     _ if marks.is_opening => opening_red
     :background => paper

@@ -3,12 +3,12 @@ import parallel
 import ./cutaway { Cutaway, Spot }
 import ./grid { Grid, rows_of }
 import ./lineup { Lineup }
-import ./outline
 import ./paint
 import ./pixel { PartId }
 import ./png { Color }
 import ./raster { no_surface }
 import ./steps { Removal }
+import ./tracing { Tracer }
 
 // `cost` is how much longer a line we'd draw to avoid this end, in thousandths of the picture's
 // height.
@@ -53,10 +53,10 @@ pub fn find(
   parallel.map(removals, removal => {
     is_outlined = cut.roles[removal.part] is :outlined
     visible = choices.ends_of(removal.part)
-    var ends = if is_outlined and cut.shaded_parts.has(removal.part) {
+    var ends = if is_outlined and cut.shading_parts.has(removal.part) {
       shading_ends(removal.part, cut.spots, lineup)
     } else if visible.is_empty() {
-      hidden_ends(removal.part, lineup)
+      blocked_ends(removal.part, lineup)
     } else {
       visible
     }
@@ -206,18 +206,15 @@ fn Choices.outline_ends(
 
   rows = rows_of(band, picture.height)
   var ends = List<(PartId, End)>(), lines = Grid.filled(picture.width, rows.end - rows.start, 0)
-  for part, figure in lineup.figures {
-    if cut.roles[part] is not :outlined or figure.rows.overlap(rows).is_empty() { continue }
-    outline.trace(figure, lineup.camera, rows, (column, row, line, nearness) => {
-      spot = cut.spots.at(column, row)
-      is_drawn = spot.trace is :line | :crossed and (line is :border or nearness > spot.nearness)
-      if not is_drawn or picture.at(column, row) == paint.ink { return }
+  tracer = Tracer { figures: lineup.figures, roles: cut.roles, camera: lineup.camera }
+  tracer.each_line(rows, (part, column, row, line, nearness) => {
+    spot = cut.spots.at(column, row)
+    if not tracing.is_drawn(line, nearness, spot) or picture.at(column, row) == paint.ink { return }
 
-      is_doubtful = spot.shows(spot.part) and @wants(spot.part)
-      ends.push((u32(part), End { column, row, cost: if is_doubtful { doubtful_cost } else { 0 } }))
-      lines.set(column, row - rows.start, lines.at(column, row - rows.start) + 1)
-    })
-  }
+    is_doubtful = spot.shows(spot.part) and @wants(spot.part)
+    ends.push((part, End { column, row, cost: if is_doubtful { doubtful_cost } else { 0 } }))
+    lines.set(column, row - rows.start, lines.at(column, row - rows.start) + 1)
+  })
 
   for edit found in ends {
     if lines.at(found.1.column, found.1.row - rows.start) > 1 { found.1.cost = unclear_cost }
@@ -228,7 +225,7 @@ fn Choices.outline_ends(
 
 // A part's shading is the pixels that it hides. Another part's border may cross it.
 fn shading_ends(part: PartId, spots: Grid<Spot>, lineup: Lineup) -> List<End> {
-  hidden_ends(part, lineup).map(end => {
+  blocked_ends(part, lineup).map(end => {
     if spots.at(end.column, end.row).trace is :crossed {
       End { ..end, cost: unclear_cost }
     } else {
@@ -237,8 +234,12 @@ fn shading_ends(part: PartId, spots: Grid<Spot>, lineup: Lineup) -> List<End> {
   })
 }
 
-// A few of the chosen part's pixels that this part hides. Those toward their middle cost less.
-fn hidden_ends(part: PartId, lineup: Lineup) -> List<End> {
+// This many give the layout a choice, without its trying every pixel.
+const most_blocked_ends = 16
+
+// A few of the chosen part's pixels that this part hides, which is where a dashed line ends, and
+// where the part's shading is. Those toward their middle cost less.
+fn blocked_ends(part: PartId, lineup: Lineup) -> List<End> {
   var all = List<End>()
   lineup.figures[part].each_span(lineup.figures[lineup.chosen].rows, (span, _) => {
     depth =
@@ -255,7 +256,7 @@ fn hidden_ends(part: PartId, lineup: Lineup) -> List<End> {
   })
 
   (column, row) = (all.sum(end => end.column) / all.size, all.sum(end => end.row) / all.size)
-  count = min(all.size, directions)
+  count = min(all.size, most_blocked_ends)
   List.filled_by(count, at => {
     end = all[(2 * at + 1) * all.size / (2 * count)]
     distance = (end.column - column).abs() + (end.row - row).abs()

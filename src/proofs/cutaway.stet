@@ -84,11 +84,6 @@ proof fn all_parts_make_it_right(scene: Scene, pixel: Pixel, spot: Spot, at: Int
   claim scene.is_right(spot, at)
 }
 
-spec fn are_same_but_traced(after: [Spot], before: [Spot]) -> Bool {
-  after.size == before.size
-    and every at, spot in after { identical(spot, Spot { ..before[at], trace: spot.trace }) }
-}
-
 proof fn silhouette_shows(scene: Scene, spot: Spot, at: Int) {
   require 0 <= at < scene.funnel.cells.size, scene.is_right(spot, at)
   claim not spot.is_lost_by(scene.chosen)
