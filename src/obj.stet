@@ -15,55 +15,72 @@ type Model {
 
 // Faces that nothing names belong to a part called `file_name`.
 pub fn read_parts(text: [u8], file_name: Str) -> List<Part> {
-  model = read_model(text) catch BadFile.at_line(line, :bad_point) {
-    fail BadFile.at_line(line, if is_cut_short(text) { :cut_point } else { :bad_point })
-  }
-
-  if model.triangles.is_empty() { fail BadFile.no_faces }
-  if is_cut_short(text) { fail BadFile.cut_short }
+  model = read_model(text)
   groups = model.triangles_by_part(file_name).entry_list()
   parallel.map(groups, group => reading.closed_part(group.key, model.points, group.value))
 }
 
-const wrappable = ["v", "f"]
+// A `line` is any statement that uses points and has no surface. A `foreign` one is a free-form
+// surface or another file's contents, which would be missing from the picture.
+type Kind = point | face | object | group | line | foreign | other
 
-// Whether there are faces, but nothing that could use a point comes after the last one.
-fn is_cut_short(text: [u8]) -> Bool {
-  var has_faces = false, ends_in_points = false
-  reading.each_statement(text, wrappable, (edit words) => {
-    keyword = words.next()
-    if keyword == "v" {
-      ends_in_points = true
-    } else if keyword == "f" {
-      (has_faces, ends_in_points) = (true, false)
-    } else if keyword == "l" or keyword == "p" or keyword == "curv" {
-      ends_in_points = false
-    }
-  })
+table kind_of(keyword: [u8]) -> Kind {
+  "v"                  => :point
+  "f"                  => :face
+  "o"                  => :object
+  "g"                  => :group
+  "l" or "p" or "curv" => :line
+  "surf" or "call"     => :foreign
+  else                 => :other
+}
 
-  has_faces and ends_in_points
+// How the file would end if it stopped here. It's cut short if it has faces, but nothing that could
+// use a point comes after the last one.
+type Ending = before_faces | whole | cut_short
+
+table ending_after(ending: Ending, kind: Kind) -> Ending {
+  _          | :face  => :whole
+  :whole     | :point => :cut_short
+  :cut_short | :line  => :whole
+  _          | _      => ending
 }
 
 fn read_model(text: [u8]) -> Model {
-  var model = Model {}, face = List<u32>()
-  reading.each_statement(text, wrappable, (edit words) => {
-    keyword = words.next()
-    if keyword == "v" {
-      model.points.push(words.next_point() else fail Fault.bad_point)
-    } else if keyword == "f" {
-      read_face(edit words, model.points.size, edit face)
-      polygon.triangulate(model.points, face, edit model.triangles) catch _ {
-        fail Fault.tangled_face
+  var model = Model {}, face = List<u32>(), ending = Ending.before_faces
+  var bad_point_line: Int? = none
+  reading.each_statement(text, wrappable: ["v", "f"], (line_number, edit words) => {
+    kind = kind_of(words.next())
+    ending = ending_after(ending, kind)
+
+    // A cut often falls in the middle of a point. So after a bad one, the rest of the file is
+    // skimmed to see how it ends.
+    if bad_point_line is not none { return }
+
+    match kind {
+      :point => if words.next_point() is some(point) {
+        model.points.push(point)
+      } else {
+        bad_point_line = line_number
       }
-    } else if keyword == "o" or keyword == "g" {
-      name = words.rest.trim().utf8() else fail Fault.bad_name
-      model.headings.push(Heading { is_object: keyword == "o", name, start: model.triangles.size })
-    } else if keyword == "surf" or keyword == "call" {
-      // A free-form surface, or another file's contents, would be missing from the picture.
-      fail Fault.not_faces
+      :face => {
+        read_face(edit words, model.points.size, edit face)
+        polygon.triangulate(model.points, face, edit model.triangles) catch _ {
+          fail Fault.tangled_face
+        }
+      }
+      :object | :group => {
+        name = words.rest.trim().utf8() else fail Fault.bad_name
+        start = model.triangles.size
+        model.headings.push(Heading { is_object: kind is :object, name, start })
+      }
+      :foreign => fail Fault.not_faces
+      :line | :other => {}
     }
   })
 
+  if bad_point_line is none and model.triangles.is_empty() { fail BadFile.no_faces }
+  if ending is :cut_short { fail BadFile.cut_short(bad_point_line) }
+  if bad_point_line is some(number) { fail BadFile.at_line(number, :bad_point) }
   model
 }
 

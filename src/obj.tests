@@ -76,7 +76,7 @@ table Gap   | text: Str {
 }
 
 // None of these carries a statement on to the line after it.
-table Ending   | text: Str {
+table LineEnd  | text: Str {
   plain        | "\n"
   crlf         | "\r\n"
   comment      | " # C:\\\n"
@@ -88,7 +88,7 @@ table Ending   | text: Str {
   bare_line    | "\n\\\n"
 }
 
-data Layout { gaps: [Gap; 3], ending: Ending }
+data Layout { gaps: [Gap; 3], ending: LineEnd }
 
 // The solid, as an object, with each statement laid out in its own way.
 fn laid_out(layouts: [Layout; 8]) -> Text {
@@ -112,7 +112,7 @@ test "a fault is at the line where its statement began" (layouts: [Layout; 8], g
   line = before.count("\n") + 1
   bad_point = "{before}v 1{gap.text}2\n3"
   expect read_parts("{bad_point}\n{half}", "file") fails BadFile.at_line(line, :bad_point)
-  expect read_parts(bad_point, "file") fails BadFile.at_line(line, :cut_point)
+  expect read_parts(bad_point, "file") fails BadFile.cut_short(some(line))
   expect read_parts("{before}f 1 2{gap.text}9", "file") fails BadFile.at_line(line, :bad_face)
 }
 
@@ -171,6 +171,13 @@ test "a file is cut short just if nothing that uses points follows its last one"
   } else {
     expect summary(text).starts_with("file=")
   }
+}
+
+test "a bad point is the fault that's reported, and the file's ending only adds to it" {
+  bad_point = "line 2: a point needs three numbers between -1e38 and 1e38"
+  start = "v 0 0 0\nv 1\nv x\nf 1 2 9\nsurf\n"
+  expect summary(start) == bad_point
+  expect summary("{start}v 0 0 0\n") == "{bad_point}, and the file seems cut short"
 }
 
 test "damaged text is read or refused, without a panic" (changes: List<(u8, u8)>, size: u8) {

@@ -4,7 +4,6 @@ import ./mesh { Mesh, Part, Point, Triangle, is_coordinate }
 
 pub table Fault | message: Str {
   bad_point     | "a point needs three numbers between -1e38 and 1e38"
-  cut_point     | "a point needs three numbers between -1e38 and 1e38, and the file seems cut short"
   bad_face      | "a face needs three or more of the points above it"
   tangled_face  | "the face crosses itself"
   not_faces     | "only faces can be drawn, so export it as one file of polygons"
@@ -16,7 +15,7 @@ pub type BadFile =
   | at_line(Int, Fault)
   | open_part(name: Text, from: Point, to: Point)
   | no_faces
-  | cut_short
+  | cut_short(bad_point_line: Int?)
   | not_stl
 
 pub fn BadFile.message(self) -> Text {
@@ -27,7 +26,10 @@ pub fn BadFile.message(self) -> Text {
       "{name} isn't closed: there's a hole or a flipped face at the edge {edge}"
     }
     :not_stl => "it's damaged or cut short, or isn't STL"
-    :cut_short => "it's cut short, since no face follows its last point"
+    :cut_short(some(number)) => {
+      "{BadFile.at_line(number, :bad_point).message()}, and the file seems cut short"
+    }
+    :cut_short(none) => "it's cut short, since no face follows its last point"
     :no_faces => "there are no faces in it"
   }
 }
@@ -62,9 +64,14 @@ pub fn coordinate(word: [u8]) -> F64? {
   if is_coordinate(number) { number } else { none }
 }
 
-// Calls `read_statement` for each statement, and adds the number of its first line to a Fault that
-// it fails with. A statement is one line, unless its keyword is one of `wrappable`.
-pub fn each_statement(text: [u8], wrappable: [Str], read_statement: fn(edit Words) fails Fault) {
+// Calls `read_statement` with the number of each statement's first line, and its words. That number
+// is added to a Fault that it fails with. A statement is one line, unless its keyword is one of
+// `wrappable`.
+pub fn each_statement(
+  text: [u8],
+  wrappable: [Str],
+  read_statement: fn(Int, edit Words) fails Fault,
+) {
   var lines = (text.strip_prefix("\u{feff}") else text).split('\n'), number = 0, joined = List<u8>()
   while lines.next() is some(first_line) {
     number += 1
@@ -83,7 +90,9 @@ pub fn each_statement(text: [u8], wrappable: [Str], read_statement: fn(edit Word
     }
 
     var words = Words { rest: if joined.is_empty() { line } else { joined } }
-    read_statement(edit words) catch fault { fail BadFile.at_line(first_number, fault) }
+    read_statement(first_number, edit words) catch fault {
+      fail BadFile.at_line(first_number, fault)
+    }
   }
 }
 

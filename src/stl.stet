@@ -42,7 +42,7 @@ fn number_at(record: [u8], at: Int) -> F64 {
 
 fn text_corners(text: [u8]) -> List<Point> {
   var points = List<Point>(), corners = 0, is_ended = false
-  reading.each_statement(text, wrappable: [], (edit words) => {
+  reading.each_statement(text, wrappable: [], (_, edit words) => {
     keyword = words.next()
     if keyword.equals_no_case_ascii("vertex") {
       points.push(words.next_point() else fail Fault.bad_point)
