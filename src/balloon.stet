@@ -73,7 +73,7 @@ const white = Color { red: 255, green: 255, blue: 255 }
 // A line is this color where it crosses the chosen part.
 const dark_amber = Color { red: 96, green: 48, blue: 0 }
 
-spec fn is_amber_on_chosen(picture: Grid<Color>, spots: Grid<Spot>) -> Bool {
+pub spec fn is_amber_on_chosen(picture: Grid<Color>, spots: Grid<Spot>) -> Bool {
   picture.width == spots.width
     and picture.height == spots.height
     and every at, spot in spots.cells {

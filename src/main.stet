@@ -5,17 +5,18 @@ import system
 import vectors { vec3 }
 import ./balloon
 import ./camera { Camera, FieldOfView, View }
-import ./cutaway
+import ./cutaway { Cutaway }
 import ./funnel { Taper }
+import ./grid { Grid }
 import ./layout
 import ./lineup { Lineup }
 import ./losses
 import ./machine { Machine, RepeatedName }
-import ./mesh { Point }
+import ./mesh { Part, Point }
 import ./paint
 import ./pixel { PartId }
-import ./png
-import ./projection
+import ./png { Color }
+import ./projection { Unseen }
 import ./raster { Side }
 import ./reading { BadFile, coordinate }
 import ./steps
@@ -27,7 +28,7 @@ data Options {
   find: Text,  // the part to show
   eye: Triple,  // where the viewer is
   out: cli.File,  // where to write the picture, as a PNG
-  uncuttable: List<Text>,  // never cut this part (may be repeated)
+  uncuttable: List<Text>,  // never cut this part
   without: List<Text>,  // leave out the parts whose names match, where * is any text
   list_hidden: Bool,  // also list the parts that are cut or outlined behind others
   steps: Bool,  // also say what has to come off, in order, and number it in the picture
@@ -96,66 +97,125 @@ fn find_part(machine: Machine, name: Str) -> PartId {
     else fail Failure.cannot_draw("no part is named {name}. Try {machine.suggest(name)}")
 }
 
-fn read_remaining(options: Options) -> Machine {
+// The machine that remains, and the parts of it that the options name.
+data Job { machine: Machine, chosen: PartId, uncuttable: List<PartId> }
+
+fn read_job(options: Options) -> Job {
+  claim if succeeds { result.machine.find(options.find) == result.chosen }
+
   var machine = read_machine(options.meshes)
   chosen = find_part(machine, options.find)
   machine.leave_out(options.without, chosen) catch e {
     fail Failure.cannot_draw("no part matches --without '{e.pattern}'")
   }
 
-  machine
+  uncuttable = options.uncuttable.map(name => find_part(machine, name))
+  Job { machine, chosen, uncuttable }
 }
 
-// `unnumbered` counts the parts in the way whose balloons there was no room for. The steps are
-// partial if some of the chosen part is out of the picture.
-data Drawing { picture: List<u8>, list: Text, unnumbered: Int, are_steps_partial: Bool }
-
-fn draw(machine: Machine, options: Options) -> Drawing {
-  // The picture is amber at just the pixels of the silhouette of the part that was asked for.
-  claim before png.encode(picture) {
-    any Camera.new(_) returned camera {
-      machine.find(options.find) is some(asked) and every at, color in picture.cells {
-        paint.is_amber(color) == projection.is_on_silhouette(machine.parts, asked, camera, at)
-      }
-    }
-  }
-
-  chosen = find_part(machine, options.find)
-  uncuttable = options.uncuttable.map(name => find_part(machine, name))
-  center = machine.parts[chosen].mesh.center() else panic("a part that was read has a face")
-  camera = Camera.new(View {
+fn view_of(job: Job, options: Options) -> View {
+  center = job.machine.parts[job.chosen].mesh.center() else panic("a part that was read has a face")
+  View {
     eye: options.eye.point,
     look_at: options.look_at?.point else center,
     up: options.up.point,
     field_of_view: options.fov,
     width: options.width,
     height: options.height,
-  }) catch problem {
-    fail Failure.cannot_draw(problem.message)
+  }
+}
+
+fn unseen_message(problem: Unseen, chosen_name: Str) -> Text {
+  match problem {
+    :out_of_view => "{chosen_name} covers no pixel of the picture from this viewpoint"
+    :eye_touches(name) => "the eye is inside {name}, or right against it"
+  }
+}
+
+// What's printed: `text` on standard output, and then each warning on standard error.
+data Report { text: Text, warnings: List<Text> = [] }
+
+// Returns the PNG, and what's to be printed.
+fn draw(job: Job, options: Options) -> (List<u8>, Report) {
+  proved require job.machine.find(options.find) == job.chosen
+
+  // The picture is amber at just the pixels of the silhouette of the part that was asked for.
+  claim before png.encode(picture) {
+    any Camera.new(_) returned camera {
+      job.machine.find(options.find) is some(asked) and every at, color in picture.cells {
+        paint.is_amber(color) == projection.is_on_silhouette(job.machine.parts, asked, camera, at)
+      }
+    }
   }
 
-  cut = cutaway.render(machine.parts, chosen, uncuttable, camera, options.taper) catch problem {
-    fail Failure.cannot_draw(match problem {
-      :out_of_view => "{options.find} covers no pixel of the picture from this viewpoint"
-      :eye_touches(name) => "the eye is inside {name}, or right against it"
-    })
+  parts = job.machine.parts
+  camera = Camera.new(view_of(job, options)) catch e { fail Failure.cannot_draw(e.message) }
+  cut = cutaway.render(parts, job.chosen, job.uncuttable, camera, options.taper) catch problem {
+    fail Failure.cannot_draw(unseen_message(problem, options.find))
   }
 
   var picture = paint.paint(cut.spots, camera.focal_length)
-  var list = losses.report(cut, machine.parts, options.list_hidden), unnumbered = 0
-  if options.steps {
-    lineup = Lineup.new(machine.parts, chosen, camera) catch _ { panic("this view was just drawn") }
-    plan = steps.plan(lineup)
-    list.add(steps.report(plan, machine.parts, chosen))
+  var report = Report { text: losses.report(cut, parts, options.list_hidden) }
+  if options.steps { add_steps(edit picture, edit report, job, cut, camera) }
+  (png.encode(picture), report)
+}
 
-    balloons = layout.place(targets.find(plan.removals, cut, picture, lineup), cut.spots)
-    balloon.draw(edit picture, balloons, cut.spots)
-    unnumbered = plan.removals.size - balloons.size
+// Adds what has to come off: the balloons, the steps' lines and any warnings about them.
+fn add_steps(
+  edit picture: Grid<Color>,
+  edit report: Report,
+  job: Job,
+  cut: Cutaway,
+  camera: Camera,
+) {
+  proved require balloon.is_amber_on_chosen(picture, cut.spots)
+  claim balloon.is_amber_on_chosen(picture, cut.spots)
+
+  // This projects the machine a second time. `render` frees its own figures when it returns, so
+  // that a run without --steps doesn't hold them while it paints and encodes the picture.
+  parts = job.machine.parts
+  lineup = Lineup.new(parts, job.chosen, camera) catch _ { panic("this view was just drawn") }
+  plan = steps.plan(lineup)
+  report.text.add(steps.report(plan, parts, job.chosen))
+
+  balloons = layout.place(targets.find(plan.removals, cut, picture, lineup), cut.spots)
+  balloon.draw(edit picture, balloons, cut.spots)
+  report.warnings += step_warnings(parts[job.chosen], camera, plan.removals.size - balloons.size)
+}
+
+// `unnumbered` counts the parts in the way whose balloons there was no room for.
+fn step_warnings(chosen: Part, camera: Camera, unnumbered: Int) -> List<Text> {
+  var warnings = List<Text>()
+  if not chosen.mesh.points.all(point => camera.takes_in(point)) {
+    name = system.unquoted_line(chosen.name)
+    warnings.push("{name} runs out of the picture, so the steps count only what's in it")
   }
 
-  are_steps_partial =
-    options.steps and not machine.parts[chosen].mesh.points.all(point => camera.takes_in(point))
-  Drawing { picture: png.encode(picture), list, unnumbered, are_steps_partial }
+  if unnumbered > 0 {
+    parts_have = if unnumbered == 1 { "part has" } else { "parts have" }
+    warnings.push("{unnumbered} {parts_have} no balloon, for lack of room")
+  }
+
+  warnings
+}
+
+// If the picture's name is forgotten, a shell turns `-o *.stl` into a mesh that isn't an input.
+fn refuse_mesh_name(name: Str) {
+  if name.lower_ascii().ends_with(".obj") or name.lower_ascii().ends_with(".stl") {
+    fail Failure.cannot_start("the picture can't be named {name}, since it could overwrite a mesh")
+  }
+}
+
+fn refuse_input(out: cli.File, meshes: [cli.File]) {
+  for file in meshes {
+    is_input = io.is_same_file(file.path(), out.path()) catch e {
+      fail Failure.cannot_start(e.unquoted())
+    }
+
+    if is_input {
+      fail Failure.cannot_start("the picture would overwrite {file.text()}")
+    }
+  }
 }
 
 fn run(options: Options) {
@@ -176,40 +236,18 @@ fn run(options: Options) {
       and not options.out.text().lower_ascii().ends_with(".stl")
   }
 
-  // If the picture's name is forgotten, a shell turns `-o *.stl` into a mesh that isn't an input.
-  name = options.out.text()
-  if name.lower_ascii().ends_with(".obj") or name.lower_ascii().ends_with(".stl") {
-    fail Failure.cannot_start("the picture can't be named {name}, since it could overwrite a mesh")
-  }
-
-  for file in options.meshes {
-    is_input = io.is_same_file(file.path(), options.out.path()) catch e {
-      fail Failure.cannot_start(e.unquoted())
-    }
-
-    if is_input {
-      fail Failure.cannot_start("the picture would overwrite {file.text()}")
-    }
-  }
-
-  drawing = draw(read_remaining(options), options)
-  io.save_or_print(options.out.path(), add => add(drawing.picture)) catch e {
+  refuse_mesh_name(options.out.text())
+  refuse_input(options.out, options.meshes)
+  (picture, report) = draw(read_job(options), options)
+  io.save_or_print(options.out.path(), add => add(picture)) catch e {
     fail Failure.cannot_write("the picture wasn't written: {e.unquoted()}")
   }
 
-  io.with_stdout(add => add(drawing.list)) catch e {
+  io.with_stdout(add => add(report.text)) catch e {
     fail Failure.cannot_write("the list is incomplete: {e.text()}")
   }
 
-  if drawing.are_steps_partial {
-    part = system.unquoted_line(options.find)
-    io.print_error("cutaway: {part} runs out of the picture, so the steps count only what's in it")
-  }
-
-  if drawing.unnumbered > 0 {
-    parts_have = if drawing.unnumbered == 1 { "part has" } else { "parts have" }
-    io.print_error("cutaway: {drawing.unnumbered} {parts_have} no balloon, for lack of room")
-  }
+  for warning in report.warnings { io.print_error("cutaway: {warning}") }
 }
 
 // Prints the message on standard error, with any control characters escaped, and returns the code.

@@ -718,7 +718,8 @@ test "a wrong option is refused" with scenarios {
       expect run_command("valve.obj --find valve -o a.png --eye {wrong}").exit_code == 2
     }
 
-    expect run_command("--help").stdout.contains("usage")
+    help = run_command("--help").stdout
+    expect help.contains("usage") and help.lines().all(line => line.count("repeated") <= 1)
   })
 }
 
