@@ -2,18 +2,17 @@ import random
 import ./camera { Camera, View }
 import ./mesh { Mesh, Part }
 import ./projection
-import ./shapes { box, box_corners, box_triangles, point, straight_view }
+import ./shapes { box, box_corners, box_triangles, point, slab, straight_view, two_boxes }
 import ./step_model { closure }
-
-// It covers the middle 6 by 6 pixels.
-fn valve() -> Part { box("valve", point(-3.0, -3.0, 10.0), point(3.0, 3.0, 11.0)) }
 
 fn sheet(near: F64) -> Part {
   box("sheet", point(-9.0, -9.0, near), point(9.0, 9.0, near + 0.5))
 }
 
+// The valve covers the middle 6 by 6 pixels.
 fn covers_of(others: [Part]) -> Covers {
-  lineup = Lineup.new([valve()] + others, 0, Camera.new(straight_view()))
+  parts = [slab("valve", 3.0, 3.0, 10.0, 11.0)] + others
+  lineup = Lineup.new(parts, 0, Camera.new(straight_view()))
   find(lineup, lineup.in_the_way())
 }
 
@@ -36,10 +35,11 @@ test "only the nearest surfaces count, so a part doesn't cover one that it's ins
 
 test "parts that overlap only beside the chosen one don't cover each other" {
   left = box("left", point(-4.0, -4.0, 5.0), point(-0.5, 4.0, 5.001))
-  points = box_corners(point(0.6, -1.8, 6.0), point(1.8, 1.8, 6.001))
-    + box_corners(point(-5.0, 3.0, 6.0), point(5.0, 4.0, 6.001))
-  triangles = box_triangles + box_triangles.map(t => [t[0] + 8, t[1] + 8, t[2] + 8])
-  hook = Part { name: "hook", mesh: Mesh.new(points, triangles) }
+  hook = two_boxes(
+    "hook",
+    (point(0.6, -1.8, 6.0), point(1.8, 1.8, 6.001)),
+    (point(-5.0, 3.0, 6.0), point(5.0, 4.0, 6.001)),
+  )
   expect covers_of([left, hook]) == Covers { hidden: [12, 12], covered: [[], []] }
 }
 

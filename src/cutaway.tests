@@ -5,12 +5,9 @@ import ./lineup { Lineup }
 import ./losses
 import ./mesh { Mesh, Point }
 import ./ray_model { Answer, Answers, Block, Form, Seen }
-import ./shapes { as_lines, as_part, box, box_corners, box_triangles, point, straight_view }
+import ./shapes { as_lines, as_part, box, point, straight_view, two_boxes, valve }
 import ./step_model
 import ./steps
-
-// It covers the middle 4 by 4 pixels.
-fn valve() -> Part { box("valve", point(-2.0, -2.0, 10.0), point(2.0, 2.0, 11.0)) }
 
 fn panel(near: F64, far: F64) -> Part {
   box("panel", point(-50.0, -50.0, near), point(50.0, 50.0, far))
@@ -55,14 +52,15 @@ test "a wall faces the viewer and the middle of the window" {
 }
 
 test "a part made of overlapping shells, or turned inside out, is capped as one solid" {
-  points = box_corners(point(-50.0, -50.0, 6.0), point(50.0, 50.0, 7.5))
-    + box_corners(point(-50.0, -50.0, 6.5), point(50.0, 50.0, 8.0))
-  var triangles = box_triangles + box_triangles.map(t => [t[0] + 8, t[1] + 8, t[2] + 8])
+  var shells = two_boxes(
+    "shells",
+    (point(-50.0, -50.0, 6.0), point(50.0, 50.0, 7.5)),
+    (point(-50.0, -50.0, 6.5), point(50.0, 50.0, 8.0)),
+  )
   if each(false, true) {
-    for edit triangle in triangles { triangle.swap(0, 1) }
+    shells.mesh = Mesh.new(shells.mesh.points, shells.mesh.triangles.map(t => [t[1], t[0], t[2]]))
   }
 
-  shells = Part { name: "shells", mesh: Mesh.new(points, triangles) }
   expect middle_row(cut([valve(), shells])) == "1111111////..####..////1111111"
 }
 
@@ -104,10 +102,11 @@ test "an uncuttable part in the way is an outline, even behind another one" {
 }
 
 test "a solid part hides an outlined part's inner lines, but not its border" {
-  points = box_corners(point(-10.8, -1.8, 9.0), point(0.9, 1.8, 9.1))
-    + box_corners(point(-8.1, -0.81, 8.1), point(-6.48, 0.81, 8.101))
-  triangles = box_triangles + box_triangles.map(t => [t[0] + 8, t[1] + 8, t[2] + 8])
-  rod = Part { name: "rod with a tag", mesh: Mesh.new(points, triangles) }
+  rod = two_boxes(
+    "rod with a tag",
+    (point(-10.8, -1.8, 9.0), point(0.9, 1.8, 9.1)),
+    (point(-8.1, -0.81, 8.1), point(-6.48, 0.81, 8.101)),
+  )
   camera = Camera.new(View { ..straight_view(), width: 300, height: 200 })
   expect traced_columns(render([valve(), rod], 0, [1], camera, 45.0)) == [30, 50, 69, 159]
   covered = render([valve(), rod, panel(6.0, 8.0)], 0, [1], camera, 45.0)
@@ -187,9 +186,7 @@ test "however small an outlined part is, it leaves a mark, even beside another's
 
 // A box with a pin on it, which is one unit wide and has its lowest corner at `pin`.
 fn pinned(name: Str, low: Point, high: Point, pin: Point) -> Part {
-  points = box_corners(low, high) + box_corners(pin, pin + point(1.0, 1.0, 0.25))
-  triangles = box_triangles + box_triangles.map(t => [t[0] + 8, t[1] + 8, t[2] + 8])
-  Part { name, mesh: Mesh.new(points, triangles) }
+  two_boxes(name, (low, high), (pin, pin + point(1.0, 1.0, 0.25)))
 }
 
 test "an uncuttable panel that fills the view is outlined along the picture's edge" {

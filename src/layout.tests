@@ -5,7 +5,7 @@ import ./lineup { Lineup }
 import ./mesh { Part }
 import ./paint
 import ./projection
-import ./shapes { box, point, straight_view }
+import ./shapes { box, point, straight_view, valve }
 import ./steps
 import ./targets { End }
 
@@ -139,8 +139,7 @@ fn check_end(balloon: Balloon, cut: Cutaway, lineup: Lineup) {
 
 test "on random machines, balloons keep apart and point at their own parts" {
   var rng = random.new(each(0..60))
-  valve = box("valve", point(-2.0, -2.0, 10.0), point(2.0, 2.0, 11.0))
-  parts = [valve] + List.filled_by(8, _ => random_box(edit rng))
+  parts = [valve()] + List.filled_by(8, _ => random_box(edit rng))
   uncuttable = List.filled_by(rng.below(4), _ => u32(1 + rng.below(8)))
   (width, height) = (20 + rng.below(100), 20 + rng.below(70))
   camera = Camera.new(View { ..straight_view(), width, height })

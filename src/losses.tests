@@ -1,9 +1,9 @@
 import ./camera { Camera }
 import ./cutaway
-import ./shapes { box, point, straight_view }
+import ./shapes { box, point, straight_view, valve }
 
 fn list_for(others: [Part], uncuttable: [u32] = [], with_hidden: Bool = false) -> Text {
-  parts = [box("valve", point(-2.0, -2.0, 10.0), point(2.0, 2.0, 11.0))] + others
+  parts = [valve()] + others
   report(
     cutaway.render(parts, 0, uncuttable, Camera.new(straight_view()), 45.0),
     parts,

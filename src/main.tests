@@ -5,15 +5,11 @@ import server/scenarios {
 }
 import ./mesh { Part }
 import ./png_reader
-import ./shapes { as_obj, box, outline_of, point, straight_view }
-
-fn valve() -> Text {
-  as_obj([box("valve", point(-2.0, -2.0, 10.0), point(2.0, 2.0, 11.0))])
-}
+import ./shapes { as_obj, as_stl, box, outline_of, point, slab, straight_view, valve }
 
 fn with_tool(scene: fn()) {
   lid = as_obj([box("lid", point(-2.0, -2.0, 5.0), point(2.0, 2.0, 5.5))])
-  inside = valve()
+  inside = as_obj([valve()])
   scenarios.run(
     main,
     autostart: false,
@@ -122,11 +118,6 @@ test "any part can be the one to find, and any others uncuttable" with scenarios
   })
 }
 
-// A box that's centered on the line of sight, and reaches `across` and `down` from it.
-fn slab(name: Str, across: F64, down: F64, near: F64, far: F64) -> Part {
-  box(name, point(-across, -down, near), point(across, down, far))
-}
-
 fn list_for(parts: [Part], options: Str) -> Text {
   write_file("machine.obj", as_obj(parts))
   ran = run_command("machine.obj --find valve {options} --eye 0,0,0 {lens} -o a.png")
@@ -136,7 +127,7 @@ fn list_for(parts: [Part], options: Str) -> Text {
 
 test "a part that's cut behind an outline is listed, unless a solid part hides it" with scenarios {
   with_tool(() => {
-    inside = slab("valve", 2.0, 2.0, 10.0, 11.0)
+    inside = valve()
     (hood, shield) = (slab("hood", 3.2, 3.2, 4.0, 4.5), slab("shield", 3.0, 3.0, 6.0, 6.5))
     expect list_for([inside, hood, shield], "--uncuttable hood")
       == "outlined\t256\thood\ncut\t80\tshield\n"
@@ -367,7 +358,7 @@ test "the warning comes just with --steps, and just if a corner is out of the pi
   low = point(F64(rng.below(21) - 11), F64(rng.below(15) - 8), [-6.0, 4.0, 6.0, 8.0][rng.below(4)])
   piece = box("valve", low, low + 2.0)
   is_out = piece.mesh.points.any(at => at.x.abs() > 1.5 * at.z or at.y.abs() > at.z)
-  parts = [slab("floor", 90.0, 90.0, 30.0, 31.0), piece, slab("valve", 2.0, 2.0, 10.0, 11.0)]
+  parts = [slab("floor", 90.0, 90.0, 30.0, 31.0), piece, valve()]
   with_tool(() => {
     write_file("machine.obj", as_obj(parts) + "v 0 0 -9\np -1\n")
     command = "machine.obj --find valve --eye 0,0,0 {lens} --look-at 0,0,1 -o a.png"
@@ -551,7 +542,7 @@ test "the parts that remain keep their colors and hatching" with scenarios {
   with_tool(() => {
     // The shim is wholly cut away, so the picture is the same with it or without it.
     (shim, block) = (slab("shim", 0.5, 0.5, 4.0, 4.1), slab("block", 7.0, 5.0, 6.0, 20.0))
-    inside = slab("valve", 2.0, 2.0, 10.0, 11.0)
+    inside = valve()
     picture = outcome([shim, block, inside], "--without shim").1
     expect picture == outcome([shim, block, inside], "").1
     expect picture != outcome([block, inside], "").1
@@ -577,7 +568,7 @@ test "leaving parts out is like deleting them, or moving them out of sight" with
     listed.add(" --uncuttable {part.name}")
   }
 
-  parts.push(slab("valve", 2.0, 2.0, 10.0, 11.0))
+  parts.push(valve())
   rng.shuffle(edit parts)
   deleted = parts.filter(part => not part.name.starts_with("off"))
   moved = parts.map(part => {
@@ -734,12 +725,12 @@ test "a file that can't be read or written is reported, with no list" with scena
 test "the picture never overwrites a mesh" with scenarios {
   with_tool(() => {
     expect run_command("{usual} -o ./valve.obj") == named_as_mesh("./valve.obj")
-    expect read_file("valve.obj") == valve()
+    expect read_file("valve.obj") == as_obj([valve()])
 
-    write_file("valve.txt", valve())
+    write_file("valve.txt", as_obj([valve()]))
     expect run_command("valve.txt lid.obj --find valve --eye 0,0,0 {lens} -o ./valve.txt")
       == refusal(2, "the picture would overwrite valve.txt")
-    expect read_file("valve.txt") == valve()
+    expect read_file("valve.txt") == as_obj([valve()])
   })
 }
 
@@ -755,30 +746,15 @@ test "it doesn't overwrite a later mesh either" with scenarios {
   })
 }
 
-// A part as a text STL.
-fn as_stl(part: Part) -> Text {
-  var text = "solid\n"
-  for triangle in part.mesh.triangles {
-    text.add("facet normal 0 0 0\nouter loop\n")
-    for at in triangle.map(index => part.mesh.points[index]) {
-      text.add("vertex {at.x} {at.y} {at.z}\n")
-    }
-
-    text.add("endloop\nendfacet\n")
-  }
-
-  text + "endsolid\n"
-}
-
 fn named_as_mesh(name: Str) -> CommandResult {
   refusal(2, "the picture can't be named {name}, since it could overwrite a mesh")
 }
 
 test "a mesh that the shell put after -o is left alone" with scenarios {
   with_tool(() => {
-    hood = as_stl(slab("hood", 2.5, 2.0, 5.0, 5.5))
+    hood = as_stl(slab("hood", 2.5, 2.0, 5.0, 5.5).mesh)
     write_file("hood.stl", hood)
-    write_file("valve.stl", as_stl(slab("valve", 3.0, 2.0, 10.0, 12.0)))
+    write_file("valve.stl", as_stl(slab("valve", 3.0, 2.0, 10.0, 12.0).mesh))
     options = "--find valve --eye 0,0,0 {lens}"
     expect run_command("{options} -o hood.stl valve.stl") == named_as_mesh("hood.stl")
     expect read_file("hood.stl") == hood
@@ -909,7 +885,7 @@ test "an eye that's inside another part is refused with that part's name" with s
 // Each command has one fault fewer than the one before it.
 test "of several faults, the one that's met first is reported" with scenarios {
   with_tool(() => {
-    write_file("valve.txt", valve())
+    write_file("valve.txt", as_obj([valve()]))
     (pattern, spared, view) =
       ("--without nut-*", "--uncuttable hose", "--eye 0,0,0 --look-at 0,0,0")
     names = "--find VAL {pattern} {spared} {view}"

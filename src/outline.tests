@@ -1,6 +1,6 @@
 import ./camera { Camera, View }
 import ./mesh { Mesh }
-import ./shapes { as_lines, box, box_corners, box_triangles, point, straight_view }
+import ./shapes { as_lines, box, point, straight_view, two_boxes }
 
 // Traces the top 10 rows in two bands, which meet at row `seam`.
 fn traced(mesh: Mesh, seam: Int) -> Text {
@@ -32,10 +32,12 @@ test "creases are traced both ways, wherever the bands meet" {
 }
 
 test "a part is traced where it passes in front of itself, and along the picture's edge" {
-  points = box_corners(point(-2.0, -2.8, 4.0), point(2.0, -0.8, 4.001))
-    + box_corners(point(-50.0, -50.0, 8.0), point(50.0, 50.0, 9.0))
-  triangles = box_triangles + box_triangles.map(t => [t[0] + 8, t[1] + 8, t[2] + 8])
-  expect traced(Mesh.new(points, triangles), each(1..10)) == """
+  part = two_boxes(
+    "part",
+    (point(-2.0, -2.8, 4.0), point(2.0, -0.8, 4.001)),
+    (point(-50.0, -50.0, 8.0), point(50.0, 50.0, 9.0)),
+  )
+  expect traced(part.mesh, each(1..10)) == """
     ++++++++++++++++++++++++++++++
     +............................+
     +............................+

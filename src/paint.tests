@@ -4,7 +4,7 @@ import ./cutaway { Sight }
 import ./lineup { Lineup }
 import ./mesh { Part }
 import ./projection
-import ./shapes { as_lines, box, point, straight_view }
+import ./shapes { as_lines, box, point, straight_view, valve }
 import ./steps
 import ./targets
 
@@ -19,7 +19,7 @@ fn letter(color: Color) -> Str {
 
 fn picture_of(others: [Part], uncuttable: [u32] = []) -> Grid<Color> {
   camera = Camera.new(straight_view())
-  parts = [box("valve", point(-2.0, -2.0, 10.0), point(2.0, 2.0, 11.0))] + others
+  parts = [valve()] + others
   paint(cutaway.render(parts, 0, uncuttable, camera, 45.0).spots, camera.focal_length)
 }
 
@@ -87,7 +87,7 @@ test "the rim is red on one side, unless it's within the chosen part, and red ke
 fn light_in(color: Color) -> Int { Int(color.red) + color.green + color.blue }
 
 // The pixels that an uncuttable part darkens: + if the line is faint but clear, and ? if it isn't.
-fn outline_of(parts: [Part]) -> Text {
+fn darkened_by(parts: [Part]) -> Text {
   without = picture_of([])
   outlined = picture_of(parts, List.filled_by(parts.size, at => u32(at + 1)))
   as_lines(List.filled_by(30 * 20, at => {
@@ -104,7 +104,7 @@ fn outline_of(parts: [Part]) -> Text {
 
 test "a part in the way is a faint line on all four sides, which crosses the chosen part" {
   strap = box("strap", point(-0.5, -4.0, 5.0), point(3.0, 3.0, 5.001))
-  expect outline_of([strap]) == """
+  expect darkened_by([strap]) == """
     ..............................
     ..............................
     ..............+++++++.........
@@ -128,10 +128,18 @@ test "a part in the way is a faint line on all four sides, which crosses the cho
     """
 }
 
-test "an uncuttable liner leaves a mark, even if its border is on its panel's edge" {
+test "a liner whose border is all on its panel's edge shades the valve, and nothing else" {
   panel = box("panel", point(-9.0, -7.2, 9.0), point(9.0, 7.2, 9.01))
   liner = box("liner", point(-9.0, -7.2, 9.01), point(9.0, 7.2, 9.02))
-  expect picture_of([panel, liner], [2]) != picture_of([panel])
+  (lined, plain) = (picture_of([panel, liner], [2]), picture_of([panel]))
+  expect plain.cells.count(color => letter(color) == "#") == 4 * 4
+  for at, color in plain.cells {
+    if letter(color) == "#" {
+      expect light_in(lined.cells[at]) < light_in(color)
+    } else {
+      expect lined.cells[at] == color
+    }
+  }
 }
 
 // A thin sheet in front of the valve. It has few sizes in the picture, so edges often coincide.

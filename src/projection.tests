@@ -1,7 +1,7 @@
 import ./camera { View }
 import ./mesh { Mesh, Point }
 import ./raster { Interval }
-import ./shapes { box, box_corners, box_triangles, point, straight_view }
+import ./shapes { box_corners, box_triangles, point, straight_view, valve }
 
 // The plug is sunk in the valve, and reaches its front along one edge. This tries just the top and
 // the bottom row of the largest picture.
@@ -12,8 +12,7 @@ fn is_plug_in_front(eye: Point, field_of_view: F64) -> Bool {
   corners = box_corners(point(-0.5, -1.7, 10.0), point(1.8, 1.6, 10.5))
     .map(corner => corner + point(0.0, 0.0, (corner.x + 0.5) / 1000.0))
   plug = Part { name: "plug", mesh: Mesh.new(corners, box_triangles) }
-  figures =
-    project_parts([box("valve", point(-2.0, -2.0, 10.0), point(2.0, 2.0, 11.0)), plug], 0, camera)
+  figures = project_parts([valve(), plug], 0, camera)
   for rows in [Interval { start: 0, end: 1 }, Interval { start: 8191, end: 8192 }] {
     var depth = List.filled<Nearness>(8192, no_surface)
     add_depth(edit depth, figures[0].strokes(rows, 8192))

@@ -38,6 +38,21 @@ pub fn box(name: Str, low: Point, high: Point) -> Part {
   Part { name, mesh }
 }
 
+// A box that's centered on the line of sight, and reaches `across` and `down` from it.
+pub fn slab(name: Str, across: F64, down: F64, near: F64, far: F64) -> Part {
+  box(name, point(-across, -down, near), point(across, down, far))
+}
+
+// The usual part to find. It covers the middle 4 by 4 pixels of the straight view.
+pub fn valve() -> Part { slab("valve", 2.0, 2.0, 10.0, 11.0) }
+
+// One part of two shells, each of which is given by its low and its high corner.
+pub fn two_boxes(name: Str, first: (Point, Point), second: (Point, Point)) -> Part {
+  points = box_corners(first.0, first.1) + box_corners(second.0, second.1)
+  triangles = box_triangles + box_triangles.map(t => [t[0] + 8, t[1] + 8, t[2] + 8])
+  Part { name, mesh: Mesh.new(points, triangles) catch _ { panic("both boxes are closed") } }
+}
+
 // The corners of a box's two ends, in the direction that their faces run.
 const box_ends: [[u32; 4]; 2] = [[0, 2, 3, 1], [4, 5, 7, 6]]
 
@@ -96,6 +111,22 @@ pub fn as_obj(parts: [Part]) -> Text {
   }
 
   text
+}
+
+// The text form of STL.
+pub fn as_stl(mesh: Mesh) -> Text {
+  var text = "solid shape\n"
+  for triangle in mesh.triangles {
+    text.add(" facet normal 0 0 0\n  outer loop\n")
+    for corner in triangle {
+      at = mesh.points[corner]
+      text.add("   vertex {at.x} {at.y} {at.z}\n")
+    }
+
+    text.add("  endloop\n endfacet\n")
+  }
+
+  text + "endsolid shape\n"
 }
 
 // Lays out a letter for each pixel of a picture that's as wide as the straight view.

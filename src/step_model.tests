@@ -1,4 +1,5 @@
-// The steps, done the slow way from the ticket's words.
+// The steps, done the slow way from README.md's rules for what has to come off. It calls none of
+// the program's code.
 
 // `covers[a][b]` says whether a covers b. This adds each part itself, and all that it leads to.
 pub fn closure(covers: [List<Bool>]) -> List<List<Bool>> {

@@ -1,10 +1,10 @@
 import ./camera { Camera }
-import ./shapes { box, point, straight_view }
+import ./shapes { box, point, straight_view, valve }
 
 // The valve covers the middle 4 by 4 pixels. The lid hides all of them, and the shim two columns.
 fn machine() -> List<Part> {
   [
-    box("the\tvalve", point(-2.0, -2.0, 10.0), point(2.0, 2.0, 11.0)),
+    Part { ..valve(), name: "the\tvalve" },
     box("shim", point(0.0, -2.0, 7.0), point(2.0, 2.0, 7.1)),
     box("the\nlid", point(-2.0, -2.0, 5.0), point(2.0, 2.0, 5.5)),
   ]

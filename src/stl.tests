@@ -1,5 +1,5 @@
 import ./mesh { Mesh }
-import ./shapes { box, point }
+import ./shapes { as_stl, box, point }
 
 fn cube() -> Mesh {
   box("cube", point(0.0, 0.0, 0.0), point(1.0, 2.0, -0.5)).mesh
@@ -22,34 +22,19 @@ fn as_binary(mesh: Mesh) -> List<u8> {
   file
 }
 
-fn as_text(mesh: Mesh) -> Text {
-  var text = "solid cube\n"
-  for triangle in mesh.triangles {
-    text.add(" facet normal 0 0 0\n  outer loop\n")
-    for corner in triangle {
-      at = mesh.points[corner]
-      text.add("   vertex {at.x} {at.y} {at.z}\n")
-    }
-
-    text.add("  endloop\n endfacet\n")
-  }
-
-  text + "endsolid cube\n"
-}
-
 test "both forms read back as the same mesh" {
   for file in [
     as_binary(cube()),
-    as_text(cube()).into_bytes(),
-    as_text(cube()).upper_ascii().into_bytes(),
+    as_stl(cube()).into_bytes(),
+    as_stl(cube()).upper_ascii().into_bytes(),
   ] {
     expect read_part(file, "cube") == Part { name: "cube", mesh: cube() }
   }
 }
 
 test "a file that's cut short is refused" {
-  file = each(as_binary(cube()), as_text(cube()).into_bytes())
-  for size in 0..file.size - " cube\n".size { expect read_part(file[..size], "cube") fails _ }
+  file = each(as_binary(cube()), as_stl(cube()).into_bytes())
+  for size in 0..file.size - " shape\n".size { expect read_part(file[..size], "cube") fails _ }
 }
 
 test "a number that isn't finite, and a facet with four corners, are refused" {

@@ -1,12 +1,12 @@
 import ./camera { Camera, View }
 import ./mesh { Part }
-import ./shapes { box, point, straight_view }
+import ./shapes { box, point, straight_view, valve }
 
 data Found { targets: List<Target>, spots: Grid<Spot>, picture: Grid<Color> }
 
 // The valve covers columns 130 to 169 and rows 80 to 119.
 fn found_for(others: [Part], uncuttable: [PartId] = []) -> Found {
-  parts = [box("valve", point(-2.0, -2.0, 10.0), point(2.0, 2.0, 11.0))] + others
+  parts = [valve()] + others
   camera = Camera.new(View { ..straight_view(), width: 300, height: 200 })
   cut = cutaway.render(parts, 0, uncuttable, camera, 25.0)
   picture = paint.paint(cut.spots, camera.focal_length)
