@@ -23,8 +23,41 @@ fn with_tool(scene: fn()) {
   )
 }
 
-const lens = "--up 0,-1,0 --fov 90 --width 30 --height 20"
-const usual = "valve.obj lid.obj --find valve --eye 0,0,0 {lens}"
+// `small_view` is shapes.tests' straight view. `roomy_view` has room for a few balloons.
+const small_view = "--eye 0,0,0 --up 0,-1,0 --fov 90 --width 30 --height 20"
+const roomy_view = "--eye 0,0,0 --up 0,-1,0 --fov 90 --width 90 --height 60"
+
+const usual = "valve.obj lid.obj --find valve {small_view}"
+
+// Looks for the valve in machine.obj, which is given this text, and names the picture a.png.
+fn run_on(text: Str, options: Str = "", view: Str = small_view) -> CommandResult {
+  write_file("machine.obj", text)
+  run_command("machine.obj --find valve {options} {view} -o a.png")
+}
+
+data Outcome { printed: CommandResult, png: List<u8> }
+
+// What's printed and what's drawn, by a run that has to succeed.
+fn outcome(parts: [Part], options: Str, view: Str = small_view) -> Outcome {
+  printed = run_on(as_obj(parts), options, view)
+  expect printed.exit_code == 0
+  Outcome { printed, png: bytes_of("a.png") }
+}
+
+// The lines of standard output, with spaces for tabs.
+fn lines_for(parts: [Part], options: Str) -> List<Text> {
+  text = outcome(parts, options).printed.stdout
+  expect text.ends_with("\n") and not text.contains(" ") and not text.contains("\r")
+  text.lines().map(line => line.replace("\t", " "))
+}
+
+fn bytes_of(name: Str) -> List<u8> { read_file_bytes(name) else panic("there's no such file") }
+
+fn picture_in(name: Str) -> Grid<Color> { png_reader.decode(bytes_of(name)) }
+
+fn is_amber(color: Color) -> Bool {
+  color.red > color.green and Int(color.green) > Int(color.blue) + 30
+}
 
 fn refusal(exit_code: u8, message: Str) -> CommandResult {
   CommandResult { exit_code, stderr: "cutaway: {message}\n" }
@@ -33,12 +66,9 @@ fn refusal(exit_code: u8, message: Str) -> CommandResult {
 test "it writes the picture and prints the list" with scenarios {
   with_tool(() => {
     expect run_command("{usual} -o a.png") == CommandResult { stdout: "cut\t64\tlid\n" }
-    picture = png_reader.decode(read_file_bytes("a.png") else panic("there's no picture"))
+    picture = picture_in("a.png")
     expect picture.width == 30 and picture.height == 20
-    amber = picture.cells.count(
-      color => color.red > color.green and Int(color.green) > Int(color.blue) + 30
-    )
-    expect amber == 4 * 4
+    expect picture.cells.count(is_amber) == 4 * 4
   })
 }
 
@@ -54,14 +84,11 @@ test "the file has the pixels that were painted, with a taper of 25 unless one i
     expect run_command("{usual} frame.obj -o a.png").exit_code == 0
 
     var machine = Machine.new()
-    for name in ["valve.obj", "lid.obj", "frame.obj"] {
-      machine.add_file(name, read_file_bytes(name) else panic("it was written"))
-    }
+    for name in ["valve.obj", "lid.obj", "frame.obj"] { machine.add_file(name, bytes_of(name)) }
 
     camera = Camera.new(straight_view())
     spots = cutaway.render(machine.parts, 0, [], camera, 25.0).spots
-    expect png_reader.decode(read_file_bytes("a.png") else panic("there's no picture"))
-      == paint.paint(spots, camera.focal_length)
+    expect picture_in("a.png") == paint.paint(spots, camera.focal_length)
   })
 }
 
@@ -80,10 +107,10 @@ test "the taper sets how wide the window is" with scenarios {
 fn amber_bounds(options: Str) -> (Int, Int, Int, Int) {
   expect run_command("valve.obj --find valve --width 30 --height 20 {options} -o a.png")
     == CommandResult {}
-  picture = png_reader.decode(read_file_bytes("a.png") else panic("there's no picture"))
+  picture = picture_in("a.png")
   var left = 30, top = 20, right = -1, bottom = -1
   for at, color in picture.cells {
-    if color.red <= color.green or Int(color.green) <= Int(color.blue) + 30 { continue }
+    if not is_amber(color) { continue }
     (left, right) = (min(left, at % 30), max(right, at % 30))
     (top, bottom) = (min(top, at / 30), max(bottom, at / 30))
   }
@@ -112,50 +139,38 @@ test "any part can be the one to find, and any others uncuttable" with scenarios
       ("--find valve --uncuttable shim --uncuttable lid", "outlined\t64\tlid\n"),
       ("--find valve --uncuttable shim --list-hidden", "cut\t64\tlid\noutlined\t0\tshim\n"),
     ] {
-      expect run_command("shim.obj valve.obj lid.obj {options} --eye 0,0,0 {lens} -o a.png")
+      expect run_command("shim.obj valve.obj lid.obj {options} {small_view} -o a.png")
         == CommandResult { stdout: list }
     }
   })
-}
-
-fn list_for(parts: [Part], options: Str) -> Text {
-  write_file("machine.obj", as_obj(parts))
-  ran = run_command("machine.obj --find valve {options} --eye 0,0,0 {lens} -o a.png")
-  expect ran.exit_code == 0
-  ran.stdout
 }
 
 test "a part that's cut behind an outline is listed, unless a solid part hides it" with scenarios {
   with_tool(() => {
     inside = valve()
     (hood, shield) = (slab("hood", 3.2, 3.2, 4.0, 4.5), slab("shield", 3.0, 3.0, 6.0, 6.5))
-    expect list_for([inside, hood, shield], "--uncuttable hood")
-      == "outlined\t256\thood\ncut\t80\tshield\n"
+    expect lines_for([inside, hood, shield], "--uncuttable hood")
+      == ["outlined 256 hood", "cut 80 shield"]
 
     (shim, cage) = (slab("shim", 1.0, 1.0, 7.0, 8.0), slab("cage", 2.0, 2.0, 5.0, 5.2))
     options = "--uncuttable hood --uncuttable cage --list-hidden"
-    expect list_for([shim, shield, inside, cage, hood], options)
-      == "cut\t80\tshield\noutlined\t256\thood\ncut\t0\tshim\noutlined\t0\tcage\n"
+    expect lines_for([shim, shield, inside, cage, hood], options)
+      == ["cut 80 shield", "outlined 256 hood", "cut 0 shim", "outlined 0 cage"]
 
     (strap, lid) = (slab("strap", 0.4, 3.2, 4.0, 4.2), slab("lid", 2.0, 2.0, 5.0, 5.5))
-    expect list_for([inside, strap, lid], "--uncuttable strap")
-      == "outlined\t32\tstrap\ncut\t64\tlid\n"
+    expect lines_for([inside, strap, lid], "--uncuttable strap")
+      == ["outlined 32 strap", "cut 64 lid"]
 
     post = box("post", point(1.5, -3.0, 5.0), point(2.0, 3.0, 5.2))
-    expect list_for(
+    expect lines_for(
       [inside, hood, post, shield],
       "--uncuttable hood --uncuttable post --list-hidden",
-    ) == "outlined\t256\thood\ncut\t72\tshield\n"
+    ) == ["outlined 256 hood", "cut 72 shield"]
   })
 }
 
-// The lines that --steps prints, with spaces for tabs, for a valve of 6 by 6 pixels and these
-// parts.
-fn steps_for(others: [Part], options: Str = "--steps") -> List<Text> {
-  printed = list_for([slab("valve", 3.0, 3.0, 10.0, 11.0)] + others, options)
-  expect printed.ends_with("\n") and not printed.contains(" ")
-  printed.lines().map(line => line.replace("\t", " "))
-}
+// A valve of 6 by 6 pixels, and then these parts.
+fn valve_then(others: [Part]) -> List<Part> { [slab("valve", 3.0, 3.0, 10.0, 11.0)] + others }
 
 test "the steps name what hides the part, and not what's only cut or is behind it" with scenarios {
   with_tool(() => {
@@ -166,14 +181,14 @@ test "the steps name what hides the part, and not what's only cut or is behind i
       box("tire", point(1.8, -1.2, 3.0), point(3.3, 1.2, 3.1)),
     ]
 
-    expect steps_for(parts) == [
+    expect lines_for(valve_then(parts), "--steps") == [
       "cut 176 hood",
       "cut 40 tire",
       "sight 36 0 valve",
       "step 1 36 33 hood",
       "step 2 24 100 shield",
     ]
-    expect steps_for(parts, "") == ["cut 176 hood", "cut 40 tire"]
+    expect lines_for(valve_then(parts), "") == ["cut 176 hood", "cut 40 tire"]
   })
 }
 
@@ -187,7 +202,7 @@ test "the steps are the same whatever is uncuttable, and at any taper" with scen
     ]
 
     uncuttable = "--uncuttable fuel-line --uncuttable cable --uncuttable hood"
-    lines = steps_for(parts, "--steps --list-hidden {uncuttable} --taper 40")
+    lines = lines_for(valve_then(parts), "--steps --list-hidden {uncuttable} --taper 40")
     expect lines == [
       "cut 100 shield",
       "outlined 384 hood",
@@ -197,7 +212,7 @@ test "the steps are the same whatever is uncuttable, and at any taper" with scen
       "step 2 36 83 shield",
       "step 3 6 100 fuel-line",
     ]
-    expect steps_for(parts)[1..] == lines[3..]
+    expect lines_for(valve_then(parts), "--steps")[1..] == lines[3..]
   })
 }
 
@@ -211,7 +226,7 @@ test "two parts that cover each other share a step" with scenarios {
       box("hood", point(-4.8, -3.2, 4.0), point(4.8, 3.2, 4.1)),
     ]
 
-    expect steps_for(parts) == [
+    expect lines_for(valve_then(parts), "--steps") == [
       "cut 276 hood",
       "sight 36 0 valve",
       "step 1 36 11 hood",
@@ -237,7 +252,7 @@ test "so does a ring of three, and only a part's nearest surface can be covered"
       box("clamp", point(-2.4, 0.8, 8.0), point(-0.8, 1.6, 8.1)),
     ]
 
-    expect steps_for(parts) == [
+    expect lines_for(valve_then(parts), "--steps") == [
       "cut 276 hood", "sight 36 0 valve", "step 1 36 50 hood", "step 2 8 83 a", "step 2 8 83 b",
       "step 2 8 83 c", "step 3 2 83 clamp", "step 4 6 100 pipe",
     ]
@@ -257,7 +272,7 @@ test "of the steps that could go next, the one that hides most goes first" with 
       box("bolt", point(-1.35, 0.0, 4.5), point(-0.9, 0.45, 4.6)),
     ]
 
-    expect steps_for(parts) == [
+    expect lines_for(valve_then(parts), "--steps") == [
       "cut 276 hood", "sight 36 0 valve", "step 1 36 0 hood", "step 2 18 50 cover",
       "step 3 6 66 right", "step 4 6 83 strap", "step 5 1 83 bolt", "step 6 6 100 left",
     ]
@@ -274,7 +289,7 @@ test "flush parts don't cover each other, and one that's flush with the valve is
       box("hood", point(-4.8, -3.2, 4.0), point(4.8, 3.2, 4.1)),
     ]
 
-    expect steps_for(parts) == [
+    expect lines_for(valve_then(parts), "--steps") == [
       "cut 276 hood", "sight 36 0 valve", "step 1 36 16 hood", "step 2 30 88 panel",
       "step 3 4 100 label",
     ]
@@ -288,7 +303,7 @@ test "with nothing in the way, there's just the sight line" with scenarios {
       box("tire", point(1.8, -1.2, 3.0), point(3.3, 1.2, 3.1)),
     ]
 
-    expect steps_for(parts) == ["cut 40 tire", "sight 36 100 valve"]
+    expect lines_for(valve_then(parts), "--steps") == ["cut 40 tire", "sight 36 100 valve"]
   })
 }
 
@@ -309,20 +324,16 @@ test "a part with no room for its balloon is counted on standard error, and stil
 test "--steps adds a balloon to the picture, and leaves the list and the amber as they were"
     with scenarios {
   with_tool(() => {
-    command =
-      "valve.obj lid.obj --find valve --eye 0,0,0 --up 0,-1,0 --fov 90 --width 90 --height 60"
+    command = "valve.obj lid.obj --find valve {roomy_view}"
     (plain, numbered) =
       (run_command("{command} -o a.png"), run_command("{command} --steps -o b.png"))
     expect numbered
       == CommandResult { stdout: "{plain.stdout}sight\t144\t0\tvalve\nstep\t1\t144\t100\tlid\n" }
 
-    [before, after] = ["a.png", "b.png"].map(name => {
-      png_reader.decode(read_file_bytes(name) else panic("there's no picture")).cells
-    }) else panic("there are two")
-
+    (before, after) = (picture_in("a.png").cells, picture_in("b.png").cells)
     expect before.count(color => color.blue == 255) == 0
     expect 120 < after.count(color => color.blue == 255) < 200
-    expect before.map(color => color.blue < 30) == after.map(color => color.blue < 30)
+    expect before.map(is_amber) == after.map(is_amber)
   })
 }
 
@@ -338,14 +349,12 @@ test "the steps warn if some of the part is out of the picture" with scenarios {
       box("fuel-line", point(23.0, 0.0, 8.0), point(28.0, 0.8, 8.5)),
     ]
 
-    write_file("machine.obj", as_obj(parts))
-    command = "machine.obj --find valve --eye 0,0,0 {lens} --look-at 0,0,10 -o a.png"
-    expect run_command("{command} --steps") == CommandResult {
+    expect run_on(as_obj(parts), "--look-at 0,0,10 --steps") == CommandResult {
       stdout: "cut\t80\thood\nsight\t24\t0\tvalve\nstep\t1\t24\t100\thood\n",
       stderr: "{out_of_picture}\ncutaway: 1 part has no balloon, for lack of room\n",
     }
 
-    expect run_command(command) == CommandResult { stdout: "cut\t80\thood\n" }
+    expect run_on(as_obj(parts), "--look-at 0,0,10") == CommandResult { stdout: "cut\t80\thood\n" }
   })
 }
 
@@ -360,10 +369,9 @@ test "the warning comes just with --steps, and just if a corner is out of the pi
   is_out = piece.mesh.points.any(at => at.x.abs() > 1.5 * at.z or at.y.abs() > at.z)
   parts = [slab("floor", 90.0, 90.0, 30.0, 31.0), piece, valve()]
   with_tool(() => {
-    write_file("machine.obj", as_obj(parts) + "v 0 0 -9\np -1\n")
-    command = "machine.obj --find valve --eye 0,0,0 {lens} --look-at 0,0,1 -o a.png"
-    expect run_command(command) == CommandResult {}
-    ran = run_command("{command} --steps")
+    text = as_obj(parts) + "v 0 0 -9\np -1\n"
+    expect run_on(text, "--look-at 0,0,1") == CommandResult {}
+    ran = run_on(text, "--look-at 0,0,1 --steps")
     expect ran.exit_code == 0 and ran.stderr == if is_out { "{out_of_picture}\n" } else { "" }
   })
 }
@@ -382,25 +390,22 @@ test "a thin shield behind a panel of its own size shades all of the valve" with
     [shielded, clear] = ["--uncuttable", "--without"].map(option => {
       expect run_command("shield.obj --find valve --eye -2,-8,0 {option} shield -o a.png")
         == CommandResult { stdout: "cut\t13326\tpanel\n" }
-      png_reader.decode(read_file_bytes("a.png") else panic("there's no picture")).cells
+      picture_in("a.png").cells
     }) else panic("there are two")
 
     var on_valve = 0, elsewhere = List<Int>()
     for at, color in clear {
       if shielded[at] == color { continue }
-      if color.blue < 30 { on_valve += 1 } else { elsewhere.push(at) }
+      if is_amber(color) { on_valve += 1 } else { elsewhere.push(at) }
     }
 
-    expect on_valve == 1748 and clear.count(color => color.blue < 30) == 1748
+    expect on_valve == 1748 and clear.count(is_amber) == 1748
     expect elsewhere == [520 * 1600 + 771]
   })
 }
 
-// As `steps_for`, with a valve of 6 by 4 pixels that's given last.
-fn lines_for(others: [Part], options: Str) -> List<Text> {
-  printed = list_for(others + [slab("valve", 3.0, 2.0, 10.0, 11.0)], options)
-  printed.lines().map(line => line.replace("\t", " "))
-}
+// These parts, and then a valve of 6 by 4 pixels.
+fn then_valve(others: [Part]) -> List<Part> { others + [slab("valve", 3.0, 2.0, 10.0, 11.0)] }
 
 // The three parts in front of that valve, from the outside in.
 fn layers() -> List<Part> {
@@ -423,7 +428,7 @@ fn bolts() -> List<Part> {
 
 test "--without gives the list and the steps of what remains, from step 1" with scenarios {
   with_tool(() => {
-    expect lines_for(layers(), "--steps --without hood") == [
+    expect lines_for(then_valve(layers()), "--steps --without hood") == [
       "cut 28 heat-shield",
       "cut 2 fuel-line",
       "sight 24 25 valve",
@@ -435,7 +440,7 @@ test "--without gives the list and the steps of what remains, from step 1" with 
 
 test "a pattern has to match the whole name, in the same case" with scenarios {
   with_tool(() => {
-    expect lines_for(bolts(), "--steps --without bolt-*") == [
+    expect lines_for(then_valve(bolts()), "--steps --without bolt-*") == [
       "cut 2 eye-bolt-3",
       "cut 3 Bolt-4",
       "sight 24 79 valve",
@@ -448,7 +453,7 @@ test "a pattern has to match the whole name, in the same case" with scenarios {
 test "patterns may overlap" with scenarios {
   with_tool(() => {
     parts = [layers()[0], Part { ..layers()[2], name: "oil-pipe-to-pipe" }, layers()[1]]
-    expect lines_for(parts, "--steps --without h*d --without hood --without oil*pipe")
+    expect lines_for(then_valve(parts), "--steps --without h*d --without hood --without oil*pipe")
       == ["sight 24 100 valve"]
   })
 }
@@ -456,7 +461,7 @@ test "patterns may overlap" with scenarios {
 test "an uncuttable part may be left out, and then isn't outlined" with scenarios {
   with_tool(() => {
     options = "--steps --list-hidden --uncuttable fuel-line --uncuttable hood --without fuel-line"
-    expect lines_for(layers(), options) == [
+    expect lines_for(then_valve(layers()), options) == [
       "outlined 80 hood",
       "cut 28 heat-shield",
       "sight 24 0 valve",
@@ -476,7 +481,7 @@ test "a ring of three no longer shares a step once one is left out" with scenari
       box("c", point(0.7, -1.4, 7.0), point(2.1, 1.4, 7.1)),
     ]
 
-    expect lines_for(parts, "--steps --without b")
+    expect lines_for(then_valve(parts), "--steps --without b")
       == ["cut 4 a", "cut 12 c", "sight 24 33 valve", "step 1 12 66 c", "step 2 8 100 a"]
   })
 }
@@ -484,16 +489,16 @@ test "a ring of three no longer shares a step once one is left out" with scenari
 test "the eye may be inside a part that's left out" with scenarios {
   with_tool(() => {
     parts = [slab("cab", 2.0, 2.0, -2.0, 2.0), layers()[0]]
-    expect lines_for(parts, "--without cab") == ["cut 80 hood"]
+    expect lines_for(then_valve(parts), "--without cab") == ["cut 80 hood"]
   })
 }
 
 test "the part to find is shown even if a pattern matches it" with scenarios {
   with_tool(() => {
-    expect lines_for(layers(), "--steps --without *") == ["sight 24 100 valve"]
-    picture = png_reader.decode(read_file_bytes("a.png") else panic("there's no picture"))
-    expect picture.cells.count(color => color.blue < 30) == 24
-    expect lines_for(layers(), "--steps --without valve") == lines_for(layers(), "--steps")
+    expect lines_for(then_valve(layers()), "--steps --without *") == ["sight 24 100 valve"]
+    expect picture_in("a.png").cells.count(is_amber) == 24
+    expect lines_for(then_valve(layers()), "--steps --without valve")
+      == lines_for(then_valve(layers()), "--steps")
   })
 }
 
@@ -529,23 +534,14 @@ test "a part that's left out is still read and checked" with scenarios {
   })
 }
 
-// What's printed and what's drawn, in a picture that has room for a few balloons.
-fn outcome(parts: [Part], options: Str) -> (CommandResult, List<u8>) {
-  write_file("machine.obj", as_obj(parts))
-  view = "--eye 0,0,0 --up 0,-1,0 --fov 90 --width 90 --height 60"
-  ran = run_command("machine.obj --find valve {options} {view} -o a.png")
-  expect ran.exit_code == 0
-  (ran, read_file_bytes("a.png") else panic("there's no picture"))
-}
-
 test "the parts that remain keep their colors and hatching" with scenarios {
   with_tool(() => {
     // The shim is wholly cut away, so the picture is the same with it or without it.
     (shim, block) = (slab("shim", 0.5, 0.5, 4.0, 4.1), slab("block", 7.0, 5.0, 6.0, 20.0))
     inside = valve()
-    picture = outcome([shim, block, inside], "--without shim").1
-    expect picture == outcome([shim, block, inside], "").1
-    expect picture != outcome([block, inside], "").1
+    picture = outcome([shim, block, inside], "--without shim", roomy_view).png
+    expect picture == outcome([shim, block, inside], "", roomy_view).png
+    expect picture != outcome([block, inside], "", roomy_view).png
   })
 }
 
@@ -576,9 +572,9 @@ test "leaving parts out is like deleting them, or moving them out of sight" with
   })
 
   with_tool(() => {
-    left_out = outcome(parts, "{options}{uncuttable_off} --without off*")
-    expect left_out.0 == outcome(deleted, options).0
-    expect left_out == outcome(moved, options)
+    left_out = outcome(parts, "{options}{uncuttable_off} --without off*", roomy_view)
+    expect left_out.printed == outcome(deleted, options, roomy_view).printed
+    expect left_out == outcome(moved, options, roomy_view)
   })
 }
 
@@ -626,7 +622,7 @@ test "a plate is read if an edge to one hole passes through a corner of another"
     )
     for start in 0..outline.size {
       write_file("plate.obj", plate(outline, start))
-      expect run_command("valve.obj plate.obj --find valve --taper 80 --eye 0,0,0 {lens} -o a.png")
+      expect run_command("valve.obj plate.obj --find valve --taper 80 {small_view} -o a.png")
         == CommandResult { stdout: "cut\t392\tplate\n" }
     }
   })
@@ -637,7 +633,7 @@ test "a zigzag fin hides the valve just where it is" with scenarios {
     line = List.filled_by(21, at => (0.6 * F64(at - 10), if at % 2 == 0 { -1.13 } else { 0.61 }))
     write_file("fin.obj", prism(line + line.reversed().map(((x, y)) => (x, y + 0.9)), 5.0, 5.01))
     write_file("valve.obj", as_obj([slab("valve", 3.0, 2.0, 10.0, 12.0)]))
-    options = "--find valve --steps --uncuttable fin --eye 0,0,0 {lens}"
+    options = "--find valve --steps --uncuttable fin {small_view}"
     ran = run_command("valve.obj fin.obj {options} -o a.png")
     expect ran.exit_code == 0
     expect ran.stdout == "outlined\t44\tfin\nsight\t24\t50\tvalve\nstep\t1\t12\t100\tfin\n"
@@ -674,20 +670,15 @@ test "what can't be drawn is refused, and no picture is written" with scenarios 
 test "a file that ends among a part's points is refused, even if that part is left out"
     with scenarios {
   with_tool(() => {
-    whole = as_obj([slab("valve", 3.0, 2.0, 10.0, 12.0), slab("hood", 2.5, 2.0, 5.0, 5.5)])
-    command = "machine.obj --find valve --steps --eye 0,0,0 {lens} -o a.png"
-    write_file(
-      "machine.obj",
-      whole + "o fuel-line\nv -4 0 8\nv 4 0 8\nv 4 0.8 8\nv -4 0.8 8\nv -4 0 8.5\n",
-    )
+    cut_short =
+      valve_and_hood() + "o fuel-line\nv -4 0 8\nv 4 0 8\nv 4 0.8 8\nv -4 0.8 8\nv -4 0 8.5\n"
     for options in ["", "--without fuel-line", "--without *"] {
-      expect run_command("{command} {options}")
+      expect run_on(cut_short, "--steps {options}")
         == refusal(1, "machine.obj: it's cut short, since no face follows its last point")
       expect read_file_bytes("a.png") is none
     }
 
-    write_file("machine.obj", whole + "o axis\nv 0 0 3\nv 0 0 20\nl -2 -1\ng\n# end\n")
-    ran = run_command(command)
+    ran = run_on(valve_and_hood() + "o axis\nv 0 0 3\nv 0 0 20\nl -2 -1\ng\n# end\n", "--steps")
     expect ran.exit_code == 0
     expect ran.stdout == "cut\t80\thood\nsight\t24\t0\tvalve\nstep\t1\t24\t100\thood\n"
   })
@@ -728,7 +719,7 @@ test "the picture never overwrites a mesh" with scenarios {
     expect read_file("valve.obj") == as_obj([valve()])
 
     write_file("valve.txt", as_obj([valve()]))
-    expect run_command("valve.txt lid.obj --find valve --eye 0,0,0 {lens} -o ./valve.txt")
+    expect run_command("valve.txt lid.obj --find valve {small_view} -o ./valve.txt")
       == refusal(2, "the picture would overwrite valve.txt")
     expect read_file("valve.txt") == as_obj([valve()])
   })
@@ -755,7 +746,7 @@ test "a mesh that the shell put after -o is left alone" with scenarios {
     hood = as_stl(slab("hood", 2.5, 2.0, 5.0, 5.5).mesh)
     write_file("hood.stl", hood)
     write_file("valve.stl", as_stl(slab("valve", 3.0, 2.0, 10.0, 12.0).mesh))
-    options = "--find valve --eye 0,0,0 {lens}"
+    options = "--find valve {small_view}"
     expect run_command("{options} -o hood.stl valve.stl") == named_as_mesh("hood.stl")
     expect read_file("hood.stl") == hood
     expect run_command("{options} -o hood.stl.png hood.stl valve.stl")
@@ -792,8 +783,7 @@ test "just the names that end as a mesh's does are refused, whether or not the f
           expect if exists { read_file(name) == "mine" } else { read_file_bytes(name) is none }
         } else {
           expect ran == CommandResult { stdout: "cut\t64\tlid\n" }
-          expect png_reader.decode(read_file_bytes(name) else panic("there's no picture")).width
-            == 30
+          expect picture_in(name).width == 30
         }
       }
     }
@@ -802,12 +792,6 @@ test "just the names that end as a mesh's does are refused, whether or not the f
 
 test "whatever fails, the picture is whole or isn't there" with scenarios {
   with_tool(() => check_all_or_nothing("{usual} -o a.png"))
-}
-
-// The straight view of machine.obj, which has this text.
-fn run_on(text: Str, options: Str) -> CommandResult {
-  write_file("machine.obj", text)
-  run_command("machine.obj {options} --eye 0,0,0 {lens} -o a.png")
 }
 
 fn valve_and_hood() -> Text {
@@ -825,7 +809,7 @@ test "groups name the parts of a file with no objects, and a name may come again
       box("clip", point(1.4, -1.4, 7.0), point(2.1, 0.0, 7.1)),
     ]
 
-    expect run_on(as_obj(parts).replace("o ", "g "), "--find valve --steps") == CommandResult {
+    expect run_on(as_obj(parts).replace("o ", "g "), "--steps") == CommandResult {
       stdout: "cut\t10\tclip\ncut\t6\toil hose\n"
         + "sight\t24\t41\tvalve\nstep\t1\t10\t75\tclip\nstep\t2\t6\t100\toil hose\n",
       stderr: "cutaway: 2 parts have no balloon, for lack of room\n",
@@ -839,8 +823,7 @@ test "faces before the first object take the file's name, and a group doesn't sp
     var lines =
       as_obj([slab("hood", 2.5, 2.0, 5.0, 5.5), slab("valve", 3.0, 2.0, 10.0, 12.0)]).lines()
     lines.insert(lines.size - 6, "g sides")
-    expect run_on(lines[1..].join("\n"), "--find valve")
-      == CommandResult { stdout: "cut\t80\tmachine\n" }
+    expect run_on(lines[1..].join("\n")) == CommandResult { stdout: "cut\t80\tmachine\n" }
   })
 }
 
@@ -851,9 +834,8 @@ test "a pattern that matches the part to find still leaves out the others" with 
       slab("valve", 3.0, 2.0, 10.0, 12.0),
       hose("hose"),
     ]
-    ran = run_on(as_obj(parts), "--find valve --steps --without valve*")
-    expect ran.exit_code == 0
-    expect ran.stdout == "cut\t8\those\nsight\t24\t75\tvalve\nstep\t1\t6\t100\those\n"
+    expect lines_for(parts, "--steps --without valve*")
+      == ["cut 8 hose", "sight 24 75 valve", "step 1 6 100 hose"]
   })
 }
 
@@ -861,7 +843,7 @@ test "a file that ends in the middle of a point is refused with that line, and a
     with scenarios {
   with_tool(() => {
     reason = "a point needs three numbers between -1e38 and 1e38, and the file seems cut short"
-    expect run_on(valve_and_hood() + "o hose\nv -4 0 8\nv 4 0", "--find valve")
+    expect run_on(valve_and_hood() + "o hose\nv -4 0 8\nv 4 0")
       == refusal(1, "machine.obj: line 45: {reason}")
   })
 }
@@ -869,7 +851,7 @@ test "a file that ends in the middle of a point is refused with that line, and a
 test "a name that an earlier file has is refused, even for another shape" with scenarios {
   with_tool(() => {
     write_file("spare.obj", as_obj([hose("hood")]))
-    expect run_on(valve_and_hood(), "spare.obj --find valve")
+    expect run_on(valve_and_hood(), "spare.obj")
       == refusal(1, "spare.obj: an earlier file has a part named hood too")
   })
 }
@@ -877,7 +859,7 @@ test "a name that an earlier file has is refused, even for another shape" with s
 test "an eye that's inside another part is refused with that part's name" with scenarios {
   with_tool(() => {
     write_file("cab.obj", as_obj([slab("cab", 2.0, 2.0, -2.0, 2.0)]))
-    expect run_on(valve_and_hood(), "cab.obj --find valve --steps")
+    expect run_on(valve_and_hood(), "cab.obj --steps")
       == refusal(1, "the eye is inside cab, or right against it")
   })
 }
