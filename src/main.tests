@@ -1,13 +1,16 @@
-// These tests run the real main on a simulated machine.
+// These tests run the real main on a simulated machine. Those for its picture and its list are
+// here, and command/ has a file for each other subject.
 import random
-import server/scenarios {
-  CommandResult, check_all_or_nothing, read_file, read_file_bytes, run_command, write_file,
-}
+import server/scenarios { CommandResult, read_file_bytes, run_command, write_file }
 import ./mesh { Part }
-import ./png_reader
-import ./shapes { as_obj, as_stl, box, outline_of, point, slab, straight_view, valve }
+import ./shapes { as_obj, box, outline_of, point, slab, straight_view, valve }
+import ./command/helpers {
+  bytes_of, hose, is_amber, layers, lines_for, named_as_mesh, outcome, picture_in, refusal,
+  roomy_view, run_on, small_view, usual, valve_and_hood,
+}
 
-fn with_tool(scene: fn()) {
+// Starts the machine with a few meshes on its disk.
+pub fn with_tool(scene: fn()) {
   lid = as_obj([box("lid", point(-2.0, -2.0, 5.0), point(2.0, 2.0, 5.5))])
   inside = as_obj([valve()])
   scenarios.run(
@@ -23,44 +26,64 @@ fn with_tool(scene: fn()) {
   )
 }
 
-// `small_view` is shapes.tests' straight view. `roomy_view` has room for a few balloons.
-const small_view = "--eye 0,0,0 --up 0,-1,0 --fov 90 --width 30 --height 20"
-const roomy_view = "--eye 0,0,0 --up 0,-1,0 --fov 90 --width 90 --height 60"
+// The left, top, right and bottom pixels of the amber in the picture that these options give.
+fn amber_bounds(options: Str) -> (Int, Int, Int, Int) {
+  expect run_command("valve.obj --find valve --width 30 --height 20 {options} -o a.png")
+    == CommandResult {}
+  picture = picture_in("a.png")
+  var left = 30, top = 20, right = -1, bottom = -1
+  for at, color in picture.cells {
+    if not is_amber(color) { continue }
+    (left, right) = (min(left, at % 30), max(right, at % 30))
+    (top, bottom) = (min(top, at / 30), max(bottom, at / 30))
+  }
 
-const usual = "valve.obj lid.obj --find valve {small_view}"
-
-// Looks for the valve in machine.obj, which is given this text, and names the picture a.png.
-fn run_on(text: Str, options: Str = "", view: Str = small_view) -> CommandResult {
-  write_file("machine.obj", text)
-  run_command("machine.obj --find valve {options} {view} -o a.png")
+  (left, top, right, bottom)
 }
 
-data Outcome { printed: CommandResult, png: List<u8> }
+// A valve of 6 by 6 pixels, and then these parts.
+fn valve_then(others: [Part]) -> List<Part> { [slab("valve", 3.0, 3.0, 10.0, 11.0)] + others }
 
-// What's printed and what's drawn, by a run that has to succeed.
-fn outcome(parts: [Part], options: Str, view: Str = small_view) -> Outcome {
-  printed = run_on(as_obj(parts), options, view)
-  expect printed.exit_code == 0
-  Outcome { printed, png: bytes_of("a.png") }
+const out_of_picture =
+  "cutaway: valve runs out of the picture, so the steps count only what's in it"
+
+// These parts, and then a valve of 6 by 4 pixels.
+fn then_valve(others: [Part]) -> List<Part> { others + [slab("valve", 3.0, 2.0, 10.0, 11.0)] }
+
+fn bolts() -> List<Part> {
+  [
+    box("bolt-1", point(-2.1, -1.4, 7.0), point(-1.4, -0.7, 7.1)),
+    box("bolt-22", point(-0.7, -1.4, 7.0), point(0.0, -0.7, 7.1)),
+    box("bolt-", point(0.7, -1.4, 7.0), point(1.4, -0.7, 7.1)),
+    box("eye-bolt-3", point(-2.1, 0.7, 7.0), point(-0.7, 1.4, 7.1)),
+    box("Bolt-4", point(0.0, 0.7, 7.0), point(2.1, 1.4, 7.1)),
+  ]
 }
 
-// The lines of standard output, with spaces for tabs.
-fn lines_for(parts: [Part], options: Str) -> List<Text> {
-  text = outcome(parts, options).printed.stdout
-  expect text.ends_with("\n") and not text.contains(" ") and not text.contains("\r")
-  text.lines().map(line => line.replace("\t", " "))
+fn random_box(edit rng: random.Rng, name: Str) -> Part {
+  low = point(4.0 * rng.float() - 4.0, 3.0 * rng.float() - 3.0, F64(5 + rng.below(7)))
+  box(name, low, low + point(1.0 + 4.0 * rng.float(), 1.0 + 3.0 * rng.float(), 2.0 * rng.float()))
 }
 
-fn bytes_of(name: Str) -> List<u8> { read_file_bytes(name) else panic("there's no such file") }
-
-fn picture_in(name: Str) -> Grid<Color> { png_reader.decode(bytes_of(name)) }
-
-fn is_amber(color: Color) -> Bool {
-  color.red > color.green and Int(color.green) > Int(color.blue) + 30
+// A plate from depth 5 to 5.5. Its front and its back are each one face, which begins at `start`.
+fn plate(outline: [(Int, Int)], start: Int) -> Text {
+  prism((outline[start..] + outline[..start]).map(((x, y)) => (F64(x), F64(y))), 5.0, 5.5)
 }
 
-fn refusal(exit_code: u8, message: Str) -> CommandResult {
-  CommandResult { exit_code, stderr: "cutaway: {message}\n" }
+fn prism(outline: [(F64, F64)], near: F64, far: F64) -> Text {
+  var text = "", size = outline.size
+  for depth in [near, far] {
+    for (x, y) in outline { text.add("v {x} {y} {depth}\n") }
+  }
+
+  text.add("f {List.filled_by(size, at => "{size - at}").join(" ")}\n")
+  text.add("f {List.filled_by(size, at => "{size + at + 1}").join(" ")}\n")
+  for at in 1..=size {
+    next = at % size + 1
+    text.add("f {at} {next} {size + next} {size + at}\n")
+  }
+
+  text
 }
 
 test "it writes the picture and prints the list" with scenarios {
@@ -101,21 +124,6 @@ test "the taper sets how wide the window is" with scenarios {
       expect run_command("{usual} --taper {taper} -o a.png").stdout == "cut\t{lost}\tlid\n"
     }
   })
-}
-
-// The left, top, right and bottom pixels of the amber in the picture that these options give.
-fn amber_bounds(options: Str) -> (Int, Int, Int, Int) {
-  expect run_command("valve.obj --find valve --width 30 --height 20 {options} -o a.png")
-    == CommandResult {}
-  picture = picture_in("a.png")
-  var left = 30, top = 20, right = -1, bottom = -1
-  for at, color in picture.cells {
-    if not is_amber(color) { continue }
-    (left, right) = (min(left, at % 30), max(right, at % 30))
-    (top, bottom) = (min(top, at / 30), max(bottom, at / 30))
-  }
-
-  (left, top, right, bottom)
 }
 
 test "the eye, the point looked at, up and the field of view each move the part" with scenarios {
@@ -168,9 +176,6 @@ test "a part that's cut behind an outline is listed, unless a solid part hides i
     ) == ["outlined 256 hood", "cut 72 shield"]
   })
 }
-
-// A valve of 6 by 6 pixels, and then these parts.
-fn valve_then(others: [Part]) -> List<Part> { [slab("valve", 3.0, 3.0, 10.0, 11.0)] + others }
 
 test "the steps name what hides the part, and not what's only cut or is behind it" with scenarios {
   with_tool(() => {
@@ -337,9 +342,6 @@ test "--steps adds a balloon to the picture, and leaves the list and the amber a
   })
 }
 
-const out_of_picture =
-  "cutaway: valve runs out of the picture, so the steps count only what's in it"
-
 test "the steps warn if some of the part is out of the picture" with scenarios {
   with_tool(() => {
     parts = [
@@ -402,28 +404,6 @@ test "a thin shield behind a panel of its own size shades all of the valve" with
     expect on_valve == 1748 and clear.count(is_amber) == 1748
     expect elsewhere == [520 * 1600 + 771]
   })
-}
-
-// These parts, and then a valve of 6 by 4 pixels.
-fn then_valve(others: [Part]) -> List<Part> { others + [slab("valve", 3.0, 2.0, 10.0, 11.0)] }
-
-// The three parts in front of that valve, from the outside in.
-fn layers() -> List<Part> {
-  [
-    slab("hood", 3.0, 2.4, 6.0, 6.1),
-    box("heat-shield", point(-3.2, -2.4, 8.0), point(0.8, 2.4, 8.1)),
-    box("fuel-line", point(-5.4, 0.0, 9.0), point(5.4, 0.9, 9.1)),
-  ]
-}
-
-fn bolts() -> List<Part> {
-  [
-    box("bolt-1", point(-2.1, -1.4, 7.0), point(-1.4, -0.7, 7.1)),
-    box("bolt-22", point(-0.7, -1.4, 7.0), point(0.0, -0.7, 7.1)),
-    box("bolt-", point(0.7, -1.4, 7.0), point(1.4, -0.7, 7.1)),
-    box("eye-bolt-3", point(-2.1, 0.7, 7.0), point(-0.7, 1.4, 7.1)),
-    box("Bolt-4", point(0.0, 0.7, 7.0), point(2.1, 1.4, 7.1)),
-  ]
 }
 
 test "--without gives the list and the steps of what remains, from step 1" with scenarios {
@@ -526,11 +506,6 @@ test "a part that's left out is still read and checked" with scenarios {
       expect ran.exit_code == exit_code and ran.stdout == "" and ran.stderr.contains(reason)
       expect read_file_bytes("a.png") is none
     }
-
-    expect run_command("{usual} --without lid -o lid.obj") == named_as_mesh("lid.obj")
-    write_file("hood", as_obj(layers()[..1]))
-    expect run_command("{usual} hood --without hood -o hood")
-      == refusal(2, "the picture would overwrite hood")
   })
 }
 
@@ -543,11 +518,6 @@ test "the parts that remain keep their colors and hatching" with scenarios {
     expect picture == outcome([shim, block, inside], "", roomy_view).png
     expect picture != outcome([block, inside], "", roomy_view).png
   })
-}
-
-fn random_box(edit rng: random.Rng, name: Str) -> Part {
-  low = point(4.0 * rng.float() - 4.0, 3.0 * rng.float() - 3.0, F64(5 + rng.below(7)))
-  box(name, low, low + point(1.0 + 4.0 * rng.float(), 1.0 + 3.0 * rng.float(), 2.0 * rng.float()))
 }
 
 // Deleting a part from the file gives the same text, but changes the later parts' colors. Moving it
@@ -592,27 +562,6 @@ test "wrapped lines are read, and a fault in one is at its first line" with scen
     expect run_command("{usual} -o a.png")
       == refusal(1, "lid.obj: line 5: a face needs three or more of the points above it")
   })
-}
-
-// A plate from depth 5 to 5.5. Its front and its back are each one face, which begins at `start`.
-fn plate(outline: [(Int, Int)], start: Int) -> Text {
-  prism((outline[start..] + outline[..start]).map(((x, y)) => (F64(x), F64(y))), 5.0, 5.5)
-}
-
-fn prism(outline: [(F64, F64)], near: F64, far: F64) -> Text {
-  var text = "", size = outline.size
-  for depth in [near, far] {
-    for (x, y) in outline { text.add("v {x} {y} {depth}\n") }
-  }
-
-  text.add("f {List.filled_by(size, at => "{size - at}").join(" ")}\n")
-  text.add("f {List.filled_by(size, at => "{size + at + 1}").join(" ")}\n")
-  for at in 1..=size {
-    next = at % size + 1
-    text.add("f {at} {next} {size + next} {size + at}\n")
-  }
-
-  text
 }
 
 test "a plate is read if an edge to one hole passes through a corner of another" with scenarios {
@@ -712,93 +661,6 @@ test "a file that can't be read or written is reported, with no list" with scena
       == refusal(3, "the picture wasn't written: x/a.png: no such file or folder")
   })
 }
-
-test "the picture never overwrites a mesh" with scenarios {
-  with_tool(() => {
-    expect run_command("{usual} -o ./valve.obj") == named_as_mesh("./valve.obj")
-    expect read_file("valve.obj") == as_obj([valve()])
-
-    write_file("valve.txt", as_obj([valve()]))
-    expect run_command("valve.txt lid.obj --find valve {small_view} -o ./valve.txt")
-      == refusal(2, "the picture would overwrite valve.txt")
-    expect read_file("valve.txt") == as_obj([valve()])
-  })
-}
-
-test "it doesn't overwrite a later mesh either" with scenarios {
-  with_tool(() => {
-    hood = as_obj(layers()[..1])
-    write_file("hood", hood)
-    for after in ["", "bad.obj"] {
-      expect run_command("{usual} hood {after} -o hood")
-        == refusal(2, "the picture would overwrite hood")
-      expect read_file("hood") == hood
-    }
-  })
-}
-
-fn named_as_mesh(name: Str) -> CommandResult {
-  refusal(2, "the picture can't be named {name}, since it could overwrite a mesh")
-}
-
-test "a mesh that the shell put after -o is left alone" with scenarios {
-  with_tool(() => {
-    hood = as_stl(slab("hood", 2.5, 2.0, 5.0, 5.5).mesh)
-    write_file("hood.stl", hood)
-    write_file("valve.stl", as_stl(slab("valve", 3.0, 2.0, 10.0, 12.0).mesh))
-    options = "--find valve {small_view}"
-    expect run_command("{options} -o hood.stl valve.stl") == named_as_mesh("hood.stl")
-    expect read_file("hood.stl") == hood
-    expect run_command("{options} -o hood.stl.png hood.stl valve.stl")
-      == CommandResult { stdout: "cut\t80\thood\n" }
-    expect run_command("{usual} --steps -o New.OBJ") == named_as_mesh("New.OBJ")
-    expect read_file_bytes("New.OBJ") is none
-  })
-}
-
-table Extension | text: Str | is_mesh: Bool {
-  obj           | ".obj"    | true
-  stl           | ".stl"    | true
-  obj_upper     | ".OBJ"    | true
-  stl_mixed     | ".sTl"    | true
-  png           | ".png"    | false
-  longer        | ".objx"   | false
-  shorter       | ".st"     | false
-  no_dot        | "stl"     | false
-  only_dot      | "."       | false
-}
-
-test "just the names that end as a mesh's does are refused, whether or not the file exists"
-    with scenarios {
-  last = each(Extension.all)
-  with_tool(() => {
-    for stem in ["", "a", "./é.png", "a.obj", "a.STL"] {
-      name = stem + last.text
-      if name == "." { continue }
-      for exists in [false, true] {
-        if exists { write_file(name, "mine") }
-        ran = run_command("{usual} -o {name}")
-        if last.is_mesh {
-          expect ran == named_as_mesh(name)
-          expect if exists { read_file(name) == "mine" } else { read_file_bytes(name) is none }
-        } else {
-          expect ran == CommandResult { stdout: "cut\t64\tlid\n" }
-          expect picture_in(name).width == 30
-        }
-      }
-    }
-  })
-}
-
-test "whatever fails, the picture is whole or isn't there" with scenarios {
-  with_tool(() => check_all_or_nothing("{usual} -o a.png"))
-}
-
-fn valve_and_hood() -> Text {
-  as_obj([slab("valve", 3.0, 2.0, 10.0, 12.0), slab("hood", 2.5, 2.0, 5.0, 5.5)])
-}
-
-fn hose(name: Str) -> Part { box(name, point(-4.0, 0.0, 8.0), point(4.0, 0.8, 8.1)) }
 
 test "groups name the parts of a file with no objects, and a name may come again" with scenarios {
   with_tool(() => {
